@@ -1,0 +1,22 @@
+# Notes
+
+## Open questions about the spec
+1. **Is allowance that a missing dish frees spent again on the dishes that came?** We say no. Ann's
+   $15 allowance pays $9 of a $12 bowl and $6 of an $8 side. The bowl is missing, so her employer
+   gets $9 back and she gets $3. Applying the allowance afresh would give her $5, of which $2 is
+   money that her employer paid for the bowl. The price is that she still pays $2 for the side.
+2. **Who pays when a substitute is dearer, or is something that the allowance doesn't cover?** The
+   spec speaks of refunds and never of second charges, so we say no diner does. A dearer substitute
+   costs what was ordered. The employer's part of an uncovered one is refunded and taken off the
+   bill, where it shows as `waived`.
+3. **Does someone who got nothing still pay for delivery and the tip?** We say no. Their share comes
+   off the bill, since it can't move to the others. Whether the courier still gets the whole tip is
+   up to the caller.
+
+## Rules that must always hold
+1. What we and our employers pay adds up to the bill, to the cent, at checkout and after delivery.
+2. I never pay more because someone else's dish was missing. Nor does my employer.
+3. A refund goes back to whoever paid for that item, in the proportion that they paid.
+4. Allowance money never turns into personal cash: my card gets back at most what it paid.
+5. My employer pays no more than my allowance, and only for what it covers.
+6. Nothing is refunded twice.
