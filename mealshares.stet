@@ -1,7 +1,6 @@
 // Works out who owes what on a shared food order.
 
-pub module
+import ./src/order { Order }
+import ./src/refusal { Refusal }
 
-import ./src/money
-
-pub type Cents = money.Cents
+export fn check(order: Order) fails Refusal { order.check() }

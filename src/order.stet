@@ -1,0 +1,102 @@
+// What was ordered, and the checks that it makes sense.
+
+import ./money { Cents }
+import ./refusal { Refusal }
+
+pub type Id = Text where not it.is_empty(), "can't be empty"
+pub type Count = Int where it >= 1
+
+// What a line of a receipt is for.
+pub table Category | is_fee: Bool {
+  food             | false
+  drink            | false
+  dessert          | false
+  alcohol          | false
+  other            | false
+  delivery         | true
+  service          | true
+  tip              | true
+}
+
+pub type DishCategory = Category where not it.is_fee, "must be a category of dish"
+pub type FeeCategory = Category where it.is_fee, "must be delivery, service or tip"
+
+pub data Order {
+  diners: List<Diner> = [],
+  dishes: List<Dish> = [],
+  discounts: List<Adjustment> = [],
+  // Fees that follow the price of the food, such as sales tax.
+  dish_fees: List<Adjustment> = [],
+  flat_fees: List<FlatFee> = [],
+}
+
+pub data Diner { id: Id }
+
+pub data Dish {
+  id: Id,
+  name: Text,
+  category: DishCategory,
+  unit_price: Cents,
+  quantity: Count,
+  shares: List<Share> = [],
+}
+
+// A diner pays for their portions out of all the portions in the dish's shares.
+pub data Share { diner: Id, portions: Count }
+
+// A discount or a fee on the listed dishes, or on all of them if none is listed.
+pub data Adjustment { name: Text, amount: Cents, dishes: List<Id> = [] }
+
+// A fee that doesn't depend on the food, and is divided equally.
+pub data FlatFee { name: Text, category: FeeCategory, amount: Cents }
+
+// Refuses an order whose parts don't fit together.
+pub fn Order.check(self) {
+  if @dishes.is_empty() { fail Refusal { reason: :no_dishes } }
+  @check_total()
+
+  diners = positions(@diners.map(diner => diner.id), :repeated_diner)
+  dishes = positions(@dishes.map(dish => dish.id), :repeated_dish)
+  for dish in @dishes {
+    if dish.shares.is_empty() { fail Refusal { reason: :unshared_dish, subject: dish.id } }
+    sharers = dish.shares.map(share => share.diner)
+    _ = positions(sharers, :repeated_diner)
+    check_known(sharers, diners, :unknown_diner)
+  }
+
+  for discount in @discounts { check_known(discount.dishes, dishes, :unknown_dish) }
+  for fee in @dish_fees { check_known(fee.dishes, dishes, :unknown_dish) }
+}
+
+// Every amount that's worked out later is a part of this total, so none of them can overflow.
+fn Order.check_total(self) {
+  var total = 0
+  for dish in @dishes {
+    price = dish.unit_price.checked_mul(dish.quantity) else fail Refusal { reason: :too_large }
+    total = checked_total(total, price)
+  }
+
+  for fee in @dish_fees { total = checked_total(total, fee.amount) }
+  for fee in @flat_fees { total = checked_total(total, fee.amount) }
+}
+
+fn checked_total(total: Int, amount: Int) -> Int {
+  total.checked_add(amount) else fail Refusal { reason: :too_large }
+}
+
+// Maps each id to its place in the list, and refuses one that's there twice.
+pub fn positions(ids: [Id], if_repeated: refusal.Reason) -> Map<Text, Size> {
+  var found = Map<Text, Size>()
+  for at, id in ids {
+    if found.has(id) { fail Refusal { reason: if_repeated, subject: id } }
+    found[id] = at
+  }
+
+  found
+}
+
+fn check_known(ids: [Id], known: Map<Text, Size>, if_unknown: refusal.Reason) {
+  for id in ids {
+    if not known.has(id) { fail Refusal { reason: if_unknown, subject: id } }
+  }
+}

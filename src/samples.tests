@@ -1,0 +1,21 @@
+// Short ways to write orders in tests. A dish's name is its id.
+
+import ./money { Cents }
+import ./order { Count, Diner, Dish, DishCategory, Id, Order, Share }
+
+// A dish that the named diners share equally.
+pub fn dish(
+  id: Id,
+  unit_price: Cents,
+  diners: [Id],
+  category: DishCategory = :food,
+  quantity: Count = 1,
+) -> Dish {
+  shares = diners.map(diner => Share { diner, portions: 1 })
+  Dish { id, name: id, category, unit_price, quantity, shares }
+}
+
+// An order by Ann, Bo and Cy.
+pub fn lunch(dishes: [Dish]) -> Order {
+  Order { diners: [Diner { id: "ann" }, Diner { id: "bo" }, Diner { id: "cy" }], dishes }
+}
