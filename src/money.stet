@@ -3,8 +3,8 @@
 // An amount in the currency's smallest unit.
 pub type Cents = Int where it >= 0
 
-// A relative size, such as a number of portions or a price.
-pub type Weight = Int where it >= 0
+// A relative size, which is often an amount, and sometimes a number of portions.
+pub type Weight = Cents
 
 type Units = Decimal(0)
 

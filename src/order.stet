@@ -50,6 +50,14 @@ pub data Adjustment { name: Text, amount: Cents, dishes: List<Id> = [] }
 // A fee that doesn't depend on the food, and is divided equally.
 pub data FlatFee { name: Text, category: FeeCategory, amount: Cents }
 
+// What the whole order costs if everything arrives.
+pub spec fn Order.total(self) -> Int {
+  @dishes.sum(dish => dish.unit_price * dish.quantity)
+    - @discounts.sum(discount => discount.amount)
+    + @dish_fees.sum(fee => fee.amount)
+    + @flat_fees.sum(fee => fee.amount)
+}
+
 // Refuses an order whose parts don't fit together.
 pub fn Order.check(self) {
   if @dishes.is_empty() { fail Refusal { reason: :no_dishes } }

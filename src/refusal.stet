@@ -1,13 +1,15 @@
 // Why a request can't be worked out.
 
-pub table Reason | explanation: Str {
-  no_dishes      | "the order has no dishes"
-  too_large      | "the order's total doesn't fit in 64 bits"
-  repeated_diner | "this diner is listed twice"
-  repeated_dish  | "this dish is listed twice"
-  unknown_diner  | "the order has no such diner"
-  unknown_dish   | "the order has no such dish"
-  unshared_dish  | "nobody has a share of this dish"
+pub table Reason     | explanation: Str {
+  no_dishes          | "the order has no dishes"
+  too_large          | "the order's total doesn't fit in 64 bits"
+  repeated_diner     | "this diner is listed twice"
+  repeated_dish      | "this dish is listed twice"
+  unknown_diner      | "the order has no such diner"
+  unknown_dish       | "the order has no such dish"
+  unshared_dish      | "nobody has a share of this dish"
+  discount_too_large | "this discount is more than its dishes cost"
+  fee_on_free_dishes | "this fee goes by price, but its dishes have none"
 }
 
 // The subject is the id or the name of what's at fault, and is empty if that's the whole order.

@@ -1,0 +1,95 @@
+// What each dish costs, once discounts and the fees that go by price are spread over the order.
+
+import ./money { Cents, Weight, divide }
+import ./order { Adjustment, Dish, Order }
+import ./refusal { Refusal }
+
+// An amount to pay, and what it's made of.
+pub data Cost { price: Cents, discount: Cents, fees: Cents, total: Cents }
+  where discount <= price, total - fees == price - discount
+
+pub fn Cost.new(price: Cents, discount: Cents, fees: Cents) -> Cost {
+  require discount <= price
+
+  Cost { price, discount, fees, total: price - discount + fees }
+}
+
+// Returns a cost for each of the order's dishes.
+pub fn dish_costs(order: Order) -> List<Cost> {
+  claim if succeeds {
+    result.size == order.dishes.size
+      and (every i, dish in order.dishes { result[i].price == dish.unit_price * dish.quantity })
+      and result.sum(cost => cost.total) == order.total() - order.flat_fees.sum(fee => fee.amount)
+  }
+
+  prices: List<Cents> = order.dishes.map(dish => dish.unit_price * dish.quantity)
+  net = discounted(order.dishes, prices, order.discounts)
+  fees = spread_fees(order.dishes, prices, net, order.dish_fees)
+  List.filled_by(prices.size, i => Cost(prices[i], prices[i] - net[i], fees[i]))
+}
+
+// Each discount is divided by what's left of its dishes' prices, so none goes below zero.
+fn discounted(dishes: [Dish], prices: [Cents], discounts: [Adjustment]) -> List<Cents> {
+  require prices.size == dishes.size
+
+  claim if succeeds {
+    result.size == prices.size
+      and (every i, price in prices { result[i] <= price })
+      and result.sum() == prices.sum() - discounts.sum(discount => discount.amount)
+  }
+
+  // A whole-order discount comes last, or it could leave too little for a "free dessert" to take.
+  in_turn = discounts.sorted_by(discount => discount.dishes.is_empty())
+  var net = copy prices
+  for at, discount in in_turn {
+    invariant net.size == prices.size and every i, price in prices { net[i] <= price }
+    invariant net.sum() == prices.sum() - in_turn[..at].sum(earlier => earlier.amount)
+
+    weights = weights_for(discount, dishes, net)
+    if discount.amount > weights.sum() {
+      fail Refusal { reason: :discount_too_large, subject: discount.name }
+    }
+
+    cuts = divide(discount.amount, weights)
+    net = List.filled_by(net.size, i => net[i] - cuts[i])
+  }
+
+  net
+}
+
+// Each fee is divided by its dishes' discounted prices, or their full ones if nothing's left.
+fn spread_fees(dishes: [Dish], prices: [Cents], net: [Cents], fees: [Adjustment]) -> List<Cents> {
+  require prices.size == dishes.size, net.size == dishes.size
+
+  claim if succeeds {
+    result.size == dishes.size and result.sum() == fees.sum(fee => fee.amount)
+  }
+
+  var totals: List<Cents> = List.filled(dishes.size, 0)
+  for at, fee in fees {
+    invariant totals.size == dishes.size
+    invariant totals.sum() == fees[..at].sum(earlier => earlier.amount)
+
+    var weights = weights_for(fee, dishes, net)
+    if weights.sum() == 0 { weights = weights_for(fee, dishes, prices) }
+    if fee.amount > 0 and weights.sum() == 0 {
+      fail Refusal { reason: :fee_on_free_dishes, subject: fee.name }
+    }
+
+    parts = divide(fee.amount, weights)
+    totals = List.filled_by(totals.size, i => totals[i] + parts[i])
+  }
+
+  totals
+}
+
+// Returns the prices, with zero for each dish that the adjustment isn't on.
+fn weights_for(adjustment: Adjustment, dishes: [Dish], prices: [Cents]) -> List<Weight> {
+  require prices.size == dishes.size
+
+  claim result.size == prices.size and every i, price in prices { result[i] <= price }
+
+  if adjustment.dishes.is_empty() { return prices }
+  listed = Set.of(adjustment.dishes)
+  List.filled_by(prices.size, i => if listed.has(dishes[i].id) { prices[i] } else { 0 })
+}

@@ -1,0 +1,52 @@
+import ./samples { dish, lunch }
+
+fn curry_and_cake() -> Order {
+  lunch([dish("curry", 1200, ["ann"]), dish("cake", 600, ["bo"])])
+}
+
+test "a discount and a tax on the whole order are divided by price" {
+  var order = curry_and_cake()
+  order.discounts = [Adjustment { name: "welcome", amount: 300 }]
+  order.dish_fees = [Adjustment { name: "tax", amount: 100 }]
+  expect dish_costs(order) == [Cost(1200, 200, 67), Cost(600, 100, 33)]
+}
+
+test "a discount or a fee on some dishes leaves the others alone" {
+  var order = curry_and_cake()
+  order.discounts = [Adjustment { name: "curry day", amount: 300, dishes: ["curry"] }]
+  order.dish_fees = [Adjustment { name: "sugar tax", amount: 40, dishes: ["cake"] }]
+  expect dish_costs(order) == [Cost(1200, 300, 0), Cost(600, 0, 40)]
+}
+
+test "a free dish takes none of the order's discount or tax, wherever it's listed" {
+  welcome = Adjustment { name: "welcome", amount: 300 }
+  free_cake = Adjustment { name: "free cake", amount: 600, dishes: ["cake"] }
+  var order = curry_and_cake()
+  order.discounts = if each(true, false) { [welcome, free_cake] } else { [free_cake, welcome] }
+  order.dish_fees = [Adjustment { name: "tax", amount: 90 }]
+  expect dish_costs(order) == [Cost(1200, 300, 90), Cost(600, 600, 0)]
+}
+
+test "a fee on dishes that were discounted to nothing goes by their full prices" {
+  var order = curry_and_cake()
+  order.discounts = [Adjustment { name: "on the house", amount: 1800 }]
+  order.dish_fees = [Adjustment { name: "tax", amount: 90 }]
+  expect dish_costs(order) == [Cost(1200, 1200, 60), Cost(600, 600, 30)]
+}
+
+test "a discount can't be more than what's left of its dishes' prices" {
+  var order = curry_and_cake()
+  order.discounts = [
+    Adjustment { name: "first", amount: 400, dishes: ["cake"] },
+    Adjustment { name: "second", amount: 201, dishes: ["cake"] },
+  ]
+  expect dish_costs(order) fails Refusal { reason: :discount_too_large, subject: "second" }
+}
+
+test "a fee that goes by price needs a price, unless it's zero" {
+  var order = lunch([dish("water", 0, ["ann"])])
+  order.dish_fees = [Adjustment { name: "tax", amount: 0 }]
+  expect dish_costs(order) == [Cost(0, 0, 0)]
+  order.dish_fees[0].amount = 1
+  expect dish_costs(order) fails Refusal { reason: :fee_on_free_dishes, subject: "tax" }
+}
