@@ -1,10 +1,7 @@
 // Works out who owes what on a shared food order.
 
 import ./src/order { Order }
-import ./src/sharing
 import ./src/refusal { Refusal }
+import ./src/statement { Statement }
 
-export fn share_out(order: Order) -> sharing.Shares fails Refusal {
-  order.check()
-  sharing.share_out(order)
-}
+export fn checkout(order: Order) -> Statement fails Refusal { statement.checkout(order) }

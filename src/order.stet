@@ -30,7 +30,10 @@ pub data Order {
   flat_fees: List<FlatFee> = [],
 }
 
-pub data Diner { id: Id }
+pub data Diner { id: Id, allowance: Allowance = Allowance { limit: 0 } }
+
+// The most that an employer pays toward this order, and the only things that it pays for.
+pub data Allowance { limit: Cents, covers: List<Category> = [] }
 
 pub data Dish {
   id: Id,

@@ -1,7 +1,7 @@
 // Short ways to write orders in tests. A dish's name is its id.
 
 import ./money { Cents }
-import ./order { Count, Diner, Dish, DishCategory, Id, Order, Share }
+import ./order { Allowance, Category, Count, Diner, Dish, DishCategory, Id, Order, Share }
 
 // A dish that the named diners share equally.
 pub fn dish(
@@ -18,4 +18,11 @@ pub fn dish(
 // An order by Ann, Bo and Cy.
 pub fn lunch(dishes: [Dish]) -> Order {
   Order { diners: [Diner { id: "ann" }, Diner { id: "bo" }, Diner { id: "cy" }], dishes }
+}
+
+// The same, where each of them has this allowance.
+pub fn work_lunch(dishes: [Dish], limit: Cents, covers: [Category]) -> Order {
+  var order = lunch(dishes)
+  for edit diner in order.diners { diner.allowance = Allowance { limit, covers } }
+  order
 }
