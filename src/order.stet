@@ -106,7 +106,7 @@ pub fn positions(ids: [Id], if_repeated: refusal.Reason) -> Map<Text, Size> {
   found
 }
 
-fn check_known(ids: [Id], known: Map<Text, Size>, if_unknown: refusal.Reason) {
+pub fn check_known(ids: [Id], known: Map<Text, Size>, if_unknown: refusal.Reason) {
   for id in ids {
     if not known.has(id) { fail Refusal { reason: if_unknown, subject: id } }
   }

@@ -10,6 +10,8 @@ pub table Reason     | explanation: Str {
   unshared_dish      | "nobody has a share of this dish"
   discount_too_large | "this discount is more than its dishes cost"
   fee_on_free_dishes | "this fee goes by price, but its dishes have none"
+  unreported_dish    | "the delivery doesn't say how many of this dish came"
+  too_many_delivered | "more of this dish came than was ordered, counting substitutes"
 }
 
 // The subject is the id or the name of what's at fault, and is empty if that's the whole order.

@@ -1,5 +1,6 @@
 // Short ways to write orders in tests. A dish's name is its id.
 
+import ./delivery { Arrived, Delivered, Substitute }
 import ./money { Cents }
 import ./order { Allowance, Category, Count, Diner, Dish, DishCategory, Id, Order, Share }
 
@@ -25,4 +26,16 @@ pub fn work_lunch(dishes: [Dish], limit: Cents, covers: [Category]) -> Order {
   var order = lunch(dishes)
   for edit diner in order.diners { diner.allowance = Allowance { limit, covers } }
   order
+}
+
+pub fn came(dish: Id, quantity: Arrived = 1, substitutes: List<Substitute> = []) -> Delivered {
+  Delivered { dish, quantity, substitutes }
+}
+
+pub fn substitute(
+  unit_price: Cents,
+  category: DishCategory = :food,
+  quantity: Count = 1,
+) -> Substitute {
+  Substitute { name: "something else", category, unit_price, quantity }
 }

@@ -1,0 +1,105 @@
+// What came, set beside what was ordered.
+
+import ./money { Cents }
+import ./order { Category, Count, Dish, DishCategory, Id, check_known, positions }
+import ./refusal { Refusal }
+
+pub type Arrived = Int where it >= 0
+
+// How many of a dish came as ordered, and what came in place of others. The rest are missing.
+pub data Delivered { dish: Id, quantity: Arrived, substitutes: List<Substitute> = [] }
+
+pub data Substitute { name: Text, category: DishCategory, unit_price: Cents, quantity: Count }
+
+// What became of a dish.
+pub data Outcome {
+  id: Id,
+  unit_price: Cents,
+  quantity: Count,
+  arrived: Arrived,
+  substitutes: List<Substitute>,
+} where fits(arrived, substitutes, quantity)
+
+fn fits(arrived: Arrived, substitutes: [Substitute], quantity: Count) -> Bool {
+  claim result == (arrived + substitutes.sum(substitute => substitute.quantity) <= quantity)
+
+  substitutes.sum(substitute => i128(substitute.quantity)) <= quantity - arrived
+}
+
+pub fn Outcome.in_full(dish: Dish) -> Outcome {
+  Outcome {
+    id: dish.id,
+    unit_price: dish.unit_price,
+    quantity: dish.quantity,
+    arrived: dish.quantity,
+    substitutes: [],
+  }
+}
+
+pub spec fn Outcome.is_complete(self) -> Bool { @arrived == @quantity }
+
+pub fn Outcome.is_missing(self) -> Bool { @arrived == 0 and @substitutes.is_empty() }
+
+// The price of what came.
+pub fn Outcome.price(self) -> Cents {
+  claim result <= @unit_price * @quantity
+  claim if @is_complete() { result == @unit_price * @quantity }
+  claim if @is_missing() { result == 0 }
+
+  var price = @unit_price * @arrived
+  for at, substitute in @substitutes {
+    invariant @unit_price * @arrived <= price
+    invariant price <= @unit_price * (@arrived + @substitutes[..at].sum(done => done.quantity))
+
+    price += @price_of(substitute)
+  }
+
+  price
+}
+
+// The price of the substitutes that are in none of these categories.
+pub fn Outcome.price_outside(self, categories: [Category]) -> Cents {
+  @substitutes.sum(substitute => {
+    if categories.has(substitute.category) { 0 } else { @price_of(substitute) }
+  })
+}
+
+// A substitute never costs more than what it replaced, since nobody agreed to pay more.
+fn Outcome.price_of(self, substitute: Substitute) -> Cents {
+  min(substitute.unit_price, @unit_price) * substitute.quantity
+}
+
+pub spec fn are_outcomes_of(outcomes: [Outcome], dishes: [Dish]) -> Bool {
+  outcomes.size == dishes.size and every i, dish in dishes {
+    outcomes[i].unit_price == dish.unit_price and outcomes[i].quantity == dish.quantity
+  }
+}
+
+// Every dish has to be reported. To guess that a silent one came would keep someone's money, and
+// to guess that it didn't would give away a meal.
+pub fn outcomes_of(dishes: [Dish], delivered: [Delivered]) -> List<Outcome> {
+  claim if succeeds { are_outcomes_of(result, dishes) }
+
+  reported = delivered.map(report => report.dish)
+  check_known(reported, positions(dishes.map(dish => dish.id), :repeated_dish), :unknown_dish)
+  reports = positions(reported, :repeated_dish)
+
+  var outcomes = List<Outcome>()
+  for at, dish in dishes {
+    invariant are_outcomes_of(outcomes, dishes[..at])
+
+    found = reports.get(dish.id) else fail Refusal { reason: :unreported_dish, subject: dish.id }
+    report = delivered[found]
+    if not fits(report.quantity, report.substitutes, dish.quantity) {
+      fail Refusal { reason: :too_many_delivered, subject: dish.id }
+    }
+
+    outcomes.push(Outcome {
+      ..Outcome.in_full(dish),
+      arrived: report.quantity,
+      substitutes: report.substitutes,
+    })
+  }
+
+  outcomes
+}
