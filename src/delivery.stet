@@ -40,15 +40,23 @@ pub spec fn Outcome.is_complete(self) -> Bool { @arrived == @quantity }
 
 pub fn Outcome.is_missing(self) -> Bool { @arrived == 0 and @substitutes.is_empty() }
 
+pub spec fn Outcome.worth(self) -> Int {
+  @unit_price * @arrived
+    + @substitutes.sum(substitute => min(substitute.unit_price, @unit_price) * substitute.quantity)
+}
+
 // The price of what came.
 pub fn Outcome.price(self) -> Cents {
+  claim result == @worth()
   claim result <= @unit_price * @quantity
   claim if @is_complete() { result == @unit_price * @quantity }
   claim if @is_missing() { result == 0 }
 
   var price = @unit_price * @arrived
   for at, substitute in @substitutes {
-    invariant @unit_price * @arrived <= price
+    invariant price
+      == @unit_price * @arrived
+        + @substitutes[..at].sum(done => min(done.unit_price, @unit_price) * done.quantity)
     invariant price <= @unit_price * (@arrived + @substitutes[..at].sum(done => done.quantity))
 
     price += @price_of(substitute)

@@ -1,6 +1,6 @@
 // What each dish costs, once discounts and the fees that go by price are spread over the order.
 
-import ./money { Cents, Weight, divide }
+import ./money { Cents, Weight, divide, scale }
 import ./order { Adjustment, Dish, Order }
 import ./refusal { Refusal }
 
@@ -14,11 +14,32 @@ pub fn Cost.new(price: Cents, discount: Cents, fees: Cents) -> Cost {
   Cost { price, discount, fees, total: price - discount + fees }
 }
 
+// The cost when only `price` worth of a dish came. The discount and the fees shrink in proportion,
+// and aren't moved to other dishes, so no dish's cost depends on what became of another.
+pub fn Cost.reduced_to(self, price: Cents) -> Cost {
+  proved require price <= @price
+
+  claim result.price == price and result.total <= @total
+  claim if price == @price { result == self }
+  claim if price == 0 and @price > 0 { result.total == 0 }
+
+  net = scale(@price - @discount, price, @price)
+  Cost(price, price - net, scale(@fees, price, @price))
+}
+
+pub spec fn are_costs_of(costs: [Cost], dishes: [Dish]) -> Bool {
+  costs.size == dishes.size and every i, dish in dishes { costs[i].is_for(dish) }
+}
+
+// A free dish carries no fees, which could never be refunded in proportion to its price.
+pub spec fn Cost.is_for(self, dish: Dish) -> Bool {
+  @price == dish.unit_price * dish.quantity and (@price > 0 or @total == 0)
+}
+
 // Returns a cost for each of the order's dishes.
 pub fn dish_costs(order: Order) -> List<Cost> {
   claim if succeeds {
-    result.size == order.dishes.size
-      and (every i, dish in order.dishes { result[i].price == dish.unit_price * dish.quantity })
+    are_costs_of(result, order.dishes)
       and result.sum(cost => cost.total) == order.total() - order.flat_fees.sum(fee => fee.amount)
   }
 
@@ -60,6 +81,11 @@ fn discounted(dishes: [Dish], prices: [Cents], discounts: [Adjustment]) -> List<
 // Each fee is divided by its dishes' discounted prices, or their full ones if nothing's left.
 fn spread_fees(dishes: [Dish], prices: [Cents], net: [Cents], fees: [Adjustment]) -> List<Cents> {
   require prices.size == dishes.size, net.size == dishes.size
+  proved require every i, price in prices { net[i] <= price }
+
+  claim if succeeds {
+    every i, price in prices { price > 0 or result[i] == 0 }
+  }
 
   claim if succeeds {
     result.size == dishes.size and result.sum() == fees.sum(fee => fee.amount)
@@ -68,6 +94,7 @@ fn spread_fees(dishes: [Dish], prices: [Cents], net: [Cents], fees: [Adjustment]
   var totals: List<Cents> = List.filled(dishes.size, 0)
   for at, fee in fees {
     invariant totals.size == dishes.size
+    invariant every i, price in prices { price > 0 or totals[i] == 0 }
     invariant totals.sum() == fees[..at].sum(earlier => earlier.amount)
 
     var weights = weights_for(fee, dishes, net)

@@ -1,94 +1,100 @@
 // Each diner's part of the dishes and of the flat fees, before anything says who pays for it.
 
+import ./delivery { Outcome, are_outcomes_of }
 import ./money { Cents, Weight, divide }
-import ./order { Category, Count, Dish, FlatFee, Id, Order, positions }
-import ./pricing { Cost, dish_costs }
+import ./order { Category, Dish, FlatFee, Order, positions }
+import ./pricing { Cost, are_costs_of, dish_costs }
 
 // One diner's part of a dish or of a flat fee.
-pub data Item {
-  name: Text,
-  category: Category,
+pub type Item {
+  pub readonly name: Text,
+  pub readonly category: Category,
   // This is none for a flat fee.
-  serving: Serving?,
-  ordered: Cost,
+  pub readonly dish: Outcome?,
+  pub readonly ordered: Cost,
+  pub readonly delivered: Cost,
 }
+  claim @delivered.total <= @ordered.total
+  claim if @dish is some(dish) {
+    (if dish.is_complete() { @delivered.total == @ordered.total })
+      and (if dish.worth() == 0 { @delivered.total == 0 })
+  } else {
+    @delivered.total == @ordered.total
+  }
 
-// The dish that an item is a part of.
-pub data Serving { dish: Id, unit_price: Cents, quantity: Count, portions: Count }
-
-// The items of each of the order's diners.
-pub data Shares { trays: List<List<Item>> }
+pub data Shares {
+  // The items of each of the order's diners.
+  trays: List<List<Item>>,
+  // What each whole dish costs, as it was delivered.
+  dishes: List<Cost>,
+}
 
 pub spec fn ordered_total(trays: [List<Item>]) -> Int {
   trays.sum(tray => tray.sum(item => item.ordered.total))
 }
 
-// The order has to have passed its check.
-pub fn share_out(order: Order) -> Shares {
-  claim if succeeds {
-    result.trays.size == order.diners.size and ordered_total(result.trays) == order.total()
-  }
-
-  var trays = share_dishes(order, dish_costs(order))
-  share_flat_fees(edit trays, order.flat_fees)
-  Shares { trays }
+pub spec fn delivered_total(trays: [List<Item>]) -> Int {
+  trays.sum(tray => tray.sum(item => item.delivered.total))
 }
 
-fn share_dishes(order: Order, costs: [Cost]) -> List<List<Item>> {
-  require costs.size == order.dishes.size
+// The order has to have passed its check.
+pub fn share_out(order: Order, outcomes: [Outcome]) -> Shares {
+  proved require are_outcomes_of(outcomes, order.dishes)
 
   claim if succeeds {
-    result.size == order.diners.size and ordered_total(result) == costs.sum(cost => cost.total)
+    result.trays.size == order.diners.size
+      and ordered_total(result.trays) == order.total()
+      and delivered_total(result.trays)
+        == result.dishes.sum(cost => cost.total) + order.flat_fees.sum(fee => fee.amount)
+      and result.dishes.sum(cost => cost.price) == outcomes.sum(outcome => outcome.worth())
   }
 
+  costs = dish_costs(order)
   seats = positions(order.diners.map(diner => diner.id), :repeated_diner)
-  var trays = List.filled(order.diners.size, List<Item>())
+  var trays = List.filled(order.diners.size, List<Item>()), dishes = List<Cost>()
   for at, dish in order.dishes {
     invariant trays.size == order.diners.size
     invariant ordered_total(trays) == costs[..at].sum(cost => cost.total)
+    invariant delivered_total(trays) == dishes.sum(cost => cost.total)
+    invariant dishes.sum(cost => cost.price) == outcomes[..at].sum(outcome => outcome.worth())
 
-    hand_out(edit trays, seats, dish, dish_items(dish, costs[at]))
+    (delivered, items) = share_dish(dish, costs[at], outcomes[at])
+    hand_out(edit trays, seats, dish, items)
+    dishes.push(delivered)
   }
 
-  trays
+  share_flat_fees(edit trays, order.flat_fees)
+  Shares { trays, dishes }
 }
 
-// Puts each of a dish's items on the tray of the diner whose share it is.
-fn hand_out(edit trays: List<List<Item>>, seats: Map<Text, Size>, dish: Dish, items: [Item]) {
-  require items.size == dish.shares.size
-
-  claim trays.size == old trays.size
-  claim ordered_total(trays) == ordered_total(old trays) + items.sum(item => item.ordered.total)
-
-  for at, item in items {
-    invariant trays.size == old trays.size
-    invariant ordered_total(trays)
-      == ordered_total(old trays) + items[..at].sum(done => done.ordered.total)
-
-    seat = seats.get(dish.shares[at].diner) else panic("the order's check found every diner")
-    trays[seat].push(item)
-  }
-}
-
-// Returns an item for each of the dish's shares.
-fn dish_items(dish: Dish, cost: Cost) -> List<Item> {
+// Returns the dish's cost as delivered, and an item for each of its shares.
+fn share_dish(dish: Dish, cost: Cost, outcome: Outcome) -> (Cost, List<Item>) {
   require not dish.shares.is_empty()
+  proved require cost.is_for(dish)
+  proved require outcome.unit_price == dish.unit_price and outcome.quantity == dish.quantity
 
-  claim result.size == dish.shares.size and result.sum(item => item.ordered.total) == cost.total
+  claim result.0.price == outcome.worth() and result.1.size == dish.shares.size
+  claim result.1.sum(item => item.ordered.total) == cost.total
+  claim result.1.sum(item => item.delivered.total) == result.0.total
 
+  reduced = cost.reduced_to(outcome.price())
   portions: List<Weight> = dish.shares.map(share => share.portions)
-  ordered = itemize(cost, divide(cost.total, portions), portions)
-  List.filled_by(portions.size, i => Item {
+  ordered_totals = divide(cost.total, portions)
+
+  // Dividing the smaller cost by portions again could round someone's share up past what they paid.
+  delivered_totals = divide(reduced.total, ordered_totals)
+
+  ordered = itemize(cost, ordered_totals, portions)
+  delivered = itemize(reduced, delivered_totals, portions)
+  items = List.filled_by(portions.size, i => Item {
     name: dish.name,
     category: dish.category,
-    serving: Serving {
-      dish: dish.id,
-      unit_price: dish.unit_price,
-      quantity: dish.quantity,
-      portions: dish.shares[i].portions,
-    },
+    dish: outcome,
     ordered: ordered[i],
+    delivered: delivered[i],
   })
+
+  (reduced, items)
 }
 
 // Explains each share of a cost's total as a price, a discount and fees. The totals are divided
@@ -104,16 +110,40 @@ fn itemize(cost: Cost, totals: [Cents], portions: [Weight]) -> List<Cost> {
   List.filled_by(totals.size, i => Cost(totals[i] - fees[i] + discounts[i], discounts[i], fees[i]))
 }
 
+// Puts each of a dish's items on the tray of the diner whose share it is.
+fn hand_out(edit trays: List<List<Item>>, seats: Map<Text, Size>, dish: Dish, items: [Item]) {
+  require items.size == dish.shares.size
+
+  claim trays.size == old trays.size
+  claim ordered_total(trays) == ordered_total(old trays) + items.sum(item => item.ordered.total)
+  claim delivered_total(trays)
+    == delivered_total(old trays) + items.sum(item => item.delivered.total)
+
+  for at, item in items {
+    invariant trays.size == old trays.size
+    invariant ordered_total(trays)
+      == ordered_total(old trays) + items[..at].sum(done => done.ordered.total)
+    invariant delivered_total(trays)
+      == delivered_total(old trays) + items[..at].sum(done => done.delivered.total)
+
+    seat = seats.get(dish.shares[at].diner) else panic("the order's check found every diner")
+    trays[seat].push(item)
+  }
+}
+
 // Divides each fee equally among the diners who have a share of some dish.
 fn share_flat_fees(edit trays: List<List<Item>>, fees: [FlatFee]) {
   claim trays.size == old trays.size
   claim ordered_total(trays) == ordered_total(old trays) + fees.sum(fee => fee.amount)
+  claim delivered_total(trays) == delivered_total(old trays) + fees.sum(fee => fee.amount)
 
   heads: List<Weight> = trays.map(tray => if tray.is_empty() { 0 } else { 1 })
   if heads.sum() == 0 { panic("the order's check found a dish with a diner") }
   for at, fee in fees {
     invariant trays.size == old trays.size
     invariant ordered_total(trays) == ordered_total(old trays) + fees[..at].sum(done => done.amount)
+    invariant delivered_total(trays)
+      == delivered_total(old trays) + fees[..at].sum(done => done.amount)
 
     share_flat_fee(edit trays, fee, heads)
   }
@@ -125,18 +155,21 @@ fn share_flat_fee(edit trays: List<List<Item>>, fee: FlatFee, heads: [Weight]) {
 
   claim trays.size == old trays.size
   claim ordered_total(trays) == ordered_total(old trays) + fee.amount
+  claim delivered_total(trays) == delivered_total(old trays) + fee.amount
 
   parts = divide(fee.amount, heads)
   for seat, part in parts {
     invariant trays.size == old trays.size
     invariant ordered_total(trays) == ordered_total(old trays) + parts[..seat].sum()
+    invariant delivered_total(trays) == delivered_total(old trays) + parts[..seat].sum()
 
     if heads[seat] == 0 { continue }
     trays[seat].push(Item {
       name: fee.name,
       category: fee.category,
-      serving: none,
+      dish: none,
       ordered: Cost(0, 0, part),
+      delivered: Cost(0, 0, part),
     })
   }
 }

@@ -1,5 +1,6 @@
 // Everyone's receipts, and the bill that they add up to.
 
+import ./delivery { Outcome }
 import ./funding { Line, Split, fund }
 import ./order { Diner, Id, Order }
 import ./sharing { Item, share_out }
@@ -28,7 +29,7 @@ pub fn checkout(order: Order) -> Statement {
   }
 
   order.check()
-  trays = share_out(order).trays
+  trays = share_out(order, order.dishes.map(dish => Outcome.in_full(dish))).trays
   Statement { receipts: List.filled_by(trays.size, i => receipt_for(order.diners[i], trays[i])) }
 }
 
