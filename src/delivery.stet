@@ -40,9 +40,19 @@ pub spec fn Outcome.is_complete(self) -> Bool { @arrived == @quantity }
 
 pub fn Outcome.is_missing(self) -> Bool { @arrived == 0 and @substitutes.is_empty() }
 
+// What the things that came are worth, leaving out substitutes that are in none of the categories.
+pub spec fn Outcome.worth_within(self, categories: [Category]) -> Int {
+  @unit_price * @arrived + @substitutes.sum(substitute => {
+    if categories.has(substitute.category) { @worth_of(substitute) } else { 0 }
+  })
+}
+
 pub spec fn Outcome.worth(self) -> Int {
-  @unit_price * @arrived
-    + @substitutes.sum(substitute => min(substitute.unit_price, @unit_price) * substitute.quantity)
+  @unit_price * @arrived + @substitutes.sum(substitute => @worth_of(substitute))
+}
+
+spec fn Outcome.worth_of(self, substitute: Substitute) -> Int {
+  min(substitute.unit_price, @unit_price) * substitute.quantity
 }
 
 // The price of what came.
@@ -50,13 +60,10 @@ pub fn Outcome.price(self) -> Cents {
   claim result == @worth()
   claim result <= @unit_price * @quantity
   claim if @is_complete() { result == @unit_price * @quantity }
-  claim if @is_missing() { result == 0 }
 
   var price = @unit_price * @arrived
   for at, substitute in @substitutes {
-    invariant price
-      == @unit_price * @arrived
-        + @substitutes[..at].sum(done => min(done.unit_price, @unit_price) * done.quantity)
+    invariant price == @unit_price * @arrived + @substitutes[..at].sum(done => @worth_of(done))
     invariant price <= @unit_price * (@arrived + @substitutes[..at].sum(done => done.quantity))
 
     price += @price_of(substitute)
@@ -65,10 +72,12 @@ pub fn Outcome.price(self) -> Cents {
   price
 }
 
-// The price of the substitutes that are in none of these categories.
-pub fn Outcome.price_outside(self, categories: [Category]) -> Cents {
-  @substitutes.sum(substitute => {
-    if categories.has(substitute.category) { 0 } else { @price_of(substitute) }
+// The same, without the substitutes that are in none of these categories.
+pub fn Outcome.price_within(self, categories: [Category]) -> Cents {
+  claim result == @worth_within(categories) and result <= @worth()
+
+  @unit_price * @arrived + @substitutes.sum(substitute => {
+    if categories.has(substitute.category) { @price_of(substitute) } else { 0 }
   })
 }
 

@@ -18,7 +18,7 @@ test "a substitute costs its own price or the ordered one, whichever is less" {
   outcome =
     rolls_outcome(came("rolls", 1, [substitute(250, quantity: 2), substitute(900, :dessert)]))
   expect outcome.price() == 300 + 2 * 250 + 300
-  expect outcome.price_outside([:food]) == 300
+  expect outcome.price_within([:food]) == 300 + 2 * 250
 }
 
 test "each dish is reported exactly once" {

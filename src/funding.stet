@@ -1,6 +1,6 @@
-// Who pays for each of one diner's items: the diner or their employer.
+// Who pays for each of one diner's items, and who gets money back: the diner or their employer.
 
-import ./money { Cents, Weight, divide }
+import ./money { Cents, Weight, divide, scale }
 import ./order { Allowance }
 import ./sharing { Item }
 
@@ -11,14 +11,43 @@ pub data Line {
   item: Item,
   // What was paid at checkout.
   charged: Split,
+  // What's paid in the end.
+  owed: Split,
+  // The difference between those two.
+  credit: Split,
+  // The part of the delivered cost that nobody pays.
+  waived: Cents,
 }
 
 pub spec fn Split.total(self) -> Int { @personal + @employer }
 
-// The line's payers pay its whole cost, and the employer pays nothing that it doesn't cover.
-pub spec fn Line.is_funded(self, allowance: Allowance) -> Bool {
+// Every cent is accounted for, and no cent passes from one payer to the other.
+pub spec fn Line.is_balanced(self) -> Bool {
   @charged.total() == @item.ordered.total
-    and (allowance.covers.has(@item.category) or @charged.employer == 0)
+    and @owed.total() + @waived == @item.delivered.total
+    and @owed.personal + @credit.personal == @charged.personal
+    and @owed.employer + @credit.employer == @charged.employer
+}
+
+// The employer pays for nothing that it doesn't cover, whether that was ordered or substituted.
+pub spec fn Line.respects(self, allowance: Allowance) -> Bool {
+  (allowance.covers.has(@item.category) or @charged.employer == 0)
+    and if @item.dish is some(dish) {
+      @owed.employer * dish.worth() <= @item.delivered.total * dish.worth_within(allowance.covers)
+    }
+}
+
+// The credit is for what didn't come, and goes to those who paid for that.
+pub spec fn Line.is_fairly_credited(self, allowance: Allowance, is_served: Bool) -> Bool {
+  dish = @item.dish else return if is_served { @owed == @charged } else { @credit == @charged }
+
+  // The diner's credit is their proportion of the fall in cost, rounded down.
+  cost = @item.ordered.total
+  fall = cost - @item.delivered.total
+  (cost == 0 or @credit.personal * cost <= fall * @charged.personal < (@credit.personal + 1) * cost)
+    and (if dish.is_complete() { @owed == @charged })
+    and (if dish.is_missing() { @credit == @charged })
+    and (if dish.worth_within(allowance.covers) == dish.worth() { @waived == 0 })
 }
 
 // What an allowance with no limit would pay.
@@ -30,7 +59,11 @@ pub spec fn eligible_cost(item: Item, allowance: Allowance) -> Int {
 // off one at a time would make a refund depend on the order that they were listed in.
 pub fn fund(items: [Item], allowance: Allowance) -> List<Line> {
   claim result.size == items.size and every i, item in items { result[i].item == item }
-  claim every line in result { line.is_funded(allowance) }
+  claim every line in result { line.is_balanced() and line.respects(allowance) }
+  claim every line in result {
+    line.is_fairly_credited(allowance, items.any(item => item.is_food_that_came()))
+  }
+
   claim result.sum(line => line.charged.employer)
     == min(allowance.limit, items.sum(item => eligible_cost(item, allowance)))
 
@@ -39,8 +72,38 @@ pub fn fund(items: [Item], allowance: Allowance) -> List<Line> {
   })
 
   covered = divide(min(allowance.limit, eligible.sum()), eligible)
-  List.filled_by(items.size, i => Line {
-    item: items[i],
-    charged: Split { personal: items[i].ordered.total - covered[i], employer: covered[i] },
-  })
+  is_served = items.any(item => item.is_food_that_came())
+  List.filled_by(items.size, i => line_for(items[i], covered[i], allowance, is_served))
+}
+
+fn line_for(item: Item, covered: Cents, allowance: Allowance, is_served: Bool) -> Line {
+  proved require covered <= eligible_cost(item, allowance)
+
+  claim result.item == item and result.charged.employer == covered
+  claim result.is_balanced() and result.respects(allowance)
+  claim result.is_fairly_credited(allowance, is_served)
+
+  charged = Split { personal: item.ordered.total - covered, employer: covered }
+  owed = match item.dish {
+    some(dish) => {
+      // Rounding the employer's part down gives it the odd cent of the credit.
+      employers_part = scale(covered, item.delivered.total, item.ordered.total)
+      Split {
+        personal: item.delivered.total - employers_part,
+        employer: scale(employers_part, dish.price_within(allowance.covers), dish.price()),
+      }
+    }
+    none => if is_served { charged } else { Split { personal: 0, employer: 0 } }
+  }
+
+  Line {
+    item,
+    charged,
+    owed,
+    credit: Split {
+      personal: charged.personal - owed.personal,
+      employer: charged.employer - owed.employer,
+    },
+    waived: item.delivered.total - owed.personal - owed.employer,
+  }
 }

@@ -22,6 +22,8 @@ pub type Item {
     @delivered.total == @ordered.total
   }
 
+pub fn Item.is_food_that_came(self) -> Bool { @dish is some(dish) and not dish.is_missing() }
+
 pub data Shares {
   // The items of each of the order's diners.
   trays: List<List<Item>>,

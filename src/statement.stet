@@ -1,47 +1,122 @@
 // Everyone's receipts, and the bill that they add up to.
 
-import ./delivery { Outcome }
-import ./funding { Line, Split, fund }
+import ./delivery { Outcome, are_outcomes_of }
+import ./funding { Line, Split, eligible_cost, fund }
+import ./money { Cents }
 import ./order { Diner, Id, Order }
-import ./sharing { Item, share_out }
+import ./sharing { Item, delivered_total, share_out }
 
 // There's a receipt for each of the order's diners, in the same order.
-pub data Statement { receipts: List<Receipt> }
+pub data Statement { receipts: List<Receipt>, bill: Bill }
 
-pub data Receipt { diner: Id, lines: List<Line>, charged: Split }
+// The amounts are the totals of the lines.
+pub data Receipt {
+  diner: Id,
+  lines: List<Line>,
+  charged: Split,
+  owed: Split,
+  credit: Split,
+  waived: Cents,
+}
 
-// The receipt's totals are those of its lines, and its employer pays only what the allowance
-// allows.
-pub spec fn Receipt.is_sound(self, diner: Diner) -> Bool {
+// The whole order as it was delivered.
+pub data Bill { price: Cents, discount: Cents, fees: Cents, waived: Cents, total: Cents }
+
+pub spec fn Statement.adds_up(self, order: Order) -> Bool {
+  @receipts.sum(receipt => receipt.charged.total()) == order.total()
+    and @receipts.sum(receipt => receipt.owed.total()) == @bill.total
+    and @receipts.sum(receipt => receipt.waived) == @bill.waived
+    and @bill.total == @bill.price - @bill.discount + @bill.fees - @bill.waived
+}
+
+pub spec fn Statement.is_fair_to(self, diners: [Diner]) -> Bool {
+  @receipts.size == diners.size and every i, diner in diners { @receipts[i].is_fair_to(diner) }
+}
+
+pub spec fn Receipt.is_fair_to(self, diner: Diner) -> Bool {
+  allowance = diner.allowance
+  is_served = @lines.any(line => line.item.is_food_that_came())
+  eligible = @lines.sum(line => eligible_cost(line.item, allowance))
   @diner == diner.id
-    and (every line in @lines { line.is_funded(diner.allowance) })
-    and @charged.personal == @lines.sum(line => line.charged.personal)
+    and @totals_its_lines()
+    and @owed.personal + @credit.personal == @charged.personal
+    and @owed.employer + @credit.employer == @charged.employer
+    and @charged.employer == min(allowance.limit, eligible)
+    and (every line in @lines { line.is_balanced() and line.respects(allowance) })
+    and (every line in @lines { line.is_fairly_credited(allowance, is_served) })
+}
+
+spec fn Receipt.totals_its_lines(self) -> Bool {
+  @charged.personal == @lines.sum(line => line.charged.personal)
     and @charged.employer == @lines.sum(line => line.charged.employer)
-    and @charged.employer <= diner.allowance.limit
+    and @owed.personal == @lines.sum(line => line.owed.personal)
+    and @owed.employer == @lines.sum(line => line.owed.employer)
+    and @waived == @lines.sum(line => line.waived)
 }
 
 // Works out what to charge each diner and their employer when the order is placed.
 pub fn checkout(order: Order) -> Statement {
-  claim if succeeds {
-    result.receipts.size == order.diners.size
-      and (every i, diner in order.diners { result.receipts[i].is_sound(diner) })
-      and result.receipts.sum(receipt => receipt.charged.total()) == order.total()
-  }
+  claim if succeeds { result.adds_up(order) and result.is_fair_to(order.diners) }
 
   order.check()
-  trays = share_out(order, order.dishes.map(dish => Outcome.in_full(dish))).trays
-  Statement { receipts: List.filled_by(trays.size, i => receipt_for(order.diners[i], trays[i])) }
+  statement_for(order, order.dishes.map(dish => Outcome.in_full(dish)))
+}
+
+// The order has to have passed its check.
+pub fn statement_for(order: Order, outcomes: [Outcome]) -> Statement {
+  proved require are_outcomes_of(outcomes, order.dishes)
+
+  claim if succeeds { result.adds_up(order) and result.is_fair_to(order.diners) }
+  claim if succeeds {
+    result.bill.price == outcomes.sum(outcome => outcome.worth())
+  }
+
+  shares = share_out(order, outcomes)
+  receipts = List.filled_by(order.diners.size, i => receipt_for(order.diners[i], shares.trays[i]))
+
+  // Between them, the receipts account for every tray.
+  prove receipts.sum(receipt => receipt.owed.total() + receipt.waived)
+    == delivered_total(shares.trays)
+
+  // The bill comes from the whole dishes, and not from the shares that have to add up to it.
+  price = shares.dishes.sum(cost => cost.price)
+  discount = shares.dishes.sum(cost => cost.discount)
+  fees = shares.dishes.sum(cost => cost.fees) + order.flat_fees.sum(fee => fee.amount)
+  waived = receipts.sum(receipt => receipt.waived)
+
+  // Each dish's total is made of the same three parts as the bill's.
+  prove shares.dishes.sum(cost => cost.total)
+    == price - discount + shares.dishes.sum(cost => cost.fees)
+
+  bill = Bill { price, discount, fees, waived, total: price - discount + fees - waived }
+  Statement { receipts, bill }
 }
 
 fn receipt_for(diner: Diner, items: [Item]) -> Receipt {
-  claim result.is_sound(diner)
+  claim result.is_fair_to(diner)
   claim result.charged.total() == items.sum(item => item.ordered.total)
+  claim result.owed.total() + result.waived == items.sum(item => item.delivered.total)
 
   lines = fund(items, diner.allowance)
-  charged = Split {
-    personal: lines.sum(line => line.charged.personal),
-    employer: lines.sum(line => line.charged.employer),
-  }
 
-  Receipt { diner: diner.id, lines, charged }
+  // Each line accounts for its item, so the two payers' columns do between them.
+  prove lines.sum(line => line.charged.total()) == items.sum(item => item.ordered.total)
+  prove lines.sum(line => line.owed.total() + line.waived)
+    == items.sum(item => item.delivered.total)
+
+  Receipt {
+    diner: diner.id,
+    charged: total_of(lines, line => line.charged),
+    owed: total_of(lines, line => line.owed),
+    credit: total_of(lines, line => line.credit),
+    waived: lines.sum(line => line.waived),
+    lines,
+  }
+}
+
+fn total_of(lines: [Line], column: pure fn(Line) -> Split) -> Split {
+  Split {
+    personal: lines.sum(line => column(line).personal),
+    employer: lines.sum(line => column(line).employer),
+  }
 }

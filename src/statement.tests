@@ -1,6 +1,7 @@
 import ./money { Cents }
 import ./order { Adjustment, FlatFee }
-import ./samples { dish, lunch, work_lunch }
+import ./delivery { Delivered, outcomes_of }
+import ./samples { came, dish, lunch, substitute, work_lunch }
 
 fn split(personal: Cents, employer: Cents) -> Split { Split { personal, employer } }
 
@@ -35,4 +36,57 @@ test "an allowance pays for neither an item that it doesn't cover nor the tax on
   ]
   expect charges_by_line(checkout(order).receipts[0])
     == [split(0, 1100), split(550, 0), split(0, 300), split(200, 0)]
+}
+
+fn after(order: Order, delivered: [Delivered]) -> Statement {
+  statement_for(order, outcomes_of(order.dishes, delivered))
+}
+
+fn bowl_and_side() -> Order {
+  work_lunch([dish("bowl", 1200, ["ann"]), dish("side", 800, ["ann"])], 1500, [:food])
+}
+
+test "a missing dish is credited to those who paid for it, and frees no allowance for cash" {
+  receipt = after(bowl_and_side(), [came("bowl", 0), came("side")]).receipts[0]
+  expect receipt.credit == split(300, 900)
+  expect receipt.owed == split(200, 600)
+}
+
+test "a diner gets nothing for a dish that their employer paid for, though they paid for beer" {
+  order =
+    work_lunch([dish("bowl", 1200, ["ann"]), dish("beer", 700, ["ann"], :alcohol)], 1500, [:food])
+  expect after(order, [came("bowl", 0), came("beer")]).receipts[0].credit == split(0, 1200)
+  expect after(order, [came("bowl"), came("beer", 0)]).receipts[0].credit == split(700, 0)
+}
+
+test "a cheaper substitute is credited in proportion, with the odd cent to the employer" {
+  receipt = after(bowl_and_side(), [came("bowl", 0, [substitute(1001)]), came("side")]).receipts[0]
+  expect receipt.credit == split(49, 150)
+}
+
+test "a dearer substitute costs nothing more" {
+  statement = after(bowl_and_side(), [came("bowl", 0, [substitute(5000)]), came("side")])
+  expect statement.receipts[0].owed == split(500, 1500)
+  expect statement.bill.total == 2000
+}
+
+test "the employer's part of a substitute that it doesn't cover is waived" {
+  statement = after(bowl_and_side(), [came("bowl"), came("side", 0, [substitute(800, :alcohol)])])
+  expect statement.receipts[0].credit == split(0, 600)
+  expect statement.bill == Bill { price: 2000, discount: 0, fees: 0, waived: 600, total: 1400 }
+}
+
+test "a covered substitute for an uncovered dish doesn't draw on the allowance" {
+  order = work_lunch([dish("beer", 700, ["ann"], :alcohol)], 1500, [:food])
+  expect after(order, [came("beer", 0, [substitute(700)])]).receipts[0].owed == split(700, 0)
+}
+
+test "someone who got nothing pays no flat fee, and the others pay no more of it" {
+  var order =
+    lunch([dish("soup", 600, ["ann", "bo"]), dish("tea", 200, ["bo"]), dish("water", 0, ["cy"])])
+  order.flat_fees = [FlatFee { name: "delivery", category: :delivery, amount: 300 }]
+  statement = after(order, [came("soup", 0), came("tea"), came("water")])
+  expect statement.receipts.map(receipt => receipt.owed)
+    == [split(0, 0), split(300, 0), split(100, 0)]
+  expect statement.bill == Bill { price: 200, discount: 0, fees: 300, waived: 100, total: 400 }
 }
