@@ -97,8 +97,19 @@ fn checked_total(total: Int, amount: Int) -> Int {
 
 // Maps each id to its place in the list, and refuses one that's there twice.
 pub fn positions(ids: [Id], if_repeated: refusal.Reason) -> Map<Text, Size> {
+  claim if succeeds {
+    every i, id in ids { result.get(id) == i }
+  }
+
+  claim if succeeds {
+    every id, i in result { i < ids.size and ids[i] == id }
+  }
+
   var found = Map<Text, Size>()
   for at, id in ids {
+    invariant every i in 0..at { found.get(ids[i]) == i }
+    invariant every seen, i in found { i < at and ids[i] == seen }
+
     if found.has(id) { fail Refusal { reason: if_repeated, subject: id } }
     found[id] = at
   }

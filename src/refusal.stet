@@ -12,6 +12,7 @@ pub table Reason     | explanation: Str {
   fee_on_free_dishes | "this fee goes by price, but its dishes have none"
   unreported_dish    | "the delivery doesn't say how many of this dish came"
   too_many_delivered | "more of this dish came than was ordered, counting substitutes"
+  charges_differ     | "this diner's charges aren't the ones that checkout gives for this order"
 }
 
 // The subject is the id or the name of what's at fault, and is empty if that's the whole order.

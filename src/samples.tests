@@ -1,6 +1,7 @@
 // Short ways to write orders in tests. A dish's name is its id.
 
 import ./delivery { Arrived, Delivered, Substitute }
+import ./funding { Split }
 import ./money { Cents }
 import ./order { Allowance, Category, Count, Diner, Dish, DishCategory, Id, Order, Share }
 
@@ -39,3 +40,5 @@ pub fn substitute(
 ) -> Substitute {
   Substitute { name: "something else", category, unit_price, quantity }
 }
+
+pub fn split(personal: Cents, employer: Cents) -> Split { Split { personal, employer } }

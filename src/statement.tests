@@ -1,9 +1,6 @@
-import ./money { Cents }
 import ./order { Adjustment, FlatFee }
 import ./delivery { Delivered, outcomes_of }
-import ./samples { came, dish, lunch, substitute, work_lunch }
-
-fn split(personal: Cents, employer: Cents) -> Split { Split { personal, employer } }
+import ./samples { came, dish, lunch, split, substitute, work_lunch }
 
 fn charges_by_line(receipt: Receipt) -> List<Split> { receipt.lines.map(line => line.charged) }
 

@@ -1,0 +1,108 @@
+// Compares what's owed with the money that has really moved, and says what to send back.
+
+import ./delivery { Delivered, outcomes_of }
+import ./funding { Split }
+import ./order { Diner, Id, Order, check_known, positions }
+import ./refusal { Refusal }
+import ./statement { Receipt, Statement, statement_for }
+
+const no_money = Split { personal: 0, employer: 0 }
+
+// What a diner and their employer were charged at checkout, and have had back since.
+pub data Charge { diner: Id, charged: Split, refunded: Split = no_money }
+
+pub data Refund {
+  diner: Id,
+  // What to send back now.
+  amount: Split,
+  // How far earlier refunds went beyond the receipt's credit, as when a missing dish turns up.
+  excess: Split,
+}
+
+// There's a refund for each of the order's diners, in the same order, though most may be zero.
+pub data Settlement { statement: Statement, refunds: List<Refund> }
+
+// Each payer ends up with exactly their own credit, unless they've had more than that already.
+spec fn Refund.settles(self, receipt: Receipt, charge: Charge) -> Bool {
+  receipt.charged == charge.charged
+    and @amount.personal == max(receipt.credit.personal - charge.refunded.personal, 0)
+    and @amount.employer == max(receipt.credit.employer - charge.refunded.employer, 0)
+}
+
+// No refund takes a payer past getting back all that they put in.
+spec fn Refund.is_within(self, charge: Charge) -> Bool {
+  @amount.personal <= max(charge.charged.personal - charge.refunded.personal, 0)
+    and @amount.employer <= max(charge.charged.employer - charge.refunded.employer, 0)
+}
+
+// A diner who was charged nothing can be left out of the charges.
+pub fn settle(order: Order, delivered: [Delivered], charges: [Charge]) -> Settlement {
+  claim if succeeds {
+    result.statement.adds_up(order)
+      and result.statement.is_fair_to(order.diners)
+      and result.refunds.size == order.diners.size
+  }
+
+  claim if succeeds {
+    every i, diner in order.diners {
+      refund = result.refunds[i]
+      refund.diner == diner.id
+        and (refund.amount == no_money or charges.any(charge => charge.diner == diner.id))
+        and every charge in charges {
+          if charge.diner == diner.id {
+            refund.settles(result.statement.receipts[i], charge) and refund.is_within(charge)
+          }
+        }
+    }
+  }
+
+  order.check()
+  statement = statement_for(order, outcomes_of(order.dishes, delivered))
+  in_order = charges_of(order.diners, charges)
+  for i, receipt in statement.receipts {
+    // Otherwise the order or an allowance has changed since checkout, and we'd be guessing at who
+    // paid for each item.
+    if receipt.charged != in_order[i].charged {
+      fail Refusal { reason: :charges_differ, subject: receipt.diner }
+    }
+  }
+
+  refunds = List.filled_by(in_order.size, i => refund_for(statement.receipts[i], in_order[i]))
+  Settlement { statement, refunds }
+}
+
+// Returns a charge for each diner.
+fn charges_of(diners: [Diner], charges: [Charge]) -> List<Charge> {
+  claim if succeeds {
+    result.size == diners.size and every i, diner in diners {
+      (result[i].charged == no_money or charges.any(charge => charge.diner == diner.id))
+        and every charge in charges {
+          if charge.diner == diner.id { result[i] == charge }
+        }
+    }
+  }
+
+  payers = charges.map(charge => charge.diner)
+  check_known(payers, positions(diners.map(diner => diner.id), :repeated_diner), :unknown_diner)
+  found = positions(payers, :repeated_diner)
+  diners.map(diner => match found.get(diner.id) {
+    some(at) => charges[at]
+    none => Charge { diner: diner.id, charged: no_money }
+  })
+}
+
+fn refund_for(receipt: Receipt, charge: Charge) -> Refund {
+  Refund {
+    diner: receipt.diner,
+    amount: beyond(receipt.credit, charge.refunded),
+    excess: beyond(charge.refunded, receipt.credit),
+  }
+}
+
+// How far each payer's amount is over its mark.
+fn beyond(amount: Split, mark: Split) -> Split {
+  Split {
+    personal: max(amount.personal - mark.personal, 0),
+    employer: max(amount.employer - mark.employer, 0),
+  }
+}

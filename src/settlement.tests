@@ -1,0 +1,64 @@
+import ./samples { came, dish, split, work_lunch }
+
+fn team_lunch() -> Order {
+  dishes = [dish("bowl", 1200, ["ann"]), dish("side", 800, ["ann"]), dish("soup", 600, ["bo"])]
+  work_lunch(dishes, 1500, [:food])
+}
+
+fn team_charges(ann_refunded: Split = no_money) -> List<Charge> {
+  [
+    Charge { diner: "bo", charged: split(0, 600) },
+    Charge { diner: "ann", charged: split(500, 1500), refunded: ann_refunded },
+  ]
+}
+
+fn no_bowl() -> List<Delivered> { [came("bowl", 0), came("side"), came("soup")] }
+
+test "only those who paid for a missing dish get a refund" {
+  expect settle(team_lunch(), no_bowl(), team_charges()).refunds == [
+    Refund { diner: "ann", amount: split(300, 900), excess: no_money },
+    Refund { diner: "bo", amount: no_money, excess: no_money },
+    Refund { diner: "cy", amount: no_money, excess: no_money },
+  ]
+}
+
+test "a second report refunds only what's new" {
+  charges = team_charges(split(300, 900))
+  expect settle(team_lunch(), no_bowl(), charges).refunds[0].amount == no_money
+
+  no_side_either = [came("bowl", 0), came("side", 0), came("soup")]
+  expect settle(team_lunch(), no_side_either, charges).refunds[0].amount == split(200, 600)
+}
+
+test "too much refunded to one payer is reported, and isn't taken from the other" {
+  expect settle(team_lunch(), no_bowl(), team_charges(split(500, 0))).refunds[0]
+    == Refund { diner: "ann", amount: split(0, 900), excess: split(200, 0) }
+}
+
+test "an allowance that has changed since checkout is refused" {
+  var order = team_lunch()
+  order.diners[0].allowance.limit = each(0, 1499, 1501)
+  expect settle(order, no_bowl(), team_charges()) fails Refusal {
+    reason: :charges_differ,
+    subject: "ann",
+  }
+}
+
+test "each diner who paid has exactly one charge" {
+  charges = team_charges()
+  expect settle(team_lunch(), no_bowl(), charges[1..]) fails Refusal {
+    reason: :charges_differ,
+    subject: "bo",
+  }
+
+  expect settle(team_lunch(), no_bowl(), charges + [charges[0]]) fails Refusal {
+    reason: :repeated_diner,
+    subject: "bo",
+  }
+
+  expect settle(
+    team_lunch(),
+    no_bowl(),
+    charges + [Charge { diner: "di", charged: no_money }],
+  ) fails Refusal { reason: :unknown_diner, subject: "di" }
+}
