@@ -1,0 +1,203 @@
+// Whole generated lunches, checked against the rules and against a model that never rounds.
+
+import /src/delivery { Delivered, Substitute }
+import /src/funding { Split }
+import /src/money { Cents }
+import /src/order {
+  Adjustment, Allowance, Category, Count, Diner, Dish, DishCategory, FlatFee, Order, Share,
+}
+import /src/settlement { Charge, Settlement, settle }
+import /src/statement { checkout }
+
+type Amount = Int where 0 <= it <= 3000
+type Portions = Int where 0 <= it <= 3
+type Fate = came | missing | replaced(Amount, DishCategory)
+type Fates = List<Fate> where 1 <= it.size <= 3
+
+// One fate for each unit, and each of the three diners' portions. If all are 0, it's Ann's.
+data Plate { price: Amount, category: DishCategory, fates: Fates, portions: [Portions; 3] }
+data Budget { limit: Amount, covers: List<Category> }
+
+data Lunch {
+  plates: List<Plate>,
+  budgets: [Budget; 3],
+  discount_quarters: Portions,
+  tax: Amount,
+  delivery: Amount,
+  tip: Amount,
+} where 1 <= plates.size <= 5
+
+const names: List<Text> = ["ann", "bo", "cy"]
+
+fn Plate.portions_of(self, seat: Int) -> Int {
+  if seat == 0 and @portions.sum() == 0 { 1 } else { @portions[seat] }
+}
+
+// Every amount is multiplied by `unit`.
+fn Lunch.order(self, unit: Int) -> Order {
+  dishes = List.filled_by(@plates.size, i => {
+    plate = @plates[i]
+    var shares = List<Share>()
+    for seat, diner in names {
+      if Count.of(plate.portions_of(seat)) is some(portions) {
+        shares.push(Share { diner, portions })
+      }
+    }
+
+    Dish {
+      id: "dish {i}",
+      name: "dish",
+      category: plate.category,
+      unit_price: plate.price * unit,
+      quantity: plate.fates.size,
+      shares,
+    }
+  })
+
+  price = dishes.sum(dish => dish.unit_price * dish.quantity)
+  Order {
+    diners: List.filled_by(3, seat => Diner {
+      id: names[seat],
+      allowance: Allowance { limit: @budgets[seat].limit * unit, covers: @budgets[seat].covers },
+    }),
+    dishes,
+    discounts: [Adjustment { name: "promotion", amount: price / 4 * @discount_quarters }],
+    dish_fees: if price == 0 { [] } else { [Adjustment { name: "tax", amount: @tax * unit }] },
+    flat_fees: [
+      FlatFee { name: "delivery", category: :delivery, amount: @delivery * unit },
+      FlatFee { name: "tip", category: :tip, amount: @tip * unit },
+    ],
+  }
+}
+
+// Charges what checkout says, and then settles.
+fn Lunch.settled(self, unit: Int = 1) -> Settlement {
+  order = @order(unit)
+  delivered = List.filled_by(@plates.size, i => {
+    fates = @plates[i].fates
+    var substitutes = List<Substitute>()
+    for fate in fates {
+      if fate is :replaced(price, category) {
+        substitutes.push(Substitute {
+          name: "other",
+          category,
+          unit_price: price * unit,
+          quantity: 1,
+        })
+      }
+    }
+
+    Delivered { dish: "dish {i}", quantity: fates.count(fate => fate is :came), substitutes }
+  })
+
+  charges = checkout(order).receipts
+    .map(receipt => Charge { diner: receipt.diner, charged: receipt.charged })
+  settle(order, delivered, charges)
+}
+
+// What a diner and their employer pay in the end, in exact proportions.
+fn Lunch.model(self, seat: Int) -> (F64, F64) {
+  budget = @budgets[seat]
+  mine = @plates.filter(plate => plate.portions_of(seat) > 0)
+  if mine.all(plate => plate.fates.all(fate => fate is :missing)) { return (0.0, 0.0) }
+
+  price = @plates.sum(plate => plate.price * plate.fates.size)
+  rate = if price == 0 { 0.0 } else { 1.0 - F64(@discount_quarters) / 4.0 + F64(@tax) / F64(price) }
+  heads = [0, 1, 2].count(other => @plates.any(plate => plate.portions_of(other) > 0))
+
+  // Each part is its category, its cost at checkout, its cost now, and whether what came is
+  // covered.
+  var parts: List<(Category, F64, F64, Bool)> = []
+  for (category, fee) in [(Category.delivery, @delivery), (Category.tip, @tip)] {
+    parts.push((category, F64(fee) / F64(heads), F64(fee) / F64(heads), true))
+  }
+
+  for plate in mine {
+    share =
+      rate * F64(plate.portions_of(seat)) / F64([0, 1, 2].sum(other => plate.portions_of(other)))
+    for fate in plate.fates {
+      (now, is_covered) = match fate {
+        :came => (Int(plate.price), true)
+        :missing => (0, true)
+        :replaced(other, category) =>
+          (min(Int(other), Int(plate.price)), budget.covers.has(category))
+      }
+
+      parts.push((plate.category, share * F64(plate.price), share * F64(now), is_covered))
+    }
+  }
+
+  var eligible = 0.0, personal = 0.0, employer = 0.0
+  for (category, cost, _, _) in parts {
+    if budget.covers.has(category) { eligible += cost }
+  }
+
+  for (category, _, now, is_covered) in parts {
+    is_eligible = budget.covers.has(category) and eligible > 0.0
+    fraction = if is_eligible { min(F64(budget.limit) / eligible, 1.0) } else { 0.0 }
+    personal += now * (1.0 - fraction)
+    if is_covered { employer += now * fraction }
+  }
+
+  (personal, employer)
+}
+
+test "each payer owes what the model says" (lunch: Lunch) {
+  // In millionths of a cent, all of the library's rounding comes to under a thousandth of a cent.
+  unit = 1_000_000
+  for seat, receipt in lunch.settled(unit).statement.receipts {
+    (personal, employer) = lunch.model(seat)
+    expect (F64(receipt.owed.personal) / F64(unit) - personal).abs() < 0.001
+    expect (F64(receipt.owed.employer) / F64(unit) - employer).abs() < 0.001
+  }
+}
+
+test "what becomes of other people's dishes changes nothing on my receipt" (lunch: Lunch) {
+  seat = each(0..3)
+  var luckier = copy lunch
+  for edit plate in luckier.plates {
+    if plate.portions_of(seat) == 0 { plate.fates = plate.fates.map(_ => Fate.came) }
+  }
+
+  expect luckier.settled().statement.receipts[seat] == lunch.settled().statement.receipts[seat]
+}
+
+test "finding another dish missing never takes back a refund" (lunch: Lunch) {
+  var worse = copy lunch
+  worse.plates[0].fates = lunch.plates[0].fates.map(_ => Fate.missing)
+  before = lunch.settled().refunds
+  for seat, refund in worse.settled().refunds {
+    expect refund.amount.personal >= before[seat].amount.personal
+    expect refund.amount.employer >= before[seat].amount.employer
+  }
+}
+
+test "if everything comes nothing is refunded, and if nothing comes everything is" (lunch: Lunch) {
+  all_came = each(true, false)
+  var even = copy lunch
+  for edit plate in even.plates {
+    plate.fates = plate.fates.map(_ => if all_came { Fate.came } else { Fate.missing })
+  }
+
+  at_checkout = checkout(lunch.order(1))
+  settlement = even.settled()
+  if all_came { expect settlement.statement == at_checkout }
+  for seat, refund in settlement.refunds {
+    expect refund.amount
+      == if all_came {
+        Split { personal: 0, employer: 0 }
+      } else {
+        at_checkout.receipts[seat].charged
+      }
+  }
+}
+
+test "a lunch that costs nearly 2^63 cents doesn't overflow" (lunch: Lunch) {
+  gross = lunch.plates.sum(plate => plate.price * plate.fates.size)
+    + lunch.tax
+    + lunch.delivery
+    + lunch.tip
+  statement = lunch.settled(Int.max_value() / max(gross, 3000)).statement
+  expect statement.receipts.sum(receipt => receipt.owed.personal + receipt.owed.employer)
+    == statement.bill.total
+}
