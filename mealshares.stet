@@ -1,14 +1,57 @@
 // Works out who owes what on a shared food order.
+//
+// These are the functions that the package in go/ calls. Each takes a request and returns a reply,
+// both in JSON, so that the two sides share no memory layout.
+
+import json { Json }
 
 import ./src/delivery { Delivered }
 import ./src/order { Order }
-import ./src/refusal { Refusal }
+import ./src/refusal { Reason, Refusal }
 import ./src/settlement { Charge, Settlement }
 import ./src/statement { Statement }
 
-export fn checkout(order: Order) -> Statement fails Refusal { statement.checkout(order) }
+data CheckoutRequest is Json { order: Order }
 
-export fn settle(order: Order, delivered: [Delivered], charges: [Charge]) -> Settlement
-    fails Refusal {
-  settlement.settle(order, delivered, charges)
+data SettleRequest is Json {
+  order: Order,
+  delivered: List<Delivered> = [],
+  charges: List<Charge> = [],
+}
+
+type Reply = statement(Statement) | settlement(Settlement) | refusal(Explained)
+Reply is Json
+
+data Explained { reason: Reason, subject: Text, message: Text }
+
+// Replies with {"statement": …} or {"refusal": …}.
+export fn checkout(request: [u8]) -> Text {
+  answer(() => :statement(statement.checkout(json.decode_strict<CheckoutRequest>(request).order)))
+}
+
+// Replies with {"settlement": …} or {"refusal": …}.
+export fn settle(request: [u8]) -> Text {
+  answer(() => {
+    SettleRequest { order, delivered, charges } = json.decode_strict<SettleRequest>(request)
+    :settlement(settlement.settle(order, delivered, charges))
+  })
+}
+
+fn answer(work: fn() -> Reply fails json.Error | Refusal) -> Text {
+  reply = work() catch e {
+    Reply.refusal(match e {
+      json.Error(error) => Explained {
+        reason: :invalid_value,
+        subject: error.path,
+        message: "{error}",
+      }
+      Refusal(refused) => Explained {
+        reason: refused.reason,
+        subject: refused.subject,
+        message: "{refused}",
+      }
+    })
+  }
+
+  json.encode(reply)
 }

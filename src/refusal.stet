@@ -1,6 +1,7 @@
 // Why a request can't be worked out.
 
 pub table Reason     | explanation: Str {
+  invalid_value      | "a value is missing or out of range"
   no_dishes          | "the order has no dishes"
   too_large          | "the order's total doesn't fit in 64 bits"
   repeated_diner     | "this diner is listed twice"
@@ -15,7 +16,8 @@ pub table Reason     | explanation: Str {
   charges_differ     | "this diner's charges aren't the ones that checkout gives for this order"
 }
 
-// The subject is the id or the name of what's at fault, and is empty if that's the whole order.
+// The subject is the id or the name of what's at fault, or the path of an invalid value. It's empty
+// if the fault is with the whole order.
 pub data Refusal { reason: Reason, subject: Text = "" }
 
 pub Refusal is Shown {

@@ -1,5 +1,7 @@
 // Each diner's part of the dishes and of the flat fees, before anything says who pays for it.
 
+import json { Json }
+
 import ./delivery { Outcome, are_outcomes_of }
 import ./money { Cents, Weight, divide }
 import ./order { Category, Dish, FlatFee, Order, positions }
@@ -21,6 +23,8 @@ pub type Item {
   } else {
     @delivered.total == @ordered.total
   }
+
+pub Item is Json
 
 pub fn Item.is_food_that_came(self) -> Bool { @dish is some(dish) and not dish.is_missing() }
 

@@ -1,0 +1,45 @@
+const soup_order = `
+  {"diners":[{"id":"ann","allowance":{"limit":400,"covers":["food"]}}],
+   "dishes":[{"id":"soup","name":"Soup","category":"food","unit_price":600,"quantity":2,
+     "shares":[{"diner":"ann","portions":1}]}],
+   "discounts":[{"name":"Soup day","amount":300,"dishes":["soup"]}],
+   "dish_fees":[{"name":"Tax","amount":100}],
+   "flat_fees":[{"name":"Tip","category":"tip","amount":50}]}
+  `
+
+const what_happened = `
+  "delivered":[{"dish":"soup","quantity":0,
+    "substitutes":[{"name":"Stew","category":"food","unit_price":700,"quantity":1}]}],
+  "charges":[{"diner":"ann","charged":{"personal":650,"employer":400}}]
+  `
+
+fn checkout_of(order: Str) -> Text { checkout("\{\"order\":{order}}") }
+
+test "checkout replies with a statement" {
+  expect checkout_of(soup_order)
+    .ends_with(`"bill":{"price":1200,"discount":300,"fees":150,"waived":0,"total":1050}}}`)
+}
+
+test "settle replies with a settlement" {
+  reply = settle("\{\"order\":{soup_order},{what_happened}}")
+  expect reply.contains(`"refunds":[{"diner":"ann","amount":{"personal":300,"employer":200}`)
+}
+
+test "a refusal says what's at fault" {
+  expect checkout_of(soup_order.replace(`"diner":"ann"`, `"diner":"bo"`))
+    == `{"refusal":{"reason":"unknown_diner","subject":"bo","message":"bo: the order has no such diner"}}`
+}
+
+test "a value that's out of range is refused by its path" {
+  (good, bad, path) = each(
+    (`"unit_price":600`, `"unit_price":-1`, "order.dishes[0].unit_price"),
+    (`"quantity":2`, `"quantity":0`, "order.dishes[0].quantity"),
+    (`"portions":1`, `"portions":0`, "order.dishes[0].shares[0].portions"),
+    (`"category":"food"`, `"category":"tip"`, "order.dishes[0].category"),
+    (`"category":"tip"`, `"category":"food"`, "order.flat_fees[0].category"),
+    (`["food"]`, `["Food"]`, "order.diners[0].allowance.covers[0]"),
+    (`"id":"ann"`, `"id":""`, "order.diners[0].id"),
+  )
+  expect checkout_of(soup_order.replace(good, bad))
+    .contains(`"reason":"invalid_value","subject":"` + path + `"`)
+}
