@@ -1,0 +1,3 @@
+module mealshares
+
+go 1.24

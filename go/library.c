@@ -1,0 +1,2 @@
+#include "lib/mealshares_rt.c"
+#include "lib/mealshares_try.c"

@@ -1,0 +1,122 @@
+// Package mealshares works out who owes what on a shared food order. It keeps no state and moves no
+// money, and any number of goroutines may call it at once.
+package mealshares
+
+// #cgo LDFLAGS: ${SRCDIR}/lib/libmealshares.a
+// #include <stdlib.h>
+// #include "lib/mealshares.h"
+import "C"
+
+import (
+	"bytes"
+	_ "embed"
+	"encoding/json"
+	"errors"
+	"fmt"
+	"runtime"
+	"unicode/utf8"
+	"unsafe"
+)
+
+// Go's build cache ignores an archive in LDFLAGS, but notices when an embedded file changes.
+//
+//go:embed lib/libmealshares.a
+var _ string
+
+// Refusal is the error for a request that's at fault. Any other error is the library's own.
+type Refusal struct {
+	// Reason is a fixed code, such as "unknown_diner". README.md lists them.
+	Reason string `json:"reason"`
+	// Subject is the id, the name or the path of what's at fault.
+	Subject string `json:"subject"`
+	Message string `json:"message"`
+}
+
+func (r *Refusal) Error() string { return "mealshares: " + r.Message }
+
+// Checkout works out what to charge each diner and their employer when the order is placed.
+func Checkout(order Order) (Statement, error) {
+	answer, err := ask(checkout, map[string]any{"order": order})
+	return answer.Statement, err
+}
+
+// Settle works out the final receipts, and what to refund. It takes the order that Checkout was
+// given, a report on every dish, and the charges of every diner for whom anything was paid.
+func Settle(order Order, delivered []Delivered, charges []Charge) (Settlement, error) {
+	answer, err := ask(settle, struct {
+		Order     Order       `json:"order"`
+		Delivered []Delivered `json:"delivered,omitempty"`
+		Charges   []Charge    `json:"charges,omitempty"`
+	}{order, delivered, charges})
+	return answer.Settlement, err
+}
+
+// MarshalText refuses invalid UTF-8, which encoding/json would silently turn into another id.
+func (id ID) MarshalText() ([]byte, error) {
+	if !utf8.ValidString(string(id)) {
+		message := fmt.Sprintf("the id %q isn't UTF-8", string(id))
+		return nil, &Refusal{Reason: "invalid_value", Subject: string(id), Message: message}
+	}
+	return []byte(id), nil
+}
+
+type reply struct {
+	Statement  Statement  `json:"statement"`
+	Settlement Settlement `json:"settlement"`
+	Refusal    *Refusal   `json:"refusal"`
+}
+
+func ask(function export, request any) (reply, error) {
+	input, err := json.Marshal(request)
+	if err != nil {
+		return reply{}, err
+	}
+	output, err := call(function, input)
+	if err != nil {
+		return reply{}, err
+	}
+
+	// A field that was renamed in the library would otherwise be read as an amount of zero.
+	decoder := json.NewDecoder(bytes.NewReader(output))
+	decoder.DisallowUnknownFields()
+	var answer reply
+	if err := decoder.Decode(&answer); err != nil {
+		return reply{}, fmt.Errorf("mealshares: reading the library's reply: %w", err)
+	}
+	if answer.Refusal != nil {
+		return reply{}, answer.Refusal
+	}
+	return answer, nil
+}
+
+// An export reports whether the call returned.
+type export func(*C.mealshares_Heap, C.mealshares_Bytes, *C.mealshares_Text) bool
+
+func checkout(heap *C.mealshares_Heap, input C.mealshares_Bytes, output *C.mealshares_Text) bool {
+	return C.mealshares_try_checkout(heap, input, output) == C.mealshares_RETURNED
+}
+
+func settle(heap *C.mealshares_Heap, input C.mealshares_Bytes, output *C.mealshares_Text) bool {
+	return C.mealshares_try_settle(heap, input, output) == C.mealshares_RETURNED
+}
+
+func call(function export, input []byte) ([]byte, error) {
+	// The reason that a call stopped is kept with its thread.
+	runtime.LockOSThread()
+	defer runtime.UnlockOSThread()
+
+	// The library keeps pointers to its heap, so that can't be in Go's memory.
+	heap := (*C.mealshares_Heap)(C.calloc(1, C.sizeof_mealshares_Heap))
+	if heap == nil {
+		return nil, errors.New("mealshares: out of memory")
+	}
+	defer C.free(unsafe.Pointer(heap))
+	defer C.mealshares_free_heap(heap)
+
+	request := C.mealshares_Bytes{data: (*C.uint8_t)(unsafe.SliceData(input)), size: C.size_t(len(input))}
+	var output C.mealshares_Text
+	if !function(heap, request, &output) {
+		return nil, errors.New("mealshares: the call stopped: " + C.GoString(C.mealshares_stopped()))
+	}
+	return bytes.Clone(unsafe.Slice((*byte)(unsafe.Pointer(output.data)), output.size)), nil
+}

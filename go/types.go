@@ -1,0 +1,199 @@
+package mealshares
+
+// Cents is an amount in the currency's smallest unit. It's never negative.
+type Cents int64
+
+// ID names a diner or a dish within one order. It's non-empty UTF-8, and is compared exactly.
+type ID string
+
+// Category says what a line of a receipt is for, and so whether an allowance covers it.
+type Category string
+
+// The categories of dishes and substitutes.
+const (
+	Food    Category = "food"
+	Drink   Category = "drink"
+	Dessert Category = "dessert"
+	Alcohol Category = "alcohol"
+	Other   Category = "other"
+)
+
+// The categories of flat fees.
+const (
+	Delivery Category = "delivery"
+	Service  Category = "service"
+	Tip      Category = "tip"
+)
+
+// Order is a group's order as it was placed.
+type Order struct {
+	Diners    []Diner      `json:"diners,omitempty"`
+	Dishes    []Dish       `json:"dishes,omitempty"`
+	Discounts []Adjustment `json:"discounts,omitempty"`
+	// DishFees follow the price of the food, as sales tax does.
+	DishFees []Adjustment `json:"dish_fees,omitempty"`
+	FlatFees []FlatFee    `json:"flat_fees,omitempty"`
+}
+
+// Diner is one person in the group.
+type Diner struct {
+	ID        ID        `json:"id"`
+	Allowance Allowance `json:"allowance"`
+}
+
+// Allowance is the most that an employer pays toward this order, and the only things that it pays
+// for. The zero value pays for nothing.
+type Allowance struct {
+	Limit  Cents      `json:"limit"`
+	Covers []Category `json:"covers,omitempty"`
+}
+
+// Dish is one line of the order. Its Quantity is at least 1.
+type Dish struct {
+	ID        ID       `json:"id"`
+	Name      string   `json:"name"`
+	Category  Category `json:"category"`
+	UnitPrice Cents    `json:"unit_price"`
+	Quantity  int      `json:"quantity"`
+	Shares    []Share  `json:"shares,omitempty"`
+}
+
+// Share has a diner pay for their Portions out of all the portions in the dish's shares.
+type Share struct {
+	Diner    ID  `json:"diner"`
+	Portions int `json:"portions"`
+}
+
+// For returns the shares of a dish that's for one diner, or for several equally.
+func For(diners ...ID) []Share {
+	shares := make([]Share, len(diners))
+	for i, diner := range diners {
+		shares[i] = Share{Diner: diner, Portions: 1}
+	}
+	return shares
+}
+
+// Adjustment is a discount or a fee on the listed dishes, or on all of them if none is listed.
+type Adjustment struct {
+	Name   string `json:"name"`
+	Amount Cents  `json:"amount"`
+	Dishes []ID   `json:"dishes,omitempty"`
+}
+
+// FlatFee is divided equally among the diners who have a share of some dish.
+type FlatFee struct {
+	Name     string   `json:"name"`
+	Category Category `json:"category"`
+	Amount   Cents    `json:"amount"`
+}
+
+// Delivered says how many of a dish came as ordered, and what came in place of others. The rest
+// are missing.
+type Delivered struct {
+	Dish        ID           `json:"dish"`
+	Quantity    int          `json:"quantity"`
+	Substitutes []Substitute `json:"substitutes,omitempty"`
+}
+
+// Substitute came in place of Quantity units of a dish.
+type Substitute struct {
+	Name      string   `json:"name"`
+	Category  Category `json:"category"`
+	UnitPrice Cents    `json:"unit_price"`
+	Quantity  int      `json:"quantity"`
+}
+
+// Split is an amount, by who pays it or gets it back.
+type Split struct {
+	Personal Cents `json:"personal"`
+	Employer Cents `json:"employer"`
+}
+
+// Charge is what a diner and their employer were charged at checkout, and have had back since.
+type Charge struct {
+	Diner    ID    `json:"diner"`
+	Charged  Split `json:"charged"`
+	Refunded Split `json:"refunded"`
+}
+
+// Settlement has a receipt and a refund for each of the order's diners, in the same order.
+type Settlement struct {
+	Statement `json:"statement"`
+	Refunds   []Refund `json:"refunds"`
+}
+
+// Refund is the money to move for one diner, which is often none.
+type Refund struct {
+	Diner ID `json:"diner"`
+	// Amount is what to send back now, to the diner's card and to their allowance.
+	Amount Split `json:"amount"`
+	// Excess is how far earlier refunds went beyond the receipt's credit, as when a missing dish
+	// turns up.
+	Excess Split `json:"excess"`
+}
+
+// Statement has a receipt for each of the order's diners, in the same order.
+type Statement struct {
+	Receipts []Receipt `json:"receipts"`
+	Bill     Bill      `json:"bill"`
+}
+
+// Bill is the whole order as it was delivered. Total is Price - Discount + Fees - Waived.
+type Bill struct {
+	Price    Cents `json:"price"`
+	Discount Cents `json:"discount"`
+	Fees     Cents `json:"fees"`
+	Waived   Cents `json:"waived"`
+	Total    Cents `json:"total"`
+}
+
+// Receipt is one diner's lines, and their totals.
+type Receipt struct {
+	Diner ID     `json:"diner"`
+	Lines []Line `json:"lines"`
+	Amounts
+}
+
+// Line is an item, and who pays for it.
+type Line struct {
+	Item `json:"item"`
+	Amounts
+}
+
+// Amounts are the money on a line or on a whole receipt.
+type Amounts struct {
+	// Charged is what's paid at checkout, and Owed is what's paid in the end.
+	Charged Split `json:"charged"`
+	Owed    Split `json:"owed"`
+	// Credit is the difference. It counts earlier refunds too, so pay Refund.Amount and not this.
+	Credit Split `json:"credit"`
+	// Waived is the part of the delivered cost that nobody pays.
+	Waived Cents `json:"waived"`
+}
+
+// Item is one diner's part of a dish or of a flat fee.
+type Item struct {
+	Name     string   `json:"name"`
+	Category Category `json:"category"`
+	// Dish is nil for a flat fee.
+	Dish      *Outcome `json:"dish"`
+	Ordered   Cost     `json:"ordered"`
+	Delivered Cost     `json:"delivered"`
+}
+
+// Outcome is what became of a whole dish, whoever shares it.
+type Outcome struct {
+	ID          ID           `json:"id"`
+	UnitPrice   Cents        `json:"unit_price"`
+	Quantity    int          `json:"quantity"`
+	Arrived     int          `json:"arrived"`
+	Substitutes []Substitute `json:"substitutes"`
+}
+
+// Cost is an amount to pay. Total is Price - Discount + Fees.
+type Cost struct {
+	Price    Cents `json:"price"`
+	Discount Cents `json:"discount"`
+	Fees     Cents `json:"fees"`
+	Total    Cents `json:"total"`
+}
