@@ -87,3 +87,12 @@ test "someone who got nothing pays no flat fee, and the others pay no more of it
     == [split(0, 0), split(300, 0), split(100, 0)]
   expect statement.bill == Bill { price: 200, discount: 0, fees: 300, waived: 100, total: 400 }
 }
+
+test "the largest quantity, portions and substitute price don't overflow" {
+  most = Int.max_value()
+  var order = work_lunch([dish("rice", 1, ["ann", "bo"], quantity: most)], most, [:food])
+  for edit share in order.dishes[0].shares { share.portions = most }
+  statement = after(order, [came("rice", 1, [substitute(most, quantity: most - 2)])])
+  expect statement.bill.total == most - 1
+  expect statement.receipts[1].owed == split(0, most / 2)
+}
