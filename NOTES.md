@@ -20,3 +20,19 @@
 4. Allowance money never turns into personal cash: my card gets back at most what it paid.
 5. My employer pays no more than my allowance, and only for what it covers.
 6. Nothing is refunded twice.
+
+## Other rules
+- The caller works out the amount of each tax, fee and discount. A discount's minimum spend isn't
+  looked at again when a dish is missing.
+- The caller also decides whether an allowance applies at this time and place, and passes what's
+  left of it. One diner's unused allowance never pays for another.
+- Discounts on listed dishes are taken before those on the whole order, and otherwise in the order
+  given. Each is divided by what's left of the prices.
+- A dish fee is divided by discounted prices, or by full prices if the discounts left nothing.
+- Odd cents go to the shares that rounding down cost the most, and in a tie to the one listed first.
+- A share's total is divided first, so equal shares can show prices that are a cent or two apart.
+- When a dish is short, its cost is rounded down, and the employer gets the odd cent of the credit.
+- A covered substitute for an uncovered dish doesn't draw on the allowance.
+- A diner with no dishes gets an empty receipt, and can be left out of the charges.
+- If a payer has already had more back than their credit, that's reported as `excess`. It isn't
+  charged again, or taken from anyone else's refund.
