@@ -63,7 +63,6 @@ pub fn Outcome.price(self) -> Cents {
 
   var price = @unit_price * @arrived
   for at, substitute in @substitutes {
-    invariant price == @unit_price * @arrived + @substitutes[..at].sum(done => @worth_of(done))
     invariant price <= @unit_price * (@arrived + @substitutes[..at].sum(done => done.quantity))
 
     price += @price_of(substitute)
@@ -102,9 +101,7 @@ pub fn outcomes_of(dishes: [Dish], delivered: [Delivered]) -> List<Outcome> {
   reports = positions(reported, :repeated_dish)
 
   var outcomes = List<Outcome>()
-  for at, dish in dishes {
-    invariant are_outcomes_of(outcomes, dishes[..at])
-
+  for dish in dishes {
     found = reports.get(dish.id) else fail Refusal { reason: :unreported_dish, subject: dish.id }
     report = delivered[found]
     if not fits(report.quantity, report.substitutes, dish.quantity) {

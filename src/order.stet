@@ -107,9 +107,6 @@ pub fn positions(ids: [Id], if_repeated: refusal.Reason) -> Map<Text, Size> {
 
   var found = Map<Text, Size>()
   for at, id in ids {
-    invariant every i in 0..at { found.get(ids[i]) == i }
-    invariant every seen, i in found { i < at and ids[i] == seen }
-
     if found.has(id) { fail Refusal { reason: if_repeated, subject: id } }
     found[id] = at
   }

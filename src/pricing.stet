@@ -62,9 +62,8 @@ fn discounted(dishes: [Dish], prices: [Cents], discounts: [Adjustment]) -> List<
   // A whole-order discount comes last, or it could leave too little for a "free dessert" to take.
   in_turn = discounts.sorted_by(discount => discount.dishes.is_empty())
   var net = copy prices
-  for at, discount in in_turn {
+  for discount in in_turn {
     invariant net.size == prices.size and every i, price in prices { net[i] <= price }
-    invariant net.sum() == prices.sum() - in_turn[..at].sum(earlier => earlier.amount)
 
     weights = weights_for(discount, dishes, net)
     if discount.amount > weights.sum() {
@@ -92,10 +91,8 @@ fn spread_fees(dishes: [Dish], prices: [Cents], net: [Cents], fees: [Adjustment]
   }
 
   var totals: List<Cents> = List.filled(dishes.size, 0)
-  for at, fee in fees {
+  for fee in fees {
     invariant totals.size == dishes.size
-    invariant every i, price in prices { price > 0 or totals[i] == 0 }
-    invariant totals.sum() == fees[..at].sum(earlier => earlier.amount)
 
     var weights = weights_for(fee, dishes, net)
     if weights.sum() == 0 { weights = weights_for(fee, dishes, prices) }

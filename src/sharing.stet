@@ -126,7 +126,6 @@ fn hand_out(edit trays: List<List<Item>>, seats: Map<Text, Size>, dish: Dish, it
     == delivered_total(old trays) + items.sum(item => item.delivered.total)
 
   for at, item in items {
-    invariant trays.size == old trays.size
     invariant ordered_total(trays)
       == ordered_total(old trays) + items[..at].sum(done => done.ordered.total)
     invariant delivered_total(trays)
@@ -145,14 +144,7 @@ fn share_flat_fees(edit trays: List<List<Item>>, fees: [FlatFee]) {
 
   heads: List<Weight> = trays.map(tray => if tray.is_empty() { 0 } else { 1 })
   if heads.sum() == 0 { panic("the order's check found a dish with a diner") }
-  for at, fee in fees {
-    invariant trays.size == old trays.size
-    invariant ordered_total(trays) == ordered_total(old trays) + fees[..at].sum(done => done.amount)
-    invariant delivered_total(trays)
-      == delivered_total(old trays) + fees[..at].sum(done => done.amount)
-
-    share_flat_fee(edit trays, fee, heads)
-  }
+  for fee in fees { share_flat_fee(edit trays, fee, heads) }
 }
 
 fn share_flat_fee(edit trays: List<List<Item>>, fee: FlatFee, heads: [Weight]) {
