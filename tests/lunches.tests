@@ -9,23 +9,41 @@ import /src/order {
 import /src/settlement { Charge, Settlement, settle }
 import /src/statement { checkout }
 
+import ./model { full_prices, net_prices, only_on }
+
 type Amount = Int where 0 <= it <= 3000
 type Portions = Int where 0 <= it <= 3
+type Quarters = Int where 0 <= it <= 4
+type Seat = Int where 0 <= it <= 2
 type Fate = came | missing | replaced(Amount, DishCategory)
 type Fates = List<Fate> where 1 <= it.size <= 3
 
 // One fate for each unit, and each of the three diners' portions. If all are 0, it's Ann's.
-data Plate { price: Amount, category: DishCategory, fates: Fates, portions: [Portions; 3] }
+data Plate {
+  price: Amount,
+  category: DishCategory,
+  fates: Fates,
+  portions: [Portions; 3],
+  listed_first: Seat,
+}
+
 data Budget { limit: Amount, covers: List<Category> }
+
+// Which plates a discount or a fee lists. If it lists none, it's on all of them.
+type Scope = whole_order | listed([Bool; 5])
+
+// Takes off some quarters of what's left of its plates' prices.
+data Offer { quarters: Quarters, scope: Scope }
+data Tax { amount: Amount, scope: Scope }
 
 data Lunch {
   plates: List<Plate>,
   budgets: [Budget; 3],
-  discount_quarters: Portions,
-  tax: Amount,
+  offers: List<Offer>,
+  taxes: List<Tax>,
   delivery: Amount,
   tip: Amount,
-} where 1 <= plates.size <= 5
+} where 1 <= plates.size <= 5, offers.size <= 3, taxes.size <= 3
 
 const names: List<Text> = ["ann", "bo", "cy"]
 
@@ -33,14 +51,46 @@ fn Plate.portions_of(self, seat: Int) -> Int {
   if seat == 0 and @portions.sum() == 0 { 1 } else { @portions[seat] }
 }
 
+fn Scope.lists(self, plate: Int) -> Bool { self is :listed(plates) and plates[plate] }
+
+fn Scope.adjustment(self, name: Str, dishes: [Dish]) -> Adjustment {
+  var adjustment = Adjustment { name, amount: 0 }
+  for i, dish in dishes {
+    if @lists(i) { adjustment.dishes.push(dish.id) }
+  }
+
+  adjustment
+}
+
+// The amounts are filled in as they're taken, so that none is more than what's left.
+fn Lunch.discounts(self, dishes: [Dish]) -> List<Adjustment> {
+  var discounts = @offers.map(offer => offer.scope.adjustment("promotion", dishes))
+  for is_on_all in [false, true] {
+    for i, offer in @offers {
+      if discounts[i].dishes.is_empty() != is_on_all { continue }
+      left = only_on(discounts[i], dishes, net_prices(dishes, discounts)).sum()
+      discounts[i].amount = Int(i128(left) * offer.quarters / 4)
+    }
+  }
+
+  discounts
+}
+
+fn Lunch.dish_fees(self, dishes: [Dish], unit: Int) -> List<Adjustment> {
+  @taxes
+    .map(tax => Adjustment { ..tax.scope.adjustment("tax", dishes), amount: tax.amount * unit })
+    .filter(fee => only_on(fee, dishes, full_prices(dishes)).sum() > 0)
+}
+
 // Every amount is multiplied by `unit`.
 fn Lunch.order(self, unit: Int) -> Order {
   dishes = List.filled_by(@plates.size, i => {
     plate = @plates[i]
     var shares = List<Share>()
-    for seat, diner in names {
+    for turn in 0..3 {
+      seat = (plate.listed_first + turn) % 3
       if Count.of(plate.portions_of(seat)) is some(portions) {
-        shares.push(Share { diner, portions })
+        shares.push(Share { diner: names[seat], portions })
       }
     }
 
@@ -54,15 +104,14 @@ fn Lunch.order(self, unit: Int) -> Order {
     }
   })
 
-  price = dishes.sum(dish => dish.unit_price * dish.quantity)
   Order {
     diners: List.filled_by(3, seat => Diner {
       id: names[seat],
       allowance: Allowance { limit: @budgets[seat].limit * unit, covers: @budgets[seat].covers },
     }),
     dishes,
-    discounts: [Adjustment { name: "promotion", amount: price / 4 * @discount_quarters }],
-    dish_fees: if price == 0 { [] } else { [Adjustment { name: "tax", amount: @tax * unit }] },
+    discounts: @discounts(dishes),
+    dish_fees: @dish_fees(dishes, unit),
     flat_fees: [
       FlatFee { name: "delivery", category: :delivery, amount: @delivery * unit },
       FlatFee { name: "tip", category: :tip, amount: @tip * unit },
@@ -95,14 +144,47 @@ fn Lunch.settled(self, unit: Int = 1) -> Settlement {
   settle(order, delivered, charges)
 }
 
+fn Lunch.is_on(self, scope: Scope, plate: Int) -> Bool {
+  scope.lists(plate) or List.filled_by(@plates.size, i => scope.lists(i)).all(listed => not listed)
+}
+
+// What each cent of a plate's price costs, after its discounts and with its taxes.
+fn Lunch.rate(self, plate: Int) -> F64 {
+  kept = List.filled_by(@plates.size, i => {
+    var left = 1.0
+    for offer in @offers {
+      if @is_on(offer.scope, i) { left *= 1.0 - F64(offer.quarters) / 4.0 }
+    }
+
+    left
+  })
+
+  var rate = kept[plate]
+  for tax in @taxes {
+    if not @is_on(tax.scope, plate) { continue }
+    var full = 0.0, net = 0.0
+    for i, taxed in @plates {
+      price = if @is_on(tax.scope, i) { F64(taxed.price * taxed.fates.size) } else { 0.0 }
+      full += price
+      net += price * kept[i]
+    }
+
+    if net > 0.0 {
+      rate += F64(tax.amount) * kept[plate] / net
+    } else if full > 0.0 {
+      rate += F64(tax.amount) / full
+    }
+  }
+
+  rate
+}
+
 // What a diner and their employer pay in the end, in exact proportions.
 fn Lunch.model(self, seat: Int) -> (F64, F64) {
   budget = @budgets[seat]
   mine = @plates.filter(plate => plate.portions_of(seat) > 0)
   if mine.all(plate => plate.fates.all(fate => fate is :missing)) { return (0.0, 0.0) }
 
-  price = @plates.sum(plate => plate.price * plate.fates.size)
-  rate = if price == 0 { 0.0 } else { 1.0 - F64(@discount_quarters) / 4.0 + F64(@tax) / F64(price) }
   heads = [0, 1, 2].count(other => @plates.any(plate => plate.portions_of(other) > 0))
 
   // Each part is its category, its cost at checkout, its cost now, and whether what came is
@@ -112,9 +194,9 @@ fn Lunch.model(self, seat: Int) -> (F64, F64) {
     parts.push((category, F64(fee) / F64(heads), F64(fee) / F64(heads), true))
   }
 
-  for plate in mine {
-    share =
-      rate * F64(plate.portions_of(seat)) / F64([0, 1, 2].sum(other => plate.portions_of(other)))
+  for i, plate in @plates {
+    portions = [0, 1, 2].sum(other => plate.portions_of(other))
+    share = @rate(i) * F64(plate.portions_of(seat)) / F64(portions)
     for fate in plate.fates {
       (now, is_covered) = match fate {
         :came => (Int(plate.price), true)
@@ -143,8 +225,9 @@ fn Lunch.model(self, seat: Int) -> (F64, F64) {
 }
 
 test "each payer owes what the model says" (lunch: Lunch) {
-  // In millionths of a cent, all of the library's rounding comes to under a thousandth of a cent.
-  unit = 1_000_000
+  // In billionths of a cent, all of the library's rounding comes to under a thousandth of a cent,
+  // even where a large tax is divided by tiny discounted prices.
+  unit = 1_000_000_000
   for seat, receipt in lunch.settled(unit).statement.receipts {
     (personal, employer) = lunch.model(seat)
     expect (F64(receipt.owed.personal) / F64(unit) - personal).abs() < 0.001
@@ -194,7 +277,7 @@ test "if everything comes nothing is refunded, and if nothing comes everything i
 
 test "a lunch that costs nearly 2^63 cents doesn't overflow" (lunch: Lunch) {
   gross = lunch.plates.sum(plate => plate.price * plate.fates.size)
-    + lunch.tax
+    + lunch.taxes.sum(tax => tax.amount)
     + lunch.delivery
     + lunch.tip
   statement = lunch.settled(Int.max_value() / max(gross, 3000)).statement
