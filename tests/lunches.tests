@@ -1,4 +1,5 @@
-// Whole generated lunches, checked against the rules and against a model that never rounds.
+// Whole generated lunches, checked against the rules against a model that never rounds, and
+// against one that follows every cent.
 
 import /src/delivery { Delivered, Substitute }
 import /src/funding { Split }
@@ -9,7 +10,7 @@ import /src/order {
 import /src/settlement { Charge, Settlement, settle }
 import /src/statement { checkout }
 
-import ./model { full_prices, net_prices, only_on }
+import ./model { Entry, books_for, full_prices, net_prices, only_on }
 
 type Amount = Int where 0 <= it <= 3000
 type Portions = Int where 0 <= it <= 3
@@ -96,7 +97,7 @@ fn Lunch.order(self, unit: Int) -> Order {
 
     Dish {
       id: "dish {i}",
-      name: "dish",
+      name: "plate {i}",
       category: plate.category,
       unit_price: plate.price * unit,
       quantity: plate.fates.size,
@@ -119,10 +120,9 @@ fn Lunch.order(self, unit: Int) -> Order {
   }
 }
 
-// Charges what checkout says, and then settles.
-fn Lunch.settled(self, unit: Int = 1) -> Settlement {
-  order = @order(unit)
-  delivered = List.filled_by(@plates.size, i => {
+// The reports aren't in the order of the dishes.
+fn Lunch.delivered(self, unit: Int) -> List<Delivered> {
+  reports = List.filled_by(@plates.size, i => {
     fates = @plates[i].fates
     var substitutes = List<Substitute>()
     for fate in fates {
@@ -139,9 +139,15 @@ fn Lunch.settled(self, unit: Int = 1) -> Settlement {
     Delivered { dish: "dish {i}", quantity: fates.count(fate => fate is :came), substitutes }
   })
 
+  reports.reversed()
+}
+
+// Charges what checkout says, and then settles.
+fn Lunch.settled(self, unit: Int = 1) -> Settlement {
+  order = @order(unit)
   charges = checkout(order).receipts
     .map(receipt => Charge { diner: receipt.diner, charged: receipt.charged })
-  settle(order, delivered, charges)
+  settle(order, @delivered(unit), charges)
 }
 
 fn Lunch.is_on(self, scope: Scope, plate: Int) -> Bool {
@@ -232,6 +238,23 @@ test "each payer owes what the model says" (lunch: Lunch) {
     (personal, employer) = lunch.model(seat)
     expect (F64(receipt.owed.personal) / F64(unit) - personal).abs() < 0.001
     expect (F64(receipt.owed.employer) / F64(unit) - employer).abs() < 0.001
+  }
+}
+
+test "every cent on every line, and on the bill, is where the rules put it" (lunch: Lunch) {
+  books = books_for(lunch.order(1), lunch.delivered(1))
+  statement = lunch.settled().statement
+  expect statement.bill == books.bill
+  for seat, receipt in statement.receipts {
+    entries = receipt.lines.map(line => Entry {
+      name: line.item.name,
+      ordered: line.item.ordered,
+      delivered: line.item.delivered,
+      charged: line.charged,
+      owed: line.owed,
+    })
+
+    expect entries == books.receipts[seat]
   }
 }
 

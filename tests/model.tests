@@ -1,7 +1,21 @@
 // A slow, plain version of the rules in README.md and NOTES.md, down to the odd cents. It uses the
 // library's types, and none of its functions.
 
-import /src/order { Adjustment, Dish }
+import /src/delivery { Delivered }
+import /src/funding { Split }
+import /src/order { Adjustment, Allowance, Category, Dish, FlatFee, Order }
+import /src/pricing { Cost }
+import /src/statement { Bill }
+
+// What a line of a receipt should say.
+pub data Entry { name: Text, ordered: Cost, delivered: Cost, charged: Split, owed: Split }
+
+// The lines of each diner's receipt, and the bill.
+pub data Books { receipts: List<List<Entry>>, bill: Bill }
+
+// A diner's part of a dish, or of a flat fee if there's no report.
+data Part { name: Text, category: Category, ordered: Cost, delivered: Cost, report: Report? }
+data Report { dish: Dish, delivered: Delivered }
 
 // Rounds each share down, and gives each odd cent to the first share that's furthest short.
 pub fn divided(amount: Int, weights: [Int]) -> List<Int> {
@@ -38,4 +52,127 @@ pub fn net_prices(dishes: [Dish], discounts: [Adjustment]) -> List<Int> {
   }
 
   net
+}
+
+fn fees_of(order: Order) -> List<Int> {
+  var fees = order.dishes.map(_ => 0)
+  for fee in order.dish_fees {
+    net = only_on(fee, order.dishes, net_prices(order.dishes, order.discounts))
+    weights = if net.sum() > 0 {
+      net
+    } else {
+      only_on(fee, order.dishes, full_prices(order.dishes))
+    }
+
+    for i, part in divided(fee.amount, weights) { fees[i] += part }
+  }
+
+  fees
+}
+
+fn fraction(amount: Int, part: Int, whole: Int) -> Int {
+  if whole == 0 { amount } else { amount * part / whole }
+}
+
+fn cost_of(net: Int, discount: Int, fees: Int) -> Cost {
+  Cost { price: net + discount, discount, fees, total: net + fees }
+}
+
+fn shrunk(cost: Cost, price: Int) -> Cost {
+  net = fraction(cost.price - cost.discount, price, cost.price)
+  cost_of(net, price - net, fraction(cost.fees, price, cost.price))
+}
+
+fn itemized(cost: Cost, totals: [Int], portions: [Int], at: Int) -> Cost {
+  fees = divided(cost.fees, totals)[at]
+  cost_of(totals[at] - fees, divided(cost.discount, portions)[at], fees)
+}
+
+// The price of what came as ordered, and of the substitutes in these categories.
+fn Report.price(self, categories: [Category]) -> Int {
+  var price = @dish.unit_price * @delivered.quantity
+  for other in @delivered.substitutes {
+    if categories.has(other.category) {
+      price += min(other.unit_price, @dish.unit_price) * other.quantity
+    }
+  }
+
+  price
+}
+
+fn Report.units(self) -> Int {
+  @delivered.quantity + @delivered.substitutes.sum(other => other.quantity)
+}
+
+fn entries(parts: [Part], allowance: Allowance) -> List<Entry> {
+  eligible = parts.map(part => {
+    if allowance.covers.has(part.category) { Int(part.ordered.total) } else { 0 }
+  })
+
+  paid = divided(min(allowance.limit, eligible.sum()), eligible)
+  got_something = parts.any(part => part.report is some(report) and report.units() > 0)
+  List.filled_by(parts.size, i => {
+    Part { name, ordered, delivered, report, .. } = parts[i]
+    charged = Split { personal: ordered.total - paid[i], employer: paid[i] }
+    owed = match report {
+      some(came) => {
+        employer = fraction(paid[i], delivered.total, ordered.total)
+        Split {
+          personal: delivered.total - employer,
+          employer: fraction(employer, came.price(allowance.covers), came.price(Category.all)),
+        }
+      }
+      none => if got_something { charged } else { Split { personal: 0, employer: 0 } }
+    }
+
+    Entry { name, ordered, delivered, charged, owed }
+  })
+}
+
+// The order and the delivery have to be valid, with amounts that are small enough to multiply.
+pub fn books_for(order: Order, delivery: [Delivered]) -> Books {
+  prices = full_prices(order.dishes)
+  net = net_prices(order.dishes, order.discounts)
+  fees = fees_of(order)
+
+  var trays = order.diners.map(_ => List<Part>())
+  var bill = Bill { price: 0, discount: 0, fees: 0, waived: 0, total: 0 }
+  for i, dish in order.dishes {
+    delivered = delivery.first_where(line => line.dish == dish.id) else panic("no report")
+    report = Report { dish, delivered }
+    cost = cost_of(net[i], prices[i] - net[i], fees[i])
+    final = shrunk(cost, report.price(Category.all))
+    bill.price += final.price
+    bill.discount += final.discount
+    bill.fees += final.fees
+
+    portions = dish.shares.map(share => Int(share.portions))
+    before = divided(cost.total, portions)
+    after = divided(final.total, before)
+    for seat, diner in order.diners {
+      at = dish.shares.find_where(share => share.diner == diner.id) else continue
+      trays[seat].push(Part {
+        name: dish.name,
+        category: dish.category,
+        ordered: itemized(cost, before, portions, at),
+        delivered: itemized(final, after, portions, at),
+        report,
+      })
+    }
+  }
+
+  heads = trays.map(tray => min(tray.size, 1))
+  for FlatFee { name, category, amount } in order.flat_fees {
+    bill.fees += amount
+    for seat, part in divided(amount, heads) {
+      if heads[seat] == 0 { continue }
+      cost = cost_of(0, 0, part)
+      trays[seat].push(Part { name, category, ordered: cost, delivered: cost, report: none })
+    }
+  }
+
+  receipts = List.filled_by(trays.size, seat => entries(trays[seat], order.diners[seat].allowance))
+  bill.total = receipts.sum(lines => lines.sum(line => line.owed.personal + line.owed.employer))
+  bill.waived = bill.price - bill.discount + bill.fees - bill.total
+  Books { receipts, bill }
 }
