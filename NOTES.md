@@ -12,6 +12,10 @@
 3. **Does someone who got nothing still pay for delivery and the tip?** We say no. Their share comes
    off the bill, since it can't move to the others. Whether the courier still gets the whole tip is
    up to the caller.
+4. **Who gets the odd cents when a shared dish is short?** We deal them so that a later report never
+   raises anyone's share, since otherwise a cent could be refunded twice. Equal shares stay within a
+   cent of each other. The price is that someone with far more portions than the rest can be a few
+   cents from their exact share: up to 3 either way for half of a dish that ten people share.
 
 ## Rules that must always hold
 1. What we and our employers pay adds up to the bill, to the cent, at checkout and after delivery.
@@ -30,6 +34,8 @@
   given. Each is divided by what's left of the prices.
 - A dish fee is divided by discounted prices, or by full prices if the discounts left nothing.
 - Odd cents go to the shares that rounding down cost the most, and in a tie to the one listed first.
+- What's left of a short or substituted dish is the exception. Its cents are dealt one at a time, in
+  proportion to what each sharer was charged (the Sainte-Laguë method).
 - A share's total is divided first, so equal shares can show prices that are a cent or two apart.
 - When a dish is short, its cost is rounded down, and the employer gets the odd cent of the credit.
 - A covered substitute for an uncovered dish doesn't draw on the allowance.

@@ -2,6 +2,7 @@
 
 import json { Json }
 
+import ./dealing { deal }
 import ./delivery { Outcome, are_outcomes_of }
 import ./money { Cents, Weight, divide }
 import ./order { Category, Dish, FlatFee, Order, positions }
@@ -88,7 +89,7 @@ fn share_dish(dish: Dish, cost: Cost, outcome: Outcome) -> (Cost, List<Item>) {
   ordered_totals = divide(cost.total, portions)
 
   // Dividing the smaller cost by portions again could round someone's share up past what they paid.
-  delivered_totals = divide(reduced.total, ordered_totals)
+  delivered_totals = deal(reduced.total, ordered_totals)
 
   ordered = itemize(cost, ordered_totals, portions)
   delivered = itemize(reduced, delivered_totals, portions)

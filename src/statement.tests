@@ -78,6 +78,18 @@ test "a covered substitute for an uncovered dish doesn't draw on the allowance" 
   expect after(order, [came("beer", 0, [substitute(700)])]).receipts[0].owed == split(700, 0)
 }
 
+test "another unit missing from a shared dish raises nobody's share" {
+  var order = lunch([dish("rolls", 1, ["ann", "bo", "cy"], quantity: 14)])
+  order.dishes[0].shares[0].portions = 3
+  order.dishes[0].shares[1].portions = 3
+
+  // By largest remainders, these would be 5, 5 and 1, and then 4, 4 and 2.
+  expect after(order, [came("rolls", 11)]).receipts.map(receipt => receipt.owed.personal)
+    == [5, 5, 1]
+  expect after(order, [came("rolls", 10)]).receipts.map(receipt => receipt.owed.personal)
+    == [5, 4, 1]
+}
+
 test "someone who got nothing pays no flat fee, and the others pay no more of it" {
   var order =
     lunch([dish("soup", 600, ["ann", "bo"]), dish("tea", 200, ["bo"]), dish("water", 0, ["cy"])])

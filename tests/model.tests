@@ -32,6 +32,22 @@ pub fn divided(amount: Int, weights: [Int]) -> List<Int> {
   shares
 }
 
+// Gives each cent in turn to the first share that would have the least for its weight, counting
+// half of that cent.
+pub fn cent_by_cent(amount: Int, weights: [Int]) -> List<Int> {
+  var shares = weights.map(_ => 0)
+  for _ in 0..amount {
+    var best = 0
+    for i, weight in weights {
+      if (2 * shares[i] + 1) * weights[best] < (2 * shares[best] + 1) * weight { best = i }
+    }
+
+    shares[best] += 1
+  }
+
+  shares
+}
+
 // The amounts, with zero for each dish that the adjustment isn't on.
 pub fn only_on(adjustment: Adjustment, dishes: [Dish], amounts: [Int]) -> List<Int> {
   List.filled_by(dishes.size, i => {
@@ -148,7 +164,7 @@ pub fn books_for(order: Order, delivery: [Delivered]) -> Books {
 
     portions = dish.shares.map(share => Int(share.portions))
     before = divided(cost.total, portions)
-    after = divided(final.total, before)
+    after = cent_by_cent(final.total, before)
     for seat, diner in order.diners {
       at = dish.shares.find_where(share => share.diner == diner.id) else continue
       trays[seat].push(Part {

@@ -1,0 +1,174 @@
+// Divides what's left of a dish's cost so that no share ever rises as that cost falls.
+//
+// `divide` can't promise that. By 6, 6 and 2, it makes 11 cents into 5, 5 and 1, but 10 cents into
+// 4, 4 and 2, so a second report of a shortage would take back a cent of someone's refund.
+//
+// Here the cents are dealt one at a time, in an order that doesn't depend on how many there are.
+// Each goes to the share for which `(cents + 1/2) / weight` is least, or to the earlier of two that
+// tie. This is the Sainte-Laguë method.
+
+part proofs/dealing
+
+import ./money { Cents, Weight }
+
+// The shares once this many cents have been dealt.
+pub spec fn dealt(amount: Int, weights: [Int]) -> [Int] {
+  claim result.size == weights.size
+
+  if amount <= 0 or weights.is_empty() { return weights.map(_ => 0) }
+  shares = dealt(amount - 1, weights)
+  at = next_among(weights.size, shares, weights)
+  shares.with_item_at(at, shares[at] + 1)
+}
+
+// Which of the first `count` shares gets the next cent.
+spec fn next_among(count: Int, shares: [Int], weights: [Int]) -> Int {
+  require 1 <= count <= shares.size, shares.size == weights.size
+
+  claim 0 <= result < count
+
+  if count == 1 { return 0 }
+  best = next_among(count - 1, shares, weights)
+  last = count - 1
+  if is_sooner(turn_of(last, shares, weights), turn_of(best, shares, weights)) {
+    last
+  } else {
+    best
+  }
+}
+
+// A share that's waiting for its next cent, in a proof and in the code.
+spec data Waiting { at: Int, cents: Int, weight: Int }
+data Turn { at: Size, cents: Cents, weight: Weight }
+
+spec fn turn_of(at: Int, shares: [Int], weights: [Int]) -> Waiting {
+  require 0 <= at < shares.size, shares.size == weights.size
+
+  Waiting { at, cents: shares[at], weight: weights[at] }
+}
+
+spec fn is_sooner(a: Waiting, b: Waiting) -> Bool {
+  mine = (2 * a.cents + 1) * b.weight
+  theirs = (2 * b.cents + 1) * a.weight
+  mine < theirs or (mine == theirs and a.at < b.at)
+}
+
+fn goes_first(a: Turn, b: Turn) -> Bool {
+  mine = (2 * i128(a.cents) + 1) * b.weight
+  theirs = (2 * i128(b.cents) + 1) * a.weight
+  mine < theirs or (mine == theirs and a.at < b.at)
+}
+
+// Deals out an amount, which is at most the weights' total.
+pub fn deal(amount: Cents, weights: [Weight]) -> List<Cents> {
+  proved require amount <= weights.sum()
+
+  claim result == dealt(amount, weights)
+  claim result.sum() == amount and every i, share in result { share <= weights[i] }
+
+  var shares = head_start(amount, weights)
+  first = shares.sum()
+  if first < amount {
+    var queue = queue_for(shares, weights)
+    for count in first..amount {
+      invariant shares.sum() == count and is_in_turn(shares, weights)
+      invariant is_queue_for(queue.items(), shares, weights)
+
+      at = next_in_turn(edit queue, shares, weights)
+      proof one_more_is_in_turn(shares, weights, at)
+      shares[at] += 1
+    }
+  }
+
+  proof in_turn_is_dealt(shares, weights)
+  shares
+}
+
+// Jumps to a point in the deal that's less than two cents for each share short of the amount.
+fn head_start(amount: Cents, weights: [Weight]) -> List<Cents> {
+  proved require amount <= weights.sum()
+
+  claim result.sum() <= amount and is_in_turn(result, weights)
+
+  whole = weights.sum()
+  if amount == whole {
+    proof whole_is_in_turn(weights)
+    return weights
+  }
+
+  start = max(amount - weights.size, 0)
+  shares: List<Cents> = weights.map(weight => {
+    weight.mul_div(start, whole, :half_up) else panic("a part of a weight fits where it does")
+  })
+
+  proof rounding_is_in_turn(shares, weights, start)
+  shares
+}
+
+fn queue_for(shares: [Cents], weights: [Weight]) -> Heap<Turn> {
+  require shares.size == weights.size
+
+  claim is_queue_for(result.items(), shares, weights)
+
+  turns = List.filled_by(weights.size, at => Turn { at, cents: shares[at], weight: weights[at] })
+  proof turns_are_ordered(turns)
+  prove every i in 0..shares.size { turns.count(turn => turn.at == i) == 1 }
+  Heap.of(turns, goes_first)
+}
+
+// Returns the share whose turn it is, and queues it for the cent after that one.
+fn next_in_turn(edit queue: Heap<Turn>, shares: [Cents], weights: [Weight]) -> Size {
+  proved require is_queue_for(queue.items(), shares, weights)
+
+  claim is_next(result, shares, weights)
+  claim is_queue_for(queue.items(), shares.with_item_at(result, shares[result] + 1), weights)
+
+  spec before = queue.items()
+  first = queue.peek() else panic("every share is in the queue")
+  next = Turn { ..first, cents: first.cents + 1 }
+  proof turns_are_ordered(before)
+  proof turns_are_ordered(before.with_item_at(0, next))
+  proof heap_root_is_minimum(before, goes_first)
+  proof first_is_queued_once(before, next.at)
+  prove every turn in before.with_item_at(0, next) {
+    turn == next or (turn.at != next.at and before.has(turn))
+  }
+
+  queue.replace_first(next, goes_first)
+  prove every turn in queue.items() { turn == next or (turn.at != next.at and before.has(turn)) }
+  next.at
+}
+
+// With less to deal, nobody has more.
+pub proof fn less_raises_no_share(less: Int, more: Int, weights: [Int]) {
+  require less <= more
+
+  claim every i in 0..weights.size { 0 <= dealt(less, weights)[i] <= dealt(more, weights)[i] }
+}
+
+// Whether `share` is as near to `weight / whole` of `amount` as a deal among `count` shares comes:
+// within half a cent, plus that fraction of half a cent for each share. Among equals that's a cent.
+pub spec fn is_near(share: Int, amount: Int, weight: Int, whole: Int, count: Int) -> Bool {
+  (2 * share - 1) * whole <= (2 * amount + count) * weight
+    and (2 * amount - count) * weight <= (2 * share + 1) * whole
+}
+
+pub proof fn shares_are_near(amount: Int, weights: [Int], at: Int) {
+  require 0 <= amount <= weights.sum(), 0 <= at < weights.size
+  require every weight in weights { weight >= 0 }
+
+  claim is_near(dealt(amount, weights)[at], amount, weights[at], weights.sum(), weights.size)
+
+  shares = dealt(amount, weights)
+  dealt_is_in_turn(amount, weights)
+  prove every j in 0..weights.size {
+    weights[j] * (2 * shares[at] - 1) - weights[at] <= shares[j] * (2 * weights[at])
+  }
+
+  sums_compare(weights, shares, 2 * shares[at] - 1, -weights[at], 2 * weights[at])
+  prove every j in 0..weights.size {
+    shares[j] * (2 * weights[at]) - weights[at] <= weights[j] * (2 * shares[at] + 1)
+  }
+
+  sums_compare(shares, weights, 2 * weights[at], -weights[at], 2 * shares[at] + 1)
+}
