@@ -38,7 +38,16 @@ pub fn Outcome.in_full(dish: Dish) -> Outcome {
 
 pub spec fn Outcome.is_complete(self) -> Bool { @arrived == @quantity }
 
-pub fn Outcome.is_missing(self) -> Bool { @arrived == 0 and @substitutes.is_empty() }
+// How many things came, as ordered or not. Claims use this, and never the code's own test.
+pub spec fn Outcome.units(self) -> Int {
+  @arrived + @substitutes.sum(substitute => substitute.quantity)
+}
+
+pub fn Outcome.is_missing(self) -> Bool {
+  claim result == (@units() == 0)
+
+  @arrived == 0 and @substitutes.is_empty()
+}
 
 // What the things that came are worth, leaving out substitutes that are in none of the categories.
 pub spec fn Outcome.worth_within(self, categories: [Category]) -> Int {
@@ -87,7 +96,18 @@ fn Outcome.price_of(self, substitute: Substitute) -> Cents {
 
 pub spec fn are_outcomes_of(outcomes: [Outcome], dishes: [Dish]) -> Bool {
   outcomes.size == dishes.size and every i, dish in dishes {
-    outcomes[i].unit_price == dish.unit_price and outcomes[i].quantity == dish.quantity
+    outcomes[i].id == dish.id
+      and outcomes[i].unit_price == dish.unit_price
+      and outcomes[i].quantity == dish.quantity
+  }
+}
+
+// There's a report on this dish, and the outcome says just what it does.
+pub spec fn Outcome.is_as_reported(self, delivered: [Delivered]) -> Bool {
+  delivered.any(report => report.dish == @id) and every report in delivered {
+    if report.dish == @id {
+      @arrived == report.quantity and @substitutes == report.substitutes
+    }
   }
 }
 
@@ -95,6 +115,9 @@ pub spec fn are_outcomes_of(outcomes: [Outcome], dishes: [Dish]) -> Bool {
 // to guess that it didn't would give away a meal.
 pub fn outcomes_of(dishes: [Dish], delivered: [Delivered]) -> List<Outcome> {
   claim if succeeds { are_outcomes_of(result, dishes) }
+  claim if succeeds {
+    every outcome in result { outcome.is_as_reported(delivered) }
+  }
 
   reported = delivered.map(report => report.dish)
   check_known(reported, positions(dishes.map(dish => dish.id), :repeated_dish), :unknown_dish)

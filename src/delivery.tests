@@ -21,6 +21,12 @@ test "a substitute costs its own price or the ordered one, whichever is less" {
   expect outcome.price_within([:food]) == 300 + 2 * 250
 }
 
+test "a dish is missing only if nothing came for it, even something free" {
+  expect rolls_outcome(came("rolls", 0)).is_missing()
+  expect not rolls_outcome(came("rolls", 1)).is_missing()
+  expect not rolls_outcome(came("rolls", 0, [substitute(0)])).is_missing()
+}
+
 test "each dish is reported exactly once" {
   dishes = rolls_and_soup()
   expect outcomes_of(dishes, [came("rolls")]) fails Refusal {

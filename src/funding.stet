@@ -46,7 +46,7 @@ pub spec fn Line.is_fairly_credited(self, allowance: Allowance, is_served: Bool)
   fall = cost - @item.delivered.total
   (cost == 0 or @credit.personal * cost <= fall * @charged.personal < (@credit.personal + 1) * cost)
     and (if dish.is_complete() { @owed == @charged })
-    and (if dish.is_missing() { @credit == @charged })
+    and (if dish.units() == 0 { @credit == @charged })
     and (if dish.worth_within(allowance.covers) == dish.worth() { @waived == 0 })
 }
 
@@ -61,7 +61,7 @@ pub fn fund(items: [Item], allowance: Allowance) -> List<Line> {
   claim result.size == items.size and every i, item in items { result[i].item == item }
   claim every line in result { line.is_balanced() and line.respects(allowance) }
   claim every line in result {
-    line.is_fairly_credited(allowance, items.any(item => item.is_food_that_came()))
+    line.is_fairly_credited(allowance, items.any(item => item.units() > 0))
   }
 
   claim result.sum(line => line.charged.employer)

@@ -27,7 +27,16 @@ pub type Item {
 
 pub Item is Json
 
-pub fn Item.is_food_that_came(self) -> Bool { @dish is some(dish) and not dish.is_missing() }
+// How many things came for the whole dish. Nothing comes for a flat fee.
+pub spec fn Item.units(self) -> Int {
+  if @dish is some(dish) { dish.units() } else { 0 }
+}
+
+pub fn Item.is_food_that_came(self) -> Bool {
+  claim result == (@units() > 0)
+
+  @dish is some(dish) and not dish.is_missing()
+}
 
 pub data Shares {
   // The items of each of the order's diners.

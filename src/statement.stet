@@ -35,7 +35,7 @@ pub spec fn Statement.is_fair_to(self, diners: [Diner]) -> Bool {
 
 pub spec fn Receipt.is_fair_to(self, diner: Diner) -> Bool {
   allowance = diner.allowance
-  is_served = @lines.any(line => line.item.is_food_that_came())
+  is_served = @lines.any(line => line.item.units() > 0)
   eligible = @lines.sum(line => eligible_cost(line.item, allowance))
   @diner == diner.id
     and @totals_its_lines()
