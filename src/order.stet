@@ -61,8 +61,40 @@ pub spec fn Order.total(self) -> Int {
     + @flat_fees.sum(fee => fee.amount)
 }
 
+pub spec fn are_distinct(ids: [Id]) -> Bool {
+  every i in 0..ids.size {
+    every j in 0..i { ids[i] != ids[j] }
+  }
+}
+
+// At least one diner shares it, and each is in the order and is listed once.
+pub spec fn Dish.is_shared_among(self, diners: [Diner]) -> Bool {
+  not @shares.is_empty()
+    and are_distinct(@shares.map(share => share.diner))
+    and every share in @shares { diners.any(diner => diner.id == share.diner) }
+}
+
+spec fn Adjustment.lists_only(self, dishes: [Dish]) -> Bool {
+  every id in @dishes { dishes.any(dish => dish.id == id) }
+}
+
+pub spec fn Order.fits_together(self) -> Bool {
+  not @dishes.is_empty()
+    and @gross() <= Int.max_value()
+    and are_distinct(@diners.map(diner => diner.id))
+    and are_distinct(@dishes.map(dish => dish.id))
+    and (every dish in @dishes { dish.is_shared_among(@diners) })
+    and (every discount in @discounts { discount.lists_only(@dishes) })
+    and (every fee in @dish_fees { fee.lists_only(@dishes) })
+}
+
+// The total without the discounts.
+spec fn Order.gross(self) -> Int { @total() + @discounts.sum(discount => discount.amount) }
+
 // Refuses an order whose parts don't fit together.
 pub fn Order.check(self) {
+  claim succeeds == @fits_together()
+
   if @dishes.is_empty() { fail Refusal { reason: :no_dishes } }
   @check_total()
 
@@ -81,6 +113,8 @@ pub fn Order.check(self) {
 
 // Every amount that's worked out later is a part of this total, so none of them can overflow.
 fn Order.check_total(self) {
+  claim succeeds == (@gross() <= Int.max_value())
+
   var total = 0
   for dish in @dishes {
     price = dish.unit_price.checked_mul(dish.quantity) else fail Refusal { reason: :too_large }
@@ -97,6 +131,7 @@ fn checked_total(total: Int, amount: Int) -> Int {
 
 // Maps each id to its place in the list, and refuses one that's there twice.
 pub fn positions(ids: [Id], if_repeated: refusal.Reason) -> Map<Text, Size> {
+  claim succeeds == are_distinct(ids)
   claim if succeeds {
     every i, id in ids { result.get(id) == i }
   }
@@ -107,6 +142,7 @@ pub fn positions(ids: [Id], if_repeated: refusal.Reason) -> Map<Text, Size> {
 
   var found = Map<Text, Size>()
   for at, id in ids {
+    prove if found.get(id) is some(earlier) { earlier < at and ids[earlier] == ids[at] }
     if found.has(id) { fail Refusal { reason: if_repeated, subject: id } }
     found[id] = at
   }
@@ -115,6 +151,8 @@ pub fn positions(ids: [Id], if_repeated: refusal.Reason) -> Map<Text, Size> {
 }
 
 pub fn check_known(ids: [Id], known: Map<Text, Size>, if_unknown: refusal.Reason) {
+  claim succeeds == ids.all(id => known.has(id))
+
   for id in ids {
     if not known.has(id) { fail Refusal { reason: if_unknown, subject: id } }
   }
