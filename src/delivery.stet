@@ -27,6 +27,8 @@ fn fits(arrived: Arrived, substitutes: [Substitute], quantity: Count) -> Bool {
 }
 
 pub fn Outcome.in_full(dish: Dish) -> Outcome {
+  claim result.is_complete()
+
   Outcome {
     id: dish.id,
     unit_price: dish.unit_price,

@@ -44,6 +44,10 @@ pub data Dish {
   shares: List<Share> = [],
 }
 
+pub spec fn Dish.is_for(self, diner: Diner) -> Bool {
+  @shares.any(share => share.diner == diner.id)
+}
+
 // A diner pays for their portions out of all the portions in the dish's shares.
 pub data Share { diner: Id, portions: Count }
 

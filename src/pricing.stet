@@ -14,12 +14,19 @@ pub fn Cost.new(price: Cents, discount: Cents, fees: Cents) -> Cost {
   Cost { price, discount, fees, total: price - discount + fees }
 }
 
+// The total when only `price` worth of a dish came.
+pub spec fn Cost.total_at(self, price: Int) -> Int {
+  if price >= @price or price < 0 { return @total }
+  (@price - @discount) * price / @price + @fees * price / @price
+}
+
 // The cost when only `price` worth of a dish came. The discount and the fees shrink in proportion,
 // and aren't moved to other dishes, so no dish's cost depends on what became of another.
 pub fn Cost.reduced_to(self, price: Cents) -> Cost {
   proved require price <= @price
 
   claim result.price == price and result.total <= @total
+  claim result.total == @total_at(price)
   claim if price == @price { result == self }
   claim if price == 0 and @price > 0 { result.total == 0 }
 

@@ -1,8 +1,9 @@
 // Compares what's owed with the money that has really moved, and says what to send back.
 
-import ./delivery { Delivered, outcomes_of }
+import ./delivery { Delivered, are_outcomes_of, outcomes_of }
 import ./funding { Split }
 import ./order { Diner, Id, Order, check_known, positions }
+import ./pricing { dish_costs }
 import ./refusal { Refusal }
 import ./statement { Receipt, Statement, statement_for }
 
@@ -41,6 +42,14 @@ pub fn settle(order: Order, delivered: [Delivered], charges: [Charge]) -> Settle
     result.statement.adds_up(order)
       and result.statement.is_fair_to(order.diners)
       and result.refunds.size == order.diners.size
+  }
+
+  // Each line is its diner's share of a dish, with what the delivery says of that dish.
+  claim if succeeds {
+    outcomes = outcomes_of(order.dishes, delivered)
+    are_outcomes_of(outcomes, order.dishes)
+      and (every outcome in outcomes { outcome.is_as_reported(delivered) })
+      and result.statement.lists(order, dish_costs(order), outcomes)
   }
 
   claim if succeeds {

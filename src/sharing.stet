@@ -1,12 +1,18 @@
 // Each diner's part of the dishes and of the flat fees, before anything says who pays for it.
 
+part proofs/sharing
+
 import json { Json }
 
 import ./dealing { deal }
 import ./delivery { Outcome, are_outcomes_of }
 import ./money { Cents, Weight, divide }
-import ./order { Category, Dish, FlatFee, Order, positions }
+import ./order { Category, Diner, Dish, FlatFee, Order, are_distinct, positions }
 import ./pricing { Cost, are_costs_of, dish_costs }
+import ./trays {
+  are_dishes_of, are_fees_of, dishes_of, heads_of, is_diners_share, is_fee_share, is_share,
+  is_tray_of,
+}
 
 // One diner's part of a dish or of a flat fee.
 pub type Item {
@@ -53,9 +59,13 @@ pub spec fn delivered_total(trays: [List<Item>]) -> Int {
   trays.sum(tray => tray.sum(item => item.delivered.total))
 }
 
-// The order has to have passed its check.
 pub fn share_out(order: Order, outcomes: [Outcome]) -> Shares {
-  proved require are_outcomes_of(outcomes, order.dishes)
+  proved require order.fits_together() and are_outcomes_of(outcomes, order.dishes)
+
+  claim if succeeds {
+    dish_costs(order) returns costs
+      and every seat, tray in result.trays { is_tray_of(tray, seat, order, costs, outcomes) }
+  }
 
   claim if succeeds {
     result.trays.size == order.diners.size
@@ -73,13 +83,31 @@ pub fn share_out(order: Order, outcomes: [Outcome]) -> Shares {
     invariant ordered_total(trays) == costs[..at].sum(cost => cost.total)
     invariant delivered_total(trays) == dishes.sum(cost => cost.total)
     invariant dishes.sum(cost => cost.price) == outcomes[..at].sum(outcome => outcome.worth())
+    invariant every seat, diner in order.diners {
+      are_dishes_of(trays[seat], diner, order.dishes, at, costs, outcomes)
+    }
 
     (delivered, items) = share_dish(dish, costs[at], outcomes[at])
+    spec before = trays
     hand_out(edit trays, seats, dish, items)
+    prove every seat, diner in order.diners {
+      are_dishes_of(trays[seat], diner, order.dishes, at + 1, costs, outcomes)
+    } by {
+      prove seats.get(diner.id) == seat
+      one_more_dish(before[seat], trays[seat], items, diner, order.dishes, at, costs, outcomes)
+    }
+
     dishes.push(delivered)
   }
 
+  spec served = trays
+  prove heads_at(trays) == heads_of(order)
   share_flat_fees(edit trays, order.flat_fees)
+  prove every seat, tray in trays { is_tray_of(tray, seat, order, costs, outcomes) } by {
+    prove served[seat].size == dishes_of(order.diners[seat], order.dishes, order.dishes.size).size
+    prove tray[..served[seat].size] == served[seat]
+  }
+
   Shares { trays, dishes }
 }
 
@@ -92,6 +120,7 @@ fn share_dish(dish: Dish, cost: Cost, outcome: Outcome) -> (Cost, List<Item>) {
   claim result.0.price == outcome.worth() and result.1.size == dish.shares.size
   claim result.1.sum(item => item.ordered.total) == cost.total
   claim result.1.sum(item => item.delivered.total) == result.0.total
+  claim every at, item in result.1 { is_share(item, at, dish, cost, outcome) }
 
   reduced = cost.reduced_to(outcome.price())
   portions: List<Weight> = dish.shares.map(share => share.portions)
@@ -129,6 +158,14 @@ fn itemize(cost: Cost, totals: [Cents], portions: [Weight]) -> List<Cost> {
 // Puts each of a dish's items on the tray of the diner whose share it is.
 fn hand_out(edit trays: List<List<Item>>, seats: Map<Text, Size>, dish: Dish, items: [Item]) {
   require items.size == dish.shares.size
+  proved require are_distinct(dish.shares.map(share => share.diner))
+  proved require every id, seat in seats {
+    seat < trays.size and every other, taken in seats { other == id or taken != seat }
+  }
+
+  claim every id, seat in seats {
+    trays[seat] == (old trays)[seat] + items_for(id, dish, items, items.size)
+  }
 
   claim trays.size == old trays.size
   claim ordered_total(trays) == ordered_total(old trays) + items.sum(item => item.ordered.total)
@@ -136,6 +173,11 @@ fn hand_out(edit trays: List<List<Item>>, seats: Map<Text, Size>, dish: Dish, it
     == delivered_total(old trays) + items.sum(item => item.delivered.total)
 
   for at, item in items {
+    invariant trays.size == old trays.size
+    invariant every id, seat in seats {
+      trays[seat] == (old trays)[seat] + items_for(id, dish, items, at)
+    }
+
     invariant ordered_total(trays)
       == ordered_total(old trays) + items[..at].sum(done => done.ordered.total)
     invariant delivered_total(trays)
@@ -151,10 +193,27 @@ fn share_flat_fees(edit trays: List<List<Item>>, fees: [FlatFee]) {
   claim trays.size == old trays.size
   claim ordered_total(trays) == ordered_total(old trays) + fees.sum(fee => fee.amount)
   claim delivered_total(trays) == delivered_total(old trays) + fees.sum(fee => fee.amount)
+  claim every seat, tray in trays {
+    has_fees_added(tray, (old trays)[seat], seat, fees, heads_at(old trays))
+  }
 
   heads: List<Weight> = trays.map(tray => if tray.is_empty() { 0 } else { 1 })
   if heads.sum() == 0 { panic("the order's check found a dish with a diner") }
-  for fee in fees { share_flat_fee(edit trays, fee, heads) }
+  prove heads == heads_at(trays)
+  for at, fee in fees {
+    invariant trays.size == old trays.size
+    invariant every seat, tray in trays {
+      has_fees_added(tray, (old trays)[seat], seat, fees[..at], heads)
+    }
+
+    spec before = trays
+    share_flat_fee(edit trays, fee, heads)
+    prove every seat, tray in trays {
+      has_fees_added(tray, (old trays)[seat], seat, fees[..at + 1], heads)
+    } by {
+      one_more_fee((old trays)[seat], before[seat], tray, seat, fees, at, heads)
+    }
+  }
 }
 
 fn share_flat_fee(edit trays: List<List<Item>>, fee: FlatFee, heads: [Weight]) {
@@ -164,12 +223,15 @@ fn share_flat_fee(edit trays: List<List<Item>>, fee: FlatFee, heads: [Weight]) {
   claim trays.size == old trays.size
   claim ordered_total(trays) == ordered_total(old trays) + fee.amount
   claim delivered_total(trays) == delivered_total(old trays) + fee.amount
+  claim every seat, tray in trays { has_fee_added(tray, (old trays)[seat], seat, fee, heads) }
 
   parts = divide(fee.amount, heads)
   for seat, part in parts {
     invariant trays.size == old trays.size
     invariant ordered_total(trays) == ordered_total(old trays) + parts[..seat].sum()
     invariant delivered_total(trays) == delivered_total(old trays) + parts[..seat].sum()
+    invariant every i in 0..seat { has_fee_added(trays[i], (old trays)[i], i, fee, heads) }
+    invariant every i in seat..trays.size { trays[i] == (old trays)[i] }
 
     if heads[seat] == 0 { continue }
     trays[seat].push(Item {

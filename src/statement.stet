@@ -4,7 +4,9 @@ import ./delivery { Outcome, are_outcomes_of }
 import ./funding { Line, Split, eligible_cost, fund }
 import ./money { Cents }
 import ./order { Diner, Id, Order }
+import ./pricing { Cost, dish_costs }
 import ./sharing { Item, delivered_total, share_out }
+import ./trays { is_tray_of }
 
 // There's a receipt for each of the order's diners, in the same order.
 pub data Statement { receipts: List<Receipt>, bill: Bill }
@@ -28,6 +30,13 @@ pub spec fn Statement.adds_up(self, order: Order) -> Bool {
     and @receipts.sum(receipt => receipt.waived) == @bill.waived
     and @bill.total == @bill.price - @bill.discount + @bill.fees - @bill.waived
 }
+
+// Each receipt has its own diner's shares, and nobody else's.
+pub spec fn Statement.lists(self, order: Order, costs: [Cost], outcomes: [Outcome]) -> Bool {
+  every seat, receipt in @receipts { is_tray_of(receipt.items(), seat, order, costs, outcomes) }
+}
+
+pub spec fn Receipt.items(self) -> [Item] { @lines.map(line => line.item) }
 
 pub spec fn Statement.is_fair_to(self, diners: [Diner]) -> Bool {
   @receipts.size == diners.size and every i, diner in diners { @receipts[i].is_fair_to(diner) }
@@ -57,22 +66,27 @@ spec fn Receipt.totals_its_lines(self) -> Bool {
 // Works out what to charge each diner and their employer when the order is placed.
 pub fn checkout(order: Order) -> Statement {
   claim if succeeds { result.adds_up(order) and result.is_fair_to(order.diners) }
+  claim if succeeds {
+    result.lists(order, dish_costs(order), order.dishes.map(dish => Outcome.in_full(dish)))
+  }
 
   order.check()
   statement_for(order, order.dishes.map(dish => Outcome.in_full(dish)))
 }
 
-// The order has to have passed its check.
 pub fn statement_for(order: Order, outcomes: [Outcome]) -> Statement {
-  proved require are_outcomes_of(outcomes, order.dishes)
+  proved require order.fits_together() and are_outcomes_of(outcomes, order.dishes)
 
   claim if succeeds { result.adds_up(order) and result.is_fair_to(order.diners) }
+  claim if succeeds { result.lists(order, dish_costs(order), outcomes) }
   claim if succeeds {
     result.bill.price == outcomes.sum(outcome => outcome.worth())
   }
 
   shares = share_out(order, outcomes)
   receipts = List.filled_by(order.diners.size, i => receipt_for(order.diners[i], shares.trays[i]))
+
+  prove every seat, receipt in receipts { receipt.items() == shares.trays[seat] }
 
   // Between them, the receipts account for every tray.
   prove receipts.sum(receipt => receipt.owed.total() + receipt.waived)
@@ -94,6 +108,7 @@ pub fn statement_for(order: Order, outcomes: [Outcome]) -> Statement {
 
 fn receipt_for(diner: Diner, items: [Item]) -> Receipt {
   claim result.is_fair_to(diner)
+  claim result.items() == items
   claim result.charged.total() == items.sum(item => item.ordered.total)
   claim result.owed.total() + result.waived == items.sum(item => item.delivered.total)
 

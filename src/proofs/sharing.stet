@@ -1,0 +1,73 @@
+part of sharing
+
+// The item, if there's one among the first `count`, that's for this diner's share of the dish.
+spec fn items_for(id: Text, dish: Dish, items: [Item], count: Int) -> [Item] {
+  at = dish.shares.find_where(share => share.diner == id) else return []
+  if at < count and at < items.size { [items[at]] } else { [] }
+}
+
+proof fn one_more_dish(
+  before: [Item],
+  after: [Item],
+  items: [Item],
+  diner: Diner,
+  dishes: [Dish],
+  at: Int,
+  costs: [Cost],
+  outcomes: [Outcome],
+) {
+  require 0 <= at < dishes.size, are_dishes_of(before, diner, dishes, at, costs, outcomes)
+  require items.size == dishes[at].shares.size
+  require every i, item in items { is_share(item, i, dishes[at], costs[at], outcomes[at]) }
+  require after == before + items_for(diner.id, dishes[at], items, items.size)
+
+  claim are_dishes_of(after, diner, dishes, at + 1, costs, outcomes)
+
+  if dishes[at].shares.find_where(share => share.diner == diner.id) is some(i) {
+    prove is_diners_share(items[i], diner, dishes[at], costs[at], outcomes[at])
+    prove dishes_of(diner, dishes, at + 1) == dishes_of(diner, dishes, at) + [at]
+  }
+}
+
+spec fn heads_at(trays: [List<Item>]) -> [Weight] {
+  claim result.size == trays.size and every head in result { head <= 1 }
+
+  trays.map(tray => min(tray.size, 1))
+}
+
+spec fn has_fees_added(
+  after: [Item],
+  before: [Item],
+  seat: Int,
+  fees: [FlatFee],
+  heads: [Weight],
+) -> Bool {
+  before.is_prefix_of(after) and are_fees_of(after[before.size..], seat, fees, heads)
+}
+
+spec fn has_fee_added(
+  after: [Item],
+  before: [Item],
+  seat: Int,
+  fee: FlatFee,
+  heads: [Weight],
+) -> Bool {
+  if heads.get(seat) == 0 { return after == before }
+  after.last() is some(item) and after == before + [item] and is_fee_share(item, seat, fee, heads)
+}
+
+proof fn one_more_fee(
+  first: [Item],
+  before: [Item],
+  after: [Item],
+  seat: Int,
+  fees: [FlatFee],
+  at: Int,
+  heads: [Weight],
+) {
+  require 0 <= at < fees.size, 0 <= seat < heads.size, 0 <= heads[seat] <= 1
+  require has_fees_added(before, first, seat, fees[..at], heads)
+  require has_fee_added(after, before, seat, fees[at], heads)
+
+  claim has_fees_added(after, first, seat, fees[..at + 1], heads)
+}

@@ -1,0 +1,119 @@
+// What has to be on each diner's tray, worked out from the order. Only claims use this.
+//
+// It names what `divide` returns, to say that the odd cents at checkout depend on nothing but the
+// order. `is_fair` says, apart from that, how large a share is.
+
+import ./dealing { dealt }
+import ./delivery { Outcome }
+import ./money { Cents, Weight, divide, is_fair }
+import ./order { Diner, Dish, FlatFee, Order }
+import ./pricing { Cost }
+import ./sharing { Item }
+
+// The diner's share of each of their dishes, in the order's order, and then of each flat fee.
+// Someone with no dishes has nothing. There's a cost and an outcome for each of the order's dishes.
+pub spec fn is_tray_of(
+  items: [Item],
+  seat: Int,
+  order: Order,
+  costs: [Cost],
+  outcomes: [Outcome],
+) -> Bool {
+  diner = order.diners.get(seat) else return false
+  count = dishes_of(diner, order.dishes, order.dishes.size).size
+  count <= items.size
+    and are_dishes_of(items[..count], diner, order.dishes, order.dishes.size, costs, outcomes)
+    and are_fees_of(items[count..], seat, order.flat_fees, heads_of(order))
+}
+
+// The places of those of the first `count` dishes that the diner has a share of.
+pub spec fn dishes_of(diner: Diner, dishes: [Dish], count: Int) -> [Int] {
+  claim every at in result {
+    0 <= at < count and at < dishes.size and dishes[at].is_for(diner)
+  }
+
+  claim every at, dish in dishes {
+    if at < count and dish.is_for(diner) { result.count_of(at) == 1 }
+  }
+
+  if count <= 0 { return [] }
+  earlier = dishes_of(diner, dishes, count - 1)
+  if dishes.get(count - 1) is some(dish) and dish.is_for(diner) {
+    earlier + [count - 1]
+  } else {
+    earlier
+  }
+}
+
+// One for each diner who has a share of some dish, and zero for the rest.
+pub spec fn heads_of(order: Order) -> [Weight] {
+  claim result.size == order.diners.size and every head in result { head <= 1 }
+
+  order.diners.map(diner => min(dishes_of(diner, order.dishes, order.dishes.size).size, 1))
+}
+
+pub spec fn are_dishes_of(
+  items: [Item],
+  diner: Diner,
+  dishes: [Dish],
+  count: Int,
+  costs: [Cost],
+  outcomes: [Outcome],
+) -> Bool {
+  mine = dishes_of(diner, dishes, count)
+  items.size == mine.size
+    and costs.size == dishes.size
+    and outcomes.size == dishes.size
+    and every i, at in mine {
+      is_diners_share(items[i], diner, dishes[at], costs[at], outcomes[at])
+    }
+}
+
+pub spec fn is_diners_share(
+  item: Item,
+  diner: Diner,
+  dish: Dish,
+  cost: Cost,
+  outcome: Outcome,
+) -> Bool {
+  opaque
+
+  dish.shares.find_where(share => share.diner == diner.id) is some(at)
+    and is_share(item, at, dish, cost, outcome)
+}
+
+// The item is for the share that the dish lists at this place.
+pub spec fn is_share(item: Item, at: Int, dish: Dish, cost: Cost, outcome: Outcome) -> Bool {
+  opaque
+
+  portions = dish.shares.map(share => share.portions)
+  item.name == dish.name
+    and item.category == dish.category
+    and item.dish == outcome
+    and is_part(item.ordered.total, at, cost.total, portions)
+    and divide(cost.total, portions) returns _
+    and item.delivered.total
+      == dealt(cost.total_at(outcome.worth()), divide(cost.total, portions))[at]
+}
+
+pub spec fn are_fees_of(items: [Item], seat: Int, fees: [FlatFee], heads: [Weight]) -> Bool {
+  if heads.get(seat) != 1 { return items.is_empty() }
+  items.size == fees.size and every i, fee in fees { is_fee_share(items[i], seat, fee, heads) }
+}
+
+pub spec fn is_fee_share(item: Item, seat: Int, fee: FlatFee, heads: [Weight]) -> Bool {
+  opaque
+
+  item.name == fee.name
+    and item.category == fee.category
+    and item.dish is none
+    and is_part(item.ordered.total, seat, fee.amount, heads)
+}
+
+pub spec fn is_part(part: Int, at: Int, amount: Cents, weights: [Weight]) -> Bool {
+  0 <= at < weights.size <= 1 << 48
+    and weights.sum() > 0
+    and is_fair(part, amount, weights[at], weights.sum())
+    and divide(amount, weights) returns _
+    and part == divide(amount, weights)[at]
+}
