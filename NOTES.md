@@ -38,6 +38,7 @@
   proportion to what each sharer was charged (the Sainte-Laguë method).
 - A share's total is divided first, so equal shares can show prices that are a cent or two apart.
 - When a dish is short, its cost is rounded down, and the employer gets the odd cent of the credit.
+- An employer pays what it would have if the substitutes that it doesn't cover hadn't come at all.
 - A covered substitute for an uncovered dish doesn't draw on the allowance.
 - A diner with no dishes gets an empty receipt, and can be left out of the charges.
 - If a payer has already had more back than their credit, that's reported as `excess`. It isn't

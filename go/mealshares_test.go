@@ -62,12 +62,13 @@ func TestSettle(t *testing.T) {
 			Ordered:   Cost{Price: 1000, Discount: 200, Fees: 80, Total: 880},
 			Delivered: Cost{Price: 500, Discount: 100, Fees: 40, Total: 440},
 		},
-		Amounts{Charged: Split{220, 660}, Owed: Split{110, 220}, Credit: Split{110, 440}, Waived: 110},
+		// Without the cake, Ann's share would be 293, and her employer pays three quarters of that.
+		Amounts{Charged: Split{220, 660}, Owed: Split{110, 219}, Credit: Split{110, 441}, Waived: 111},
 	})
 	expect(t, settlement.Receipts[0].Lines[2].Dish, nil)
-	expect(t, settlement.Bill, Bill{Price: 2100, Discount: 300, Fees: 820, Waived: 110, Total: 2510})
+	expect(t, settlement.Bill, Bill{Price: 2100, Discount: 300, Fees: 820, Waived: 111, Total: 2509})
 	expect(t, settlement.Refunds, []Refund{
-		{Diner: "ann", Amount: Split{Employer: 440}, Excess: Split{Personal: 90}},
+		{Diner: "ann", Amount: Split{Employer: 441}, Excess: Split{Personal: 90}},
 		{Diner: "bø", Amount: Split{Personal: 880}},
 	})
 }

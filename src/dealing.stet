@@ -64,7 +64,6 @@ pub fn deal(amount: Cents, weights: [Weight]) -> List<Cents> {
   proved require amount <= weights.sum()
 
   claim result == dealt(amount, weights)
-  claim result.sum() == amount and every i, share in result { share <= weights[i] }
 
   var shares = head_start(amount, weights)
   first = shares.sum()
@@ -137,6 +136,17 @@ fn next_in_turn(edit queue: Heap<Turn>, shares: [Cents], weights: [Weight]) -> S
   queue.replace_first(next, goes_first)
   prove every turn in queue.items() { turn == next or (turn.at != next.at and before.has(turn)) }
   next.at
+}
+
+pub proof fn deal_adds_up(amount: Int, weights: [Int]) {
+  require 0 <= amount <= weights.sum(), every weight in weights { weight >= 0 }
+
+  spec shares = dealt(amount, weights)
+  claim shares.sum() == amount and every i, share in shares { 0 <= share <= weights[i] }
+  claim if amount == weights.sum() { shares == weights }
+
+  dealt_is_in_turn(amount, weights)
+  equal_sums_of_ordered(shares, weights)
 }
 
 // With less to deal, nobody has more.

@@ -29,11 +29,18 @@ pub spec fn Line.is_balanced(self) -> Bool {
     and @owed.employer + @credit.employer == @charged.employer
 }
 
-// The employer pays for nothing that it doesn't cover, whether that was ordered or substituted.
+// The employer pays for nothing that it doesn't cover, whether that was ordered or substituted. It
+// owes its proportion of what the share would cost without those substitutes, rounded down.
 pub spec fn Line.respects(self, allowance: Allowance) -> Bool {
+  cost = @item.ordered.total
   (allowance.covers.has(@item.category) or @charged.employer == 0)
     and if @item.dish is some(dish) {
-      @owed.employer * dish.worth() <= @item.delivered.total * dish.worth_within(allowance.covers)
+      (if dish.worth_within(allowance.covers) == 0 { @owed.employer == 0 })
+        and @owed.employer <= @item.coverable
+        and (cost == 0
+          or @owed.employer * cost
+            <= @item.coverable * @charged.employer
+            < (@owed.employer + 1) * cost)
     }
 }
 
@@ -58,6 +65,8 @@ pub spec fn eligible_cost(item: Item, allowance: Allowance) -> Int {
 // Spreads the allowance over the items that it covers, in proportion to their costs. Paying them
 // off one at a time would make a refund depend on the order that they were listed in.
 pub fn fund(items: [Item], allowance: Allowance) -> List<Line> {
+  proved require every item in items { item.suits(allowance) }
+
   claim result.size == items.size and every i, item in items { result[i].item == item }
   claim every line in result { line.is_balanced() and line.respects(allowance) }
   claim every line in result {
@@ -76,8 +85,9 @@ pub fn fund(items: [Item], allowance: Allowance) -> List<Line> {
   List.filled_by(items.size, i => line_for(items[i], covered[i], allowance, is_served))
 }
 
+// The allowance is only for the claims, since the item knows what's coverable.
 fn line_for(item: Item, covered: Cents, allowance: Allowance, is_served: Bool) -> Line {
-  proved require covered <= eligible_cost(item, allowance)
+  proved require covered <= eligible_cost(item, allowance) and item.suits(allowance)
 
   claim result.item == item and result.charged.employer == covered
   claim result.is_balanced() and result.respects(allowance)
@@ -85,12 +95,12 @@ fn line_for(item: Item, covered: Cents, allowance: Allowance, is_served: Bool) -
 
   charged = Split { personal: item.ordered.total - covered, employer: covered }
   owed = match item.dish {
-    some(dish) => {
+    some(_) => {
       // Rounding the employer's part down gives it the odd cent of the credit.
       employers_part = scale(covered, item.delivered.total, item.ordered.total)
       Split {
         personal: item.delivered.total - employers_part,
-        employer: scale(employers_part, dish.price_within(allowance.covers), dish.price()),
+        employer: scale(covered, item.coverable, item.ordered.total),
       }
     }
     none => if is_served { charged } else { Split { personal: 0, employer: 0 } }

@@ -20,6 +20,12 @@ pub spec fn Cost.total_at(self, price: Int) -> Int {
   (@price - @discount) * price / @price + @fees * price / @price
 }
 
+pub proof fn total_falls_with_price(cost: Cost, less: Int, more: Int) {
+  require 0 <= less <= more
+
+  claim 0 <= cost.total_at(less) <= cost.total_at(more) <= cost.total
+}
+
 // The cost when only `price` worth of a dish came. The discount and the fees shrink in proportion,
 // and aren't moved to other dishes, so no dish's cost depends on what became of another.
 pub fn Cost.reduced_to(self, price: Cents) -> Cost {

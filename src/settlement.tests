@@ -1,4 +1,5 @@
-import ./samples { came, dish, split, work_lunch }
+import ./order { Adjustment }
+import ./samples { came, dish, split, substitute, work_lunch }
 
 fn team_lunch() -> Order {
   dishes = [dish("bowl", 1200, ["ann"]), dish("side", 800, ["ann"]), dish("soup", 600, ["bo"])]
@@ -28,6 +29,18 @@ test "a second report refunds only what's new" {
 
   no_side_either = [came("bowl", 0), came("side", 0), came("soup")]
   expect settle(team_lunch(), no_side_either, charges).refunds[0].amount == split(200, 600)
+}
+
+test "the employer owes no more once an uncovered substitute turns out not to have come" {
+  var order = work_lunch([dish("wrap", 415, ["ann"], quantity: 2)], 675, [:food])
+  order.dish_fees = [Adjustment { name: "tax", amount: 73 }]
+  var charge = Charge { diner: "ann", charged: split(228, 675) }
+  first = settle(order, [came("wrap", 1, [substitute(221, :drink)])], [charge]).refunds[0]
+  expect first == Refund { diner: "ann", amount: split(53, 338), excess: no_money }
+
+  charge.refunded = first.amount
+  expect settle(order, [came("wrap", 1)], [charge]).refunds[0]
+    == Refund { diner: "ann", amount: split(61, 0), excess: no_money }
 }
 
 test "too much refunded to one payer is reported, and isn't taken from the other" {

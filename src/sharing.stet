@@ -4,11 +4,11 @@ part proofs/sharing
 
 import json { Json }
 
-import ./dealing { deal }
+import ./dealing { deal, deal_adds_up, dealt, less_raises_no_share }
 import ./delivery { Outcome, are_outcomes_of }
 import ./money { Cents, Weight, divide }
-import ./order { Category, Diner, Dish, FlatFee, Order, are_distinct, positions }
-import ./pricing { Cost, are_costs_of, dish_costs }
+import ./order { Allowance, Category, Diner, Dish, FlatFee, Order, Share, are_distinct, positions }
+import ./pricing { Cost, are_costs_of, dish_costs, total_falls_with_price }
 import ./trays {
   are_dishes_of, are_fees_of, dishes_of, heads_of, is_diners_share, is_fee_share, is_share,
   is_tray_of,
@@ -22,8 +22,10 @@ pub type Item {
   pub readonly dish: Outcome?,
   pub readonly ordered: Cost,
   pub readonly delivered: Cost,
+  // What the delivered total would be without the substitutes that the allowance doesn't cover.
+  pub readonly coverable: Cents = 0,
 }
-  claim @delivered.total <= @ordered.total
+  claim @coverable <= @delivered.total <= @ordered.total
   claim if @dish is some(dish) {
     (if dish.is_complete() { @delivered.total == @ordered.total })
       and (if dish.worth() == 0 { @delivered.total == 0 })
@@ -31,11 +33,19 @@ pub type Item {
     @delivered.total == @ordered.total
   }
 
-pub Item is Json
+pub Item is Json { skip coverable }
 
 // How many things came for the whole dish. Nothing comes for a flat fee.
 pub spec fn Item.units(self) -> Int {
   if @dish is some(dish) { dish.units() } else { 0 }
+}
+
+// All that came is coverable if the allowance covers every substitute, and nothing is if only
+// substitutes that it doesn't cover came.
+pub spec fn Item.suits(self, allowance: Allowance) -> Bool {
+  dish = @dish else return true
+  (if dish.worth_within(allowance.covers) == dish.worth() { @coverable == @delivered.total })
+    and (if dish.worth_within(allowance.covers) == 0 { @coverable == 0 })
 }
 
 pub fn Item.is_food_that_came(self) -> Bool {
@@ -87,14 +97,28 @@ pub fn share_out(order: Order, outcomes: [Outcome]) -> Shares {
       are_dishes_of(trays[seat], diner, order.dishes, at, costs, outcomes)
     }
 
-    (delivered, items) = share_dish(dish, costs[at], outcomes[at])
+    coverable_prices: List<Cents> = dish.shares.map(share => {
+      outcomes[at].price_within(order.diners[seat_of(share, seats)].allowance.covers)
+    })
+
+    (delivered, items) = share_dish(dish, costs[at], outcomes[at], coverable_prices)
     spec before = trays
     hand_out(edit trays, seats, dish, items)
     prove every seat, diner in order.diners {
       are_dishes_of(trays[seat], diner, order.dishes, at + 1, costs, outcomes)
     } by {
       prove seats.get(diner.id) == seat
-      one_more_dish(before[seat], trays[seat], items, diner, order.dishes, at, costs, outcomes)
+      one_more_dish(
+        before[seat],
+        trays[seat],
+        items,
+        coverable_prices,
+        diner,
+        order.dishes,
+        at,
+        costs,
+        outcomes,
+      )
     }
 
     dishes.push(delivered)
@@ -111,23 +135,50 @@ pub fn share_out(order: Order, outcomes: [Outcome]) -> Shares {
   Shares { trays, dishes }
 }
 
-// Returns the dish's cost as delivered, and an item for each of its shares.
-fn share_dish(dish: Dish, cost: Cost, outcome: Outcome) -> (Cost, List<Item>) {
-  require not dish.shares.is_empty()
+fn seat_of(share: Share, seats: Map<Text, Size>) -> Size {
+  seats.get(share.diner) else panic("the order's check found every diner")
+}
+
+// Returns the dish's cost as delivered, and an item for each of its shares. For each share there's
+// the price of what came, without the substitutes that its diner's allowance doesn't cover.
+fn share_dish(
+  dish: Dish,
+  cost: Cost,
+  outcome: Outcome,
+  coverable_prices: [Cents],
+) -> (Cost, List<Item>) {
+  require not dish.shares.is_empty(), coverable_prices.size == dish.shares.size
+  proved require every price in coverable_prices { price <= outcome.worth() }
   proved require cost.is_for(dish)
   proved require outcome.unit_price == dish.unit_price and outcome.quantity == dish.quantity
 
   claim result.0.price == outcome.worth() and result.1.size == dish.shares.size
   claim result.1.sum(item => item.ordered.total) == cost.total
   claim result.1.sum(item => item.delivered.total) == result.0.total
-  claim every at, item in result.1 { is_share(item, at, dish, cost, outcome) }
+  claim every at, item in result.1 {
+    is_share(item, at, dish, cost, outcome, coverable_prices[at])
+  }
 
   reduced = cost.reduced_to(outcome.price())
   portions: List<Weight> = dish.shares.map(share => share.portions)
   ordered_totals = divide(cost.total, portions)
 
   // Dividing the smaller cost by portions again could round someone's share up past what they paid.
-  delivered_totals = deal(reduced.total, ordered_totals)
+  totals = totals_at(coverable_prices + [reduced.price], cost, ordered_totals)
+  delivered_totals = totals[reduced.price]
+  coverable = List.filled_by(portions.size, i => totals[coverable_prices[i]][i])
+
+  prove delivered_totals == dealt(reduced.total, ordered_totals)
+  prove every i, price in coverable_prices {
+    coverable[i] == dealt(cost.total_at(price), ordered_totals)[i]
+  }
+
+  prove every i, price in coverable_prices { coverable[i] <= delivered_totals[i] } by {
+    total_falls_with_price(cost, price, reduced.price)
+    less_raises_no_share(cost.total_at(price), reduced.total, ordered_totals)
+  }
+
+  proof deal_adds_up(reduced.total, ordered_totals)
 
   ordered = itemize(cost, ordered_totals, portions)
   delivered = itemize(reduced, delivered_totals, portions)
@@ -137,9 +188,28 @@ fn share_dish(dish: Dish, cost: Cost, outcome: Outcome) -> (Cost, List<Item>) {
     dish: outcome,
     ordered: ordered[i],
     delivered: delivered[i],
+    coverable: coverable[i],
   })
 
   (reduced, items)
+}
+
+// For each price, what the shares would cost if that much of the dish had come. However many share
+// a dish, they have only a few different prices, and each is dealt once.
+fn totals_at(prices: [Cents], cost: Cost, ordered: [Cents]) -> Map<Cents, List<Cents>> {
+  proved require ordered.sum() == cost.total and every price in prices { price <= cost.price }
+
+  claim every price in prices { result.has(price) }
+  claim every price, shares in result { shares == dealt(cost.total_at(price), ordered) }
+
+  var totals = Map<Cents, List<Cents>>()
+  for price in prices {
+    invariant every known, shares in totals { shares == dealt(cost.total_at(known), ordered) }
+
+    if not totals.has(price) { totals[price] = deal(cost.reduced_to(price).total, ordered) }
+  }
+
+  totals
 }
 
 // Explains each share of a cost's total as a price, a discount and fees. The totals are divided
@@ -183,8 +253,7 @@ fn hand_out(edit trays: List<List<Item>>, seats: Map<Text, Size>, dish: Dish, it
     invariant delivered_total(trays)
       == delivered_total(old trays) + items[..at].sum(done => done.delivered.total)
 
-    seat = seats.get(dish.shares[at].diner) else panic("the order's check found every diner")
-    trays[seat].push(item)
+    trays[seat_of(dish.shares[at], seats)].push(item)
   }
 }
 
@@ -240,6 +309,7 @@ fn share_flat_fee(edit trays: List<List<Item>>, fee: FlatFee, heads: [Weight]) {
       dish: none,
       ordered: Cost(0, 0, part),
       delivered: Cost(0, 0, part),
+      coverable: part,
     })
   }
 }

@@ -5,8 +5,8 @@ import ./funding { Line, Split, eligible_cost, fund }
 import ./money { Cents }
 import ./order { Diner, Id, Order }
 import ./pricing { Cost, dish_costs }
-import ./sharing { Item, delivered_total, share_out }
-import ./trays { is_tray_of }
+import ./sharing { Item, delivered_total, ordered_total, share_out }
+import ./trays { is_tray_of, tray_suits_allowance }
 
 // There's a receipt for each of the order's diners, in the same order.
 pub data Statement { receipts: List<Receipt>, bill: Bill }
@@ -84,11 +84,18 @@ pub fn statement_for(order: Order, outcomes: [Outcome]) -> Statement {
   }
 
   shares = share_out(order, outcomes)
+  prove every seat, tray in shares.trays {
+    every item in tray { item.suits(order.diners[seat].allowance) }
+  } by {
+    tray_suits_allowance(tray, seat, order, dish_costs(order), outcomes)
+  }
+
   receipts = List.filled_by(order.diners.size, i => receipt_for(order.diners[i], shares.trays[i]))
 
   prove every seat, receipt in receipts { receipt.items() == shares.trays[seat] }
 
   // Between them, the receipts account for every tray.
+  prove receipts.sum(receipt => receipt.charged.total()) == ordered_total(shares.trays)
   prove receipts.sum(receipt => receipt.owed.total() + receipt.waived)
     == delivered_total(shares.trays)
 
@@ -107,6 +114,8 @@ pub fn statement_for(order: Order, outcomes: [Outcome]) -> Statement {
 }
 
 fn receipt_for(diner: Diner, items: [Item]) -> Receipt {
+  proved require every item in items { item.suits(diner.allowance) }
+
   claim result.is_fair_to(diner)
   claim result.items() == items
   claim result.charged.total() == items.sum(item => item.ordered.total)

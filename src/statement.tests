@@ -73,6 +73,16 @@ test "the employer's part of a substitute that it doesn't cover is waived" {
   expect statement.bill == Bill { price: 2000, discount: 0, fees: 0, waived: 600, total: 1400 }
 }
 
+test "those who share a substitute are each covered by their own allowance" {
+  var order = work_lunch([dish("rolls", 300, ["ann", "bo", "cy"], quantity: 3)], 1500, [:food])
+  order.diners[1].allowance.covers.push(:drink)
+  order.diners[2].allowance.covers.push(:dessert)
+  statement = after(order, [came("rolls", 1, [substitute(240, :drink), substitute(90, :dessert)])])
+  expect statement.receipts.map(receipt => receipt.owed)
+    == [split(0, 100), split(0, 180), split(0, 130)]
+  expect statement.receipts.map(receipt => receipt.waived) == [110, 30, 80]
+}
+
 test "a covered substitute for an uncovered dish doesn't draw on the allowance" {
   order = work_lunch([dish("beer", 700, ["ann"], :alcohol)], 1500, [:food])
   expect after(order, [came("beer", 0, [substitute(700)])]).receipts[0].owed == split(700, 0)

@@ -7,7 +7,7 @@ import ./dealing { dealt }
 import ./delivery { Outcome }
 import ./money { Cents, Weight, divide, is_fair }
 import ./order { Diner, Dish, FlatFee, Order }
-import ./pricing { Cost }
+import ./pricing { Cost, are_costs_of }
 import ./sharing { Item }
 
 // The diner's share of each of their dishes, in the order's order, and then of each flat fee.
@@ -79,11 +79,18 @@ pub spec fn is_diners_share(
   opaque
 
   dish.shares.find_where(share => share.diner == diner.id) is some(at)
-    and is_share(item, at, dish, cost, outcome)
+    and is_share(item, at, dish, cost, outcome, outcome.worth_within(diner.allowance.covers))
 }
 
 // The item is for the share that the dish lists at this place.
-pub spec fn is_share(item: Item, at: Int, dish: Dish, cost: Cost, outcome: Outcome) -> Bool {
+pub spec fn is_share(
+  item: Item,
+  at: Int,
+  dish: Dish,
+  cost: Cost,
+  outcome: Outcome,
+  coverable_price: Int,
+) -> Bool {
   opaque
 
   portions = dish.shares.map(share => share.portions)
@@ -94,6 +101,7 @@ pub spec fn is_share(item: Item, at: Int, dish: Dish, cost: Cost, outcome: Outco
     and divide(cost.total, portions) returns _
     and item.delivered.total
       == dealt(cost.total_at(outcome.worth()), divide(cost.total, portions))[at]
+    and item.coverable == dealt(cost.total_at(coverable_price), divide(cost.total, portions))[at]
 }
 
 pub spec fn are_fees_of(items: [Item], seat: Int, fees: [FlatFee], heads: [Weight]) -> Bool {
@@ -116,4 +124,34 @@ pub spec fn is_part(part: Int, at: Int, amount: Cents, weights: [Weight]) -> Boo
     and is_fair(part, amount, weights[at], weights.sum())
     and divide(amount, weights) returns _
     and part == divide(amount, weights)[at]
+}
+
+// A tray's coverable amounts were worked out for its own diner's allowance.
+pub proof fn tray_suits_allowance(
+  items: [Item],
+  seat: Int,
+  order: Order,
+  costs: [Cost],
+  outcomes: [Outcome],
+) {
+  require 0 <= seat < order.diners.size, is_tray_of(items, seat, order, costs, outcomes)
+  require are_costs_of(costs, order.dishes)
+
+  spec diner = order.diners[seat]
+  claim every item in items { item.suits(diner.allowance) }
+
+  mine = dishes_of(diner, order.dishes, order.dishes.size)
+  prove every i, at in mine { items[i].suits(diner.allowance) } by {
+    share_suits_allowance(items[i], diner, order.dishes[at], costs[at], outcomes[at])
+  }
+
+  prove every i in mine.size..items.size { items[i].dish is none } by {
+    prove is_fee_share(items[i], seat, order.flat_fees[i - mine.size], heads_of(order))
+  }
+}
+
+proof fn share_suits_allowance(item: Item, diner: Diner, dish: Dish, cost: Cost, outcome: Outcome) {
+  require is_diners_share(item, diner, dish, cost, outcome), cost.is_for(dish)
+
+  claim item.suits(diner.allowance)
 }

@@ -278,6 +278,27 @@ test "finding another dish missing never takes back a refund" (lunch: Lunch) {
   }
 }
 
+test "finding one more unit missing, or a substitute cheaper, lowers no credit" (lunch: Lunch) {
+  before = lunch.settled().statement.receipts
+  for i, plate in lunch.plates {
+    for unit, fate in plate.fates {
+      var worse_fates: List<Fate> = [:missing]
+      if fate is :replaced(price, category) and Amount.of(price - 1) is some(cheaper) {
+        worse_fates.push(:replaced(cheaper, category))
+      }
+
+      for worse_fate in worse_fates {
+        var worse = copy lunch
+        worse.plates[i].fates[unit] = worse_fate
+        for seat, receipt in worse.settled().statement.receipts {
+          expect receipt.credit.personal >= before[seat].credit.personal
+          expect receipt.credit.employer >= before[seat].credit.employer
+        }
+      }
+    }
+  }
+}
+
 test "if everything comes nothing is refunded, and if nothing comes everything is" (lunch: Lunch) {
   all_came = each(true, false)
   var even = copy lunch

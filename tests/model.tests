@@ -15,7 +15,10 @@ pub data Books { receipts: List<List<Entry>>, bill: Bill }
 
 // A diner's part of a dish, or of a flat fee if there's no report.
 data Part { name: Text, category: Category, ordered: Cost, delivered: Cost, report: Report? }
-data Report { dish: Dish, delivered: Delivered }
+
+// What came of a dish, and what the diner's share of it would cost without the substitutes that
+// their allowance doesn't cover.
+data Report { delivered: Delivered, coverable: Int }
 
 // Rounds each share down, and gives each odd cent to the first share that's furthest short.
 pub fn divided(amount: Int, weights: [Int]) -> List<Int> {
@@ -105,11 +108,11 @@ fn itemized(cost: Cost, totals: [Int], portions: [Int], at: Int) -> Cost {
 }
 
 // The price of what came as ordered, and of the substitutes in these categories.
-fn Report.price(self, categories: [Category]) -> Int {
-  var price = @dish.unit_price * @delivered.quantity
-  for other in @delivered.substitutes {
+fn price_of(dish: Dish, delivered: Delivered, categories: [Category]) -> Int {
+  var price = dish.unit_price * delivered.quantity
+  for other in delivered.substitutes {
     if categories.has(other.category) {
-      price += min(other.unit_price, @dish.unit_price) * other.quantity
+      price += min(other.unit_price, dish.unit_price) * other.quantity
     }
   }
 
@@ -131,12 +134,9 @@ fn entries(parts: [Part], allowance: Allowance) -> List<Entry> {
     Part { name, ordered, delivered, report, .. } = parts[i]
     charged = Split { personal: ordered.total - paid[i], employer: paid[i] }
     owed = match report {
-      some(came) => {
-        employer = fraction(paid[i], delivered.total, ordered.total)
-        Split {
-          personal: delivered.total - employer,
-          employer: fraction(employer, came.price(allowance.covers), came.price(Category.all)),
-        }
+      some(came) => Split {
+        personal: delivered.total - fraction(paid[i], delivered.total, ordered.total),
+        employer: fraction(paid[i], came.coverable, ordered.total),
       }
       none => if got_something { charged } else { Split { personal: 0, employer: 0 } }
     }
@@ -155,9 +155,8 @@ pub fn books_for(order: Order, delivery: [Delivered]) -> Books {
   var bill = Bill { price: 0, discount: 0, fees: 0, waived: 0, total: 0 }
   for i, dish in order.dishes {
     delivered = delivery.first_where(line => line.dish == dish.id) else panic("no report")
-    report = Report { dish, delivered }
     cost = cost_of(net[i], prices[i] - net[i], fees[i])
-    final = shrunk(cost, report.price(Category.all))
+    final = shrunk(cost, price_of(dish, delivered, Category.all))
     bill.price += final.price
     bill.discount += final.discount
     bill.fees += final.fees
@@ -167,12 +166,13 @@ pub fn books_for(order: Order, delivery: [Delivered]) -> Books {
     after = cent_by_cent(final.total, before)
     for seat, diner in order.diners {
       at = dish.shares.find_where(share => share.diner == diner.id) else continue
+      covered = shrunk(cost, price_of(dish, delivered, diner.allowance.covers))
       trays[seat].push(Part {
         name: dish.name,
         category: dish.category,
         ordered: itemized(cost, before, portions, at),
         delivered: itemized(final, after, portions, at),
-        report,
+        report: Report { delivered, coverable: cent_by_cent(covered.total, before)[at] },
       })
     }
   }

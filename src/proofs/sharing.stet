@@ -10,6 +10,7 @@ proof fn one_more_dish(
   before: [Item],
   after: [Item],
   items: [Item],
+  prices: [Cents],
   diner: Diner,
   dishes: [Dish],
   at: Int,
@@ -17,8 +18,17 @@ proof fn one_more_dish(
   outcomes: [Outcome],
 ) {
   require 0 <= at < dishes.size, are_dishes_of(before, diner, dishes, at, costs, outcomes)
-  require items.size == dishes[at].shares.size
-  require every i, item in items { is_share(item, i, dishes[at], costs[at], outcomes[at]) }
+  require items.size == dishes[at].shares.size, prices.size == items.size
+  require every i, item in items {
+    is_share(item, i, dishes[at], costs[at], outcomes[at], prices[i])
+  }
+
+  require every i, share in dishes[at].shares {
+    if share.diner == diner.id {
+      prices[i] == outcomes[at].worth_within(diner.allowance.covers)
+    }
+  }
+
   require after == before + items_for(diner.id, dishes[at], items, items.size)
 
   claim are_dishes_of(after, diner, dishes, at + 1, costs, outcomes)
