@@ -3,6 +3,7 @@
 import ./money { Cents, Weight, divide, scale }
 import ./order { Allowance }
 import ./sharing { Item }
+import ./trays { is_part }
 
 // An amount, by who pays it or gets it back.
 pub data Split { personal: Cents, employer: Cents }
@@ -62,6 +63,24 @@ pub spec fn eligible_cost(item: Item, allowance: Allowance) -> Int {
   if allowance.covers.has(item.category) { item.ordered.total } else { 0 }
 }
 
+// Each item's part of the allowance is within a cent of its proportion of the eligible cost.
+pub spec fn is_spread(lines: [Line], allowance: Allowance) -> Bool {
+  opaque
+
+  weights = eligible_costs(lines, allowance)
+  every i, line in lines {
+    if weights.sum() == 0 {
+      line.charged.employer == 0
+    } else {
+      is_part(line.charged.employer, i, min(allowance.limit, weights.sum()), weights)
+    }
+  }
+}
+
+pub spec fn eligible_costs(lines: [Line], allowance: Allowance) -> [Weight] {
+  lines.map(line => eligible_cost(line.item, allowance))
+}
+
 // Spreads the allowance over the items that it covers, in proportion to their costs. Paying them
 // off one at a time would make a refund depend on the order that they were listed in.
 pub fn fund(items: [Item], allowance: Allowance) -> List<Line> {
@@ -73,6 +92,7 @@ pub fn fund(items: [Item], allowance: Allowance) -> List<Line> {
     line.is_fairly_credited(allowance, items.any(item => item.units() > 0))
   }
 
+  claim is_spread(result, allowance)
   claim result.sum(line => line.charged.employer)
     == min(allowance.limit, items.sum(item => eligible_cost(item, allowance)))
 
@@ -82,7 +102,9 @@ pub fn fund(items: [Item], allowance: Allowance) -> List<Line> {
 
   covered = divide(min(allowance.limit, eligible.sum()), eligible)
   is_served = items.any(item => item.is_food_that_came())
-  List.filled_by(items.size, i => line_for(items[i], covered[i], allowance, is_served))
+  lines = List.filled_by(items.size, i => line_for(items[i], covered[i], allowance, is_served))
+  prove eligible_costs(lines, allowance) == eligible
+  lines
 }
 
 // The allowance is only for the claims, since the item knows what's coverable.

@@ -26,6 +26,14 @@ pub proof fn total_falls_with_price(cost: Cost, less: Int, more: Int) {
   claim 0 <= cost.total_at(less) <= cost.total_at(more) <= cost.total
 }
 
+// The total is in proportion to the price, less under two cents of rounding.
+pub proof fn total_follows_price(cost: Cost, price: Int) {
+  require 0 <= price <= cost.price, cost.price > 0
+
+  spec total = cost.total_at(price)
+  claim total * cost.price <= cost.total * price < (total + 2) * cost.price
+}
+
 // The cost when only `price` worth of a dish came. The discount and the fees shrink in proportion,
 // and aren't moved to other dishes, so no dish's cost depends on what became of another.
 pub fn Cost.reduced_to(self, price: Cents) -> Cost {

@@ -1,7 +1,7 @@
 // Everyone's receipts, and the bill that they add up to.
 
 import ./delivery { Outcome, are_outcomes_of }
-import ./funding { Line, Split, eligible_cost, fund }
+import ./funding { Line, Split, eligible_cost, fund, is_spread }
 import ./money { Cents }
 import ./order { Diner, Id, Order }
 import ./pricing { Cost, dish_costs }
@@ -51,6 +51,7 @@ pub spec fn Receipt.is_fair_to(self, diner: Diner) -> Bool {
     and @owed.personal + @credit.personal == @charged.personal
     and @owed.employer + @credit.employer == @charged.employer
     and @charged.employer == min(allowance.limit, eligible)
+    and is_spread(@lines, allowance)
     and (every line in @lines { line.is_balanced() and line.respects(allowance) })
     and (every line in @lines { line.is_fairly_credited(allowance, is_served) })
 }

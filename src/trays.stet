@@ -3,11 +3,11 @@
 // It names what `divide` returns, to say that the odd cents at checkout depend on nothing but the
 // order. `is_fair` says, apart from that, how large a share is.
 
-import ./dealing { dealt }
+import ./dealing { dealt, is_near, shares_are_near }
 import ./delivery { Outcome }
 import ./money { Cents, Weight, divide, is_fair }
 import ./order { Diner, Dish, FlatFee, Order }
-import ./pricing { Cost, are_costs_of }
+import ./pricing { Cost, are_costs_of, total_falls_with_price }
 import ./sharing { Item }
 
 // The diner's share of each of their dishes, in the order's order, and then of each flat fee.
@@ -124,6 +124,29 @@ pub spec fn is_part(part: Int, at: Int, amount: Cents, weights: [Weight]) -> Boo
     and is_fair(part, amount, weights[at], weights.sum())
     and divide(amount, weights) returns _
     and part == divide(amount, weights)[at]
+}
+
+// A share of a short dish keeps its proportion of the dish's cost, and so does its coverable part.
+pub proof fn share_keeps_its_proportion(
+  item: Item,
+  at: Int,
+  dish: Dish,
+  cost: Cost,
+  outcome: Outcome,
+  coverable_price: Int,
+) {
+  require coverable_price >= 0, is_share(item, at, dish, cost, outcome, coverable_price)
+
+  spec paid = item.ordered.total
+  spec sharers = dish.shares.size
+  claim is_near(item.delivered.total, cost.total_at(outcome.worth()), paid, cost.total, sharers)
+  claim is_near(item.coverable, cost.total_at(coverable_price), paid, cost.total, sharers)
+
+  totals = divide(cost.total, dish.shares.map(share => share.portions))
+  total_falls_with_price(cost, 0, outcome.worth())
+  total_falls_with_price(cost, 0, coverable_price)
+  shares_are_near(cost.total_at(outcome.worth()), totals, at)
+  shares_are_near(cost.total_at(coverable_price), totals, at)
 }
 
 // A tray's coverable amounts were worked out for its own diner's allowance.
