@@ -7,7 +7,7 @@ import ./pricing { dish_costs }
 import ./refusal { Refusal }
 import ./statement { Receipt, Statement, statement_for }
 
-const no_money = Split { personal: 0, employer: 0 }
+pub const no_money = Split { personal: 0, employer: 0 }
 
 // What a diner and their employer were charged at checkout, and have had back since.
 pub data Charge { diner: Id, charged: Split, refunded: Split = no_money }
@@ -23,11 +23,14 @@ pub data Refund {
 // There's a refund for each of the order's diners, in the same order, though most may be zero.
 pub data Settlement { statement: Statement, refunds: List<Refund> }
 
-// Each payer ends up with exactly their own credit, unless they've had more than that already.
-spec fn Refund.settles(self, receipt: Receipt, charge: Charge) -> Bool {
+// Each payer ends up with exactly their own credit, unless they've had more than that already. Then
+// the excess is exactly how much more.
+pub spec fn Refund.settles(self, receipt: Receipt, charge: Charge) -> Bool {
   receipt.charged == charge.charged
     and @amount.personal == max(receipt.credit.personal - charge.refunded.personal, 0)
     and @amount.employer == max(receipt.credit.employer - charge.refunded.employer, 0)
+    and charge.refunded.personal + @amount.personal == receipt.credit.personal + @excess.personal
+    and charge.refunded.employer + @amount.employer == receipt.credit.employer + @excess.employer
 }
 
 // No refund takes a payer past getting back all that they put in.
@@ -50,13 +53,18 @@ pub fn settle(order: Order, delivered: [Delivered], charges: [Charge]) -> Settle
     are_outcomes_of(outcomes, order.dishes)
       and (every outcome in outcomes { outcome.is_as_reported(delivered) })
       and result.statement.lists(order, dish_costs(order), outcomes)
+      and result.statement == statement_for(order, outcomes)
   }
 
   claim if succeeds {
     every i, diner in order.diners {
       refund = result.refunds[i]
       refund.diner == diner.id
-        and (refund.amount == no_money or charges.any(charge => charge.diner == diner.id))
+        and (if not charges.any(charge => charge.diner == diner.id) {
+          result.statement.receipts[i].charged == no_money
+            and refund.amount == no_money
+            and refund.excess == no_money
+        })
         and every charge in charges {
           if charge.diner == diner.id {
             refund.settles(result.statement.receipts[i], charge) and refund.is_within(charge)
@@ -84,7 +92,8 @@ pub fn settle(order: Order, delivered: [Delivered], charges: [Charge]) -> Settle
 fn charges_of(diners: [Diner], charges: [Charge]) -> List<Charge> {
   claim if succeeds {
     result.size == diners.size and every i, diner in diners {
-      (result[i].charged == no_money or charges.any(charge => charge.diner == diner.id))
+      (result[i] == Charge { diner: diner.id, charged: no_money }
+          or charges.any(charge => charge.diner == diner.id))
         and every charge in charges {
           if charge.diner == diner.id { result[i] == charge }
         }

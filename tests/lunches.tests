@@ -7,7 +7,7 @@ import /src/money { Cents }
 import /src/order {
   Adjustment, Allowance, Category, Count, Diner, Dish, DishCategory, FlatFee, Order, Share,
 }
-import /src/settlement { Charge, Settlement, settle }
+import /src/settlement { Charge, Settlement, no_money, settle }
 import /src/statement { checkout }
 
 import ./model { Entry, books_for, full_prices, net_prices, only_on }
@@ -295,6 +295,37 @@ test "finding one more unit missing, or a substitute cheaper, lowers no credit" 
           expect receipt.credit.employer >= before[seat].credit.employer
         }
       }
+    }
+  }
+}
+
+test "refunds over several reports leave exactly the final bill paid" (lunch: Lunch) {
+  order = lunch.order(1)
+  var charges = checkout(order).receipts
+    .map(receipt => Charge { diner: receipt.diner, charged: receipt.charged })
+  var known = copy lunch
+  for edit plate in known.plates { plate.fates = plate.fates.map(_ => Fate.came) }
+
+  // Each report has the truth about one more unit.
+  for i, plate in lunch.plates {
+    for unit, fate in plate.fates {
+      known.plates[i].fates[unit] = fate
+      settlement = settle(order, known.delivered(1), charges)
+      for seat, refund in settlement.refunds {
+        expect refund.excess == no_money
+        charges[seat].refunded.personal += refund.amount.personal
+        charges[seat].refunded.employer += refund.amount.employer
+      }
+
+      kept = charges.sum(
+        charge => charge.charged.personal
+          - charge.refunded.personal
+          + charge.charged.employer
+          - charge.refunded.employer
+      )
+      expect kept == settlement.statement.bill.total
+      again = settle(order, known.delivered(1), charges)
+      expect again.refunds.all(refund => refund.amount == no_money and refund.excess == no_money)
     }
   }
 }
