@@ -1,8 +1,11 @@
 // Rules about more than one call. Each is proved of the real `checkout` and `settle`.
 
-import ./src/delivery { Delivered }
-import ./src/order { Order }
+import ./src/comparing { is_no_better_for, receipts_compare }
+import ./src/delivery { Delivered, Outcome, outcomes_of }
+import ./src/order { Diner, Dish, Order }
+import ./src/pricing { dish_costs }
 import ./src/settlement { Charge, Refund, no_money, settle }
+import ./src/statement { checkout }
 
 // The same charges, with each refund added to what its diner has had back.
 spec fn are_recorded(recorded: [Charge], charges: [Charge], refunds: [Refund]) -> Bool {
@@ -31,5 +34,113 @@ pub proof fn nothing_is_refunded_twice(
     again.statement == first.statement and every seat, refund in again.refunds {
       refund.amount == no_money and refund.excess == first.refunds[seat].excess
     }
+  }
+}
+
+// Whatever came, a receipt says that its payers were charged what checkout said to charge them.
+pub proof fn charges_are_those_of_checkout(
+  order: Order,
+  delivered: [Delivered],
+  charges: [Charge],
+  seat: Int,
+) {
+  require 0 <= seat < order.diners.size
+
+  claim if checkout(order) returns placed and settle(order, delivered, charges) returns settled {
+    settled.statement.receipts[seat].charged == placed.receipts[seat].charged
+  }
+
+  if checkout(order) returns placed and settle(order, delivered, charges) returns settled {
+    receipts_compare(
+      settled.statement,
+      outcomes_of(order.dishes, delivered),
+      placed,
+      order.dishes.map(dish => Outcome.in_full(dish)),
+      order,
+      dish_costs(order),
+      seat,
+    )
+  }
+}
+
+// If a later report says that no more came of my dishes, neither I nor my employer owe more,
+// whatever it says of anyone else's. So none of the earlier credit becomes an excess.
+pub proof fn less_takes_back_no_refund(
+  order: Order,
+  seat: Int,
+  earlier: [Delivered],
+  earlier_charges: [Charge],
+  later: [Delivered],
+  later_charges: [Charge],
+) {
+  require 0 <= seat < order.diners.size
+
+  claim if settle(order, earlier, earlier_charges) returns first
+      and settle(order, later, later_charges) returns second
+      and is_no_better_for(
+        order.diners[seat],
+        order.dishes,
+        outcomes_of(order.dishes, later),
+        outcomes_of(order.dishes, earlier),
+      ) {
+    before = first.statement.receipts[seat]
+    after = second.statement.receipts[seat]
+    after.owed.personal <= before.owed.personal
+      and after.owed.employer <= before.owed.employer
+      and after.credit.personal >= before.credit.personal
+      and after.credit.employer >= before.credit.employer
+  }
+
+  if settle(order, earlier, earlier_charges) returns first
+      and settle(order, later, later_charges) returns second {
+    receipts_compare(
+      second.statement,
+      outcomes_of(order.dishes, later),
+      first.statement,
+      outcomes_of(order.dishes, earlier),
+      order,
+      dish_costs(order),
+      seat,
+    )
+  }
+}
+
+// Whether two deliveries say the same of each dish that this diner has a share of.
+spec fn agree_for(diner: Diner, dishes: [Dish], one: [Delivered], other: [Delivered]) -> Bool {
+  every dish in dishes {
+    if dish.is_for(diner) {
+      every report in one {
+        if report.dish == dish.id { other.has(report) }
+      }
+    }
+  }
+}
+
+// What becomes of other people's dishes doesn't change what I owe, or what my employer does.
+pub proof fn others_dishes_cost_me_nothing(
+  order: Order,
+  seat: Int,
+  one: [Delivered],
+  one_charges: [Charge],
+  other: [Delivered],
+  other_charges: [Charge],
+) {
+  require 0 <= seat < order.diners.size, agree_for(order.diners[seat], order.dishes, one, other)
+
+  claim if settle(order, one, one_charges) returns a
+      and settle(order, other, other_charges) returns b {
+    a.statement.receipts[seat].owed == b.statement.receipts[seat].owed
+      and a.statement.receipts[seat].credit == b.statement.receipts[seat].credit
+  }
+
+  if settle(order, one, one_charges) returns a and settle(order, other, other_charges) returns b {
+    ones = outcomes_of(order.dishes, one)
+    others = outcomes_of(order.dishes, other)
+    prove every at, dish in order.dishes {
+      if dish.is_for(order.diners[seat]) { ones[at] == others[at] }
+    }
+
+    receipts_compare(a.statement, ones, b.statement, others, order, dish_costs(order), seat)
+    receipts_compare(b.statement, others, a.statement, ones, order, dish_costs(order), seat)
   }
 }
