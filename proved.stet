@@ -1,11 +1,11 @@
 // Rules about more than one call. Each is proved of the real `checkout` and `settle`.
 
 import ./src/comparing { is_no_better_for, receipts_compare }
-import ./src/delivery { Delivered, Outcome, outcomes_of }
+import ./src/delivery { Delivered, Outcome, are_reports_on, outcomes_of }
 import ./src/order { Diner, Dish, Order }
 import ./src/pricing { dish_costs }
-import ./src/settlement { Charge, Refund, no_money, settle }
-import ./src/statement { checkout }
+import ./src/settlement { Charge, Refund, match_receipts, no_money, settle }
+import ./src/statement { checkout, statement_for }
 
 // The same charges, with each refund added to what its diner has had back.
 spec fn are_recorded(recorded: [Charge], charges: [Charge], refunds: [Refund]) -> Bool {
@@ -60,6 +60,27 @@ pub proof fn charges_are_those_of_checkout(
       dish_costs(order),
       seat,
     )
+  }
+}
+
+// An order that checkout accepted is settled, given those charges and a report on each dish.
+pub proof fn valid_reports_are_settled(order: Order, delivered: [Delivered], charges: [Charge]) {
+  require are_reports_on(delivered, order.dishes)
+
+  claim if checkout(order) returns placed
+      and match_receipts(charges, order.diners, placed.receipts) {
+    not (settle(order, delivered, charges) fails _)
+  }
+
+  if checkout(order) returns placed
+      and outcomes_of(order.dishes, delivered) returns outcomes
+      and statement_for(order, outcomes) returns final {
+    in_full = order.dishes.map(dish => Outcome.in_full(dish))
+    prove every seat, receipt in final.receipts {
+      receipt.charged == placed.receipts[seat].charged
+    } by {
+      receipts_compare(final, outcomes, placed, in_full, order, dish_costs(order), seat)
+    }
   }
 }
 

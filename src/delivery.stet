@@ -1,7 +1,7 @@
 // What came, set beside what was ordered.
 
 import ./money { Cents }
-import ./order { Category, Count, Dish, DishCategory, Id, check_known, positions }
+import ./order { Category, Count, Dish, DishCategory, Id, are_distinct, check_known, positions }
 import ./refusal { Refusal }
 
 pub type Arrived = Int where it >= 0
@@ -113,9 +113,24 @@ pub spec fn Outcome.is_as_reported(self, delivered: [Delivered]) -> Bool {
   }
 }
 
+// There's one report on each dish and on nothing else, and no more came than was ordered.
+pub spec fn are_reports_on(delivered: [Delivered], dishes: [Dish]) -> Bool {
+  are_distinct(delivered.map(report => report.dish))
+    and (every report in delivered { dishes.any(dish => dish.id == report.dish) })
+    and every dish in dishes {
+      delivered.any(report => {
+        report.dish == dish.id
+          and report.quantity + report.substitutes.sum(substitute => substitute.quantity)
+            <= dish.quantity
+      })
+    }
+}
+
 // Every dish has to be reported. To guess that a silent one came would keep someone's money, and
 // to guess that it didn't would give away a meal.
 pub fn outcomes_of(dishes: [Dish], delivered: [Delivered]) -> List<Outcome> {
+  claim succeeds
+    == (are_distinct(dishes.map(dish => dish.id)) and are_reports_on(delivered, dishes))
   claim if succeeds { are_outcomes_of(result, dishes) }
   claim if succeeds {
     every outcome in result { outcome.is_as_reported(delivered) }

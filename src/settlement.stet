@@ -1,8 +1,8 @@
 // Compares what's owed with the money that has really moved, and says what to send back.
 
-import ./delivery { Delivered, are_outcomes_of, outcomes_of }
+import ./delivery { Delivered, are_outcomes_of, are_reports_on, outcomes_of }
 import ./funding { Split }
-import ./order { Diner, Id, Order, check_known, positions }
+import ./order { Diner, Id, Order, are_distinct, check_known, positions }
 import ./pricing { dish_costs }
 import ./refusal { Refusal }
 import ./statement { Receipt, Statement, statement_for }
@@ -39,8 +39,46 @@ spec fn Refund.is_within(self, charge: Charge) -> Bool {
     and @amount.employer <= max(charge.charged.employer - charge.refunded.employer, 0)
 }
 
+// No diner has two charges, and nobody else has any.
+spec fn are_charges_of(charges: [Charge], diners: [Diner]) -> Bool {
+  are_distinct(charges.map(charge => charge.diner))
+    and every charge in charges { diners.any(diner => diner.id == charge.diner) }
+}
+
+// The charges are the ones on the receipts, whatever has been refunded since.
+pub spec fn match_receipts(charges: [Charge], diners: [Diner], receipts: [Receipt]) -> Bool {
+  are_charges_of(charges, diners) and receipts.size == diners.size and every i, diner in diners {
+    (receipts[i].charged == no_money or charges.any(charge => charge.diner == diner.id))
+      and every charge in charges {
+        if charge.diner == diner.id { charge.charged == receipts[i].charged }
+      }
+  }
+}
+
 // A diner who was charged nothing can be left out of the charges.
 pub fn settle(order: Order, delivered: [Delivered], charges: [Charge]) -> Settlement {
+  claim if succeeds {
+    order.fits_together() and are_reports_on(delivered, order.dishes)
+  }
+
+  claim if succeeds {
+    match_receipts(charges, order.diners, result.statement.receipts)
+  }
+
+  // If the order and the delivery are valid, only the charges can be refused.
+  claim if fails
+      and order.fits_together()
+      and are_reports_on(delivered, order.dishes)
+      and dish_costs(order) returns _ {
+    outcomes_of(order.dishes, delivered) returns _
+      and statement_for(order, outcomes_of(order.dishes, delivered)) returns _
+      and not match_receipts(
+        charges,
+        order.diners,
+        statement_for(order, outcomes_of(order.dishes, delivered)).receipts,
+      )
+  }
+
   claim if succeeds {
     result.statement.adds_up(order)
       and result.statement.is_fair_to(order.diners)
@@ -90,6 +128,8 @@ pub fn settle(order: Order, delivered: [Delivered], charges: [Charge]) -> Settle
 
 // Returns a charge for each diner.
 fn charges_of(diners: [Diner], charges: [Charge]) -> List<Charge> {
+  claim succeeds
+    == (are_distinct(diners.map(diner => diner.id)) and are_charges_of(charges, diners))
   claim if succeeds {
     result.size == diners.size and every i, diner in diners {
       (result[i] == Charge { diner: diner.id, charged: no_money }

@@ -72,6 +72,7 @@ pub spec fn delivered_total(trays: [List<Item>]) -> Int {
 pub fn share_out(order: Order, outcomes: [Outcome]) -> Shares {
   proved require order.fits_together() and are_outcomes_of(outcomes, order.dishes)
 
+  claim succeeds == (dish_costs(order) returns _)
   claim if succeeds {
     dish_costs(order) returns costs
       and every seat, tray in result.trays { is_tray_of(tray, seat, order, costs, outcomes) }

@@ -66,6 +66,7 @@ spec fn Receipt.totals_its_lines(self) -> Bool {
 
 // Works out what to charge each diner and their employer when the order is placed.
 pub fn checkout(order: Order) -> Statement {
+  claim succeeds == (order.fits_together() and dish_costs(order) returns _)
   claim if succeeds { result.adds_up(order) and result.is_fair_to(order.diners) }
   claim if succeeds {
     result.lists(order, dish_costs(order), order.dishes.map(dish => Outcome.in_full(dish)))
@@ -78,6 +79,7 @@ pub fn checkout(order: Order) -> Statement {
 pub fn statement_for(order: Order, outcomes: [Outcome]) -> Statement {
   proved require order.fits_together() and are_outcomes_of(outcomes, order.dishes)
 
+  claim succeeds == (dish_costs(order) returns _)
   claim if succeeds { result.adds_up(order) and result.is_fair_to(order.diners) }
   claim if succeeds { result.lists(order, dish_costs(order), outcomes) }
   claim if succeeds {
