@@ -54,6 +54,10 @@ pub data Share { diner: Id, portions: Count }
 // A discount or a fee on the listed dishes, or on all of them if none is listed.
 pub data Adjustment { name: Text, amount: Cents, dishes: List<Id> = [] }
 
+pub spec fn Adjustment.is_on(self, dish: Dish) -> Bool {
+  @dishes.is_empty() or @dishes.has(dish.id)
+}
+
 // A fee that doesn't depend on the food, and is divided equally.
 pub data FlatFee { name: Text, category: FeeCategory, amount: Cents }
 

@@ -64,6 +64,18 @@ pub fn dish_costs(order: Order) -> List<Cost> {
       and result.sum(cost => cost.total) == order.total() - order.flat_fees.sum(fee => fee.amount)
   }
 
+  // A dish carries no part of a discount or a fee that isn't on it.
+  claim if succeeds {
+    every i, dish in order.dishes {
+      (result[i].discount == 0 or order.discounts.any(discount => discount.is_on(dish)))
+        and (result[i].fees == 0 or order.dish_fees.any(fee => fee.is_on(dish)))
+    }
+  }
+
+  claim if succeeds {
+    result.sum(cost => cost.fees) == order.dish_fees.sum(fee => fee.amount)
+  }
+
   prices: List<Cents> = order.dishes.map(dish => dish.unit_price * dish.quantity)
   net = discounted(order.dishes, prices, order.discounts)
   fees = spread_fees(order.dishes, prices, net, order.dish_fees)
@@ -80,12 +92,22 @@ fn discounted(dishes: [Dish], prices: [Cents], discounts: [Adjustment]) -> List<
       and result.sum() == prices.sum() - discounts.sum(discount => discount.amount)
   }
 
+  claim if succeeds {
+    every i, dish in dishes {
+      result[i] == prices[i] or discounts.any(discount => discount.is_on(dish))
+    }
+  }
+
   // A whole-order discount comes last, or it could leave too little for a "free dessert" to take.
   in_turn = discounts.sorted_by(discount => discount.dishes.is_empty())
   var net = copy prices
   for discount in in_turn {
     invariant net.size == prices.size and every i, price in prices { net[i] <= price }
+    invariant every i, dish in dishes {
+      net[i] == prices[i] or discounts.any(taken => taken.is_on(dish))
+    }
 
+    prove discounts.has(discount)
     weights = weights_for(discount, dishes, net)
     if discount.amount > weights.sum() {
       fail Refusal { reason: :discount_too_large, subject: discount.name }
@@ -111,9 +133,14 @@ fn spread_fees(dishes: [Dish], prices: [Cents], net: [Cents], fees: [Adjustment]
     result.size == dishes.size and result.sum() == fees.sum(fee => fee.amount)
   }
 
+  claim if succeeds {
+    every i, dish in dishes { result[i] == 0 or fees.any(fee => fee.is_on(dish)) }
+  }
+
   var totals: List<Cents> = List.filled(dishes.size, 0)
   for fee in fees {
     invariant totals.size == dishes.size
+    invariant every i, dish in dishes { totals[i] == 0 or fees.any(added => added.is_on(dish)) }
 
     var weights = weights_for(fee, dishes, net)
     if weights.sum() == 0 { weights = weights_for(fee, dishes, prices) }
@@ -132,7 +159,9 @@ fn spread_fees(dishes: [Dish], prices: [Cents], net: [Cents], fees: [Adjustment]
 fn weights_for(adjustment: Adjustment, dishes: [Dish], prices: [Cents]) -> List<Weight> {
   require prices.size == dishes.size
 
-  claim result.size == prices.size and every i, price in prices { result[i] <= price }
+  claim result.size == prices.size and every i, price in prices {
+    result[i] == if adjustment.is_on(dishes[i]) { price } else { 0 }
+  }
 
   if adjustment.dishes.is_empty() { return prices }
   listed = Set.of(adjustment.dishes)
