@@ -69,6 +69,35 @@ func TestFiveThousandDinersAddUpToTheCent(t *testing.T) {
 	expect(t, settlement.Bill.Price, price)
 }
 
+func TestLaterReportsOnADishForFiveThousandTakeNothingBack(t *testing.T) {
+	order, delivered := banquet(5000)
+	shared := len(order.Dishes) - 1
+	for n := range order.Diners {
+		order.Dishes[shared].Shares[n].Portions = 1 + n%5
+		if n%2 == 0 {
+			order.Diners[n].Allowance.Covers = []Category{Food, Drink}
+		}
+	}
+	charges, kept := chargesFor(t, order)
+
+	// Each report has one drink fewer in place of the dish.
+	for drinks := 100; drinks > 97; drinks-- {
+		delivered[shared].Quantity = 300
+		delivered[shared].Substitutes = []Substitute{{"Juice", Drink, 221, drinks}}
+		settlement, err := Settle(order, delivered, charges)
+		if err != nil {
+			t.Fatal(err)
+		}
+		for n, refund := range settlement.Refunds {
+			expect(t, refund.Excess, Split{})
+			charges[n].Refunded.Personal += refund.Amount.Personal
+			charges[n].Refunded.Employer += refund.Amount.Employer
+			kept -= refund.Amount.Personal + refund.Amount.Employer
+		}
+		expect(t, kept, settlement.Bill.Total)
+	}
+}
+
 func BenchmarkSettleTwelveDiners(b *testing.B) {
 	order, delivered := banquet(12)
 	charges, _ := chargesFor(b, order)
