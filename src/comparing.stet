@@ -9,7 +9,7 @@ import ./order { Allowance, Diner, Dish, Order }
 import ./pricing { Cost, total_falls_with_price }
 import ./sharing { Item }
 import ./statement { Receipt, Statement }
-import ./trays { dishes_of, heads_of, is_diners_share, is_fee_share, is_tray_of }
+import ./trays { dishes_of, is_diners_share, is_tray_of }
 
 // No more came of any dish that the diner has a share of.
 pub spec fn is_no_better_for(
@@ -87,7 +87,6 @@ proof fn trays_compare(
     and every i, item in later { are_alike(item, earlier[i], is_less) }
 
   mine = dishes_of(diner, order.dishes, order.dishes.size)
-  prove later.size == earlier.size
   prove every i, at in mine { are_alike(later[i], earlier[i], is_less) } by {
     shares_compare(
       later[i],
@@ -98,11 +97,6 @@ proof fn trays_compare(
       order.dishes[at],
       costs[at],
     )
-  }
-
-  prove every i in mine.size..later.size { are_alike(later[i], earlier[i], is_less) } by {
-    prove is_fee_share(later[i], seat, order.flat_fees[i - mine.size], heads_of(order))
-    prove is_fee_share(earlier[i], seat, order.flat_fees[i - mine.size], heads_of(order))
   }
 }
 
@@ -159,7 +153,6 @@ proof fn totals_compare(later: Receipt, earlier: Receipt, diner: Diner, is_less:
   if is_less {
     is_served = later.lines.any(line => line.item.units() > 0)
     was_served = earlier.lines.any(line => line.item.units() > 0)
-    prove was_served or not is_served
     prove every i, line in later.lines {
       line.owed.personal <= earlier.lines[i].owed.personal
         and line.owed.employer <= earlier.lines[i].owed.employer

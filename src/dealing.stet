@@ -71,7 +71,6 @@ pub fn deal(amount: Cents, weights: [Weight]) -> List<Cents> {
     var queue = queue_for(shares, weights)
     for count in first..amount {
       invariant shares.sum() == count and is_in_turn(shares, weights)
-      invariant is_queue_for(queue.items(), shares, weights)
 
       at = next_in_turn(edit queue, shares, weights)
       proof one_more_is_in_turn(shares, weights, at)
@@ -90,11 +89,7 @@ fn head_start(amount: Cents, weights: [Weight]) -> List<Cents> {
   claim result.sum() <= amount and is_in_turn(result, weights)
 
   whole = weights.sum()
-  if amount == whole {
-    proof whole_is_in_turn(weights)
-    return weights
-  }
-
+  if amount == whole { return weights }
   start = max(amount - weights.size, 0)
   shares: List<Cents> = weights.map(weight => {
     weight.mul_div(start, whole, :half_up) else panic("a part of a weight fits where it does")
@@ -110,8 +105,6 @@ fn queue_for(shares: [Cents], weights: [Weight]) -> Heap<Turn> {
   claim is_queue_for(result.items(), shares, weights)
 
   turns = List.filled_by(weights.size, at => Turn { at, cents: shares[at], weight: weights[at] })
-  proof turns_are_ordered(turns)
-  prove every i in 0..shares.size { turns.count(turn => turn.at == i) == 1 }
   Heap.of(turns, goes_first)
 }
 
@@ -127,14 +120,8 @@ fn next_in_turn(edit queue: Heap<Turn>, shares: [Cents], weights: [Weight]) -> S
   next = Turn { ..first, cents: first.cents + 1 }
   proof turns_are_ordered(before)
   proof turns_are_ordered(before.with_item_at(0, next))
-  proof heap_root_is_minimum(before, goes_first)
   proof first_is_queued_once(before, next.at)
-  prove every turn in before.with_item_at(0, next) {
-    turn == next or (turn.at != next.at and before.has(turn))
-  }
-
   queue.replace_first(next, goes_first)
-  prove every turn in queue.items() { turn == next or (turn.at != next.at and before.has(turn)) }
   next.at
 }
 
@@ -146,7 +133,6 @@ pub proof fn deal_adds_up(amount: Int, weights: [Int]) {
   claim if amount == weights.sum() { shares == weights }
 
   dealt_is_in_turn(amount, weights)
-  equal_sums_of_ordered(shares, weights)
 }
 
 // With less to deal, nobody has more.
@@ -171,14 +157,8 @@ pub proof fn shares_are_near(amount: Int, weights: [Int], at: Int) {
 
   shares = dealt(amount, weights)
   dealt_is_in_turn(amount, weights)
-  prove every j in 0..weights.size {
-    weights[j] * (2 * shares[at] - 1) - weights[at] <= shares[j] * (2 * weights[at])
-  }
 
+  // Its last cent came before everyone's next, and its next comes after everyone's last.
   sums_compare(weights, shares, 2 * shares[at] - 1, -weights[at], 2 * weights[at])
-  prove every j in 0..weights.size {
-    shares[j] * (2 * weights[at]) - weights[at] <= weights[j] * (2 * shares[at] + 1)
-  }
-
   sums_compare(shares, weights, 2 * weights[at], -weights[at], 2 * shares[at] + 1)
 }

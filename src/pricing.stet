@@ -103,11 +103,7 @@ fn discounted(dishes: [Dish], prices: [Cents], discounts: [Adjustment]) -> List<
   var net = copy prices
   for discount in in_turn {
     invariant net.size == prices.size and every i, price in prices { net[i] <= price }
-    invariant every i, dish in dishes {
-      net[i] == prices[i] or discounts.any(taken => taken.is_on(dish))
-    }
 
-    prove discounts.has(discount)
     weights = weights_for(discount, dishes, net)
     if discount.amount > weights.sum() {
       fail Refusal { reason: :discount_too_large, subject: discount.name }
@@ -140,7 +136,6 @@ fn spread_fees(dishes: [Dish], prices: [Cents], net: [Cents], fees: [Adjustment]
   var totals: List<Cents> = List.filled(dishes.size, 0)
   for fee in fees {
     invariant totals.size == dishes.size
-    invariant every i, dish in dishes { totals[i] == 0 or fees.any(added => added.is_on(dish)) }
 
     var weights = weights_for(fee, dishes, net)
     if weights.sum() == 0 { weights = weights_for(fee, dishes, prices) }

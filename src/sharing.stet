@@ -1,4 +1,4 @@
-// Each diner's part of the dishes and of the flat fees, before anything says who pays for it.
+// Each diner's part of the dishes and of the flat fees, before it's split with their employer.
 
 part proofs/sharing
 
@@ -10,8 +10,7 @@ import ./money { Cents, Weight, divide }
 import ./order { Allowance, Category, Diner, Dish, FlatFee, Order, Share, are_distinct, positions }
 import ./pricing { Cost, are_costs_of, dish_costs, total_falls_with_price }
 import ./trays {
-  are_dishes_of, are_fees_of, dishes_of, heads_of, is_diners_share, is_fee_share, is_share,
-  is_tray_of,
+  are_dishes_of, are_fees_of, dishes_of, heads_of, is_fee_share, is_share, is_tray_of,
 }
 
 // One diner's part of a dish or of a flat fee.
@@ -205,8 +204,6 @@ fn totals_at(prices: [Cents], cost: Cost, ordered: [Cents]) -> Map<Cents, List<C
 
   var totals = Map<Cents, List<Cents>>()
   for price in prices {
-    invariant every known, shares in totals { shares == dealt(cost.total_at(known), ordered) }
-
     if not totals.has(price) { totals[price] = deal(cost.reduced_to(price).total, ordered) }
   }
 
@@ -271,18 +268,11 @@ fn share_flat_fees(edit trays: List<List<Item>>, fees: [FlatFee]) {
   if heads.sum() == 0 { panic("the order's check found a dish with a diner") }
   prove heads == heads_at(trays)
   for at, fee in fees {
-    invariant trays.size == old trays.size
     invariant every seat, tray in trays {
       has_fees_added(tray, (old trays)[seat], seat, fees[..at], heads)
     }
 
-    spec before = trays
     share_flat_fee(edit trays, fee, heads)
-    prove every seat, tray in trays {
-      has_fees_added(tray, (old trays)[seat], seat, fees[..at + 1], heads)
-    } by {
-      one_more_fee((old trays)[seat], before[seat], tray, seat, fees, at, heads)
-    }
   }
 }
 

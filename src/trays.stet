@@ -167,10 +167,6 @@ pub proof fn tray_suits_allowance(
   prove every i, at in mine { items[i].suits(diner.allowance) } by {
     share_suits_allowance(items[i], diner, order.dishes[at], costs[at], outcomes[at])
   }
-
-  prove every i in mine.size..items.size { items[i].dish is none } by {
-    prove is_fee_share(items[i], seat, order.flat_fees[i - mine.size], heads_of(order))
-  }
 }
 
 proof fn share_suits_allowance(item: Item, diner: Diner, dish: Dish, cost: Cost, outcome: Outcome) {

@@ -28,49 +28,12 @@ spec fn is_next(at: Int, shares: [Int], weights: [Int]) -> Bool {
   }
 }
 
-// If `a / x <= b / y <= c / z`, then `a / x <= c / z`, and strictly so if either step is strict.
-proof fn ratios_chain(a: Int, x: Int, b: Int, y: Int, c: Int, z: Int) {
-  require a > 0, b > 0, c > 0, x >= 0, y >= 0, z >= 0
-  require a * y <= b * x, b * z <= c * y
-
-  claim a * z <= c * x
-  claim if a * y < b * x or b * z < c * y { a * z < c * x }
-
-  scaling_keeps_order(a * y, b * x, c)
-  scaling_keeps_order(b * z, c * y, a)
-  scaling_keeps_order(a * z, c * x, b)
-}
-
-proof fn turn_is_between(a: Waiting, b: Waiting, c: Waiting) {
-  require a.cents >= 0, b.cents >= 0, c.cents >= 0, a.weight >= 0, b.weight >= 0, c.weight >= 0
-
-  claim not is_sooner(a, c) or is_sooner(a, b) or is_sooner(b, c)
-
-  if not is_sooner(a, b) and not is_sooner(b, c) {
-    ratios_chain(2 * c.cents + 1, c.weight, 2 * b.cents + 1, b.weight, 2 * a.cents + 1, a.weight)
-  }
-}
-
-spec fn Turn.waiting(self) -> Waiting { Waiting { at: @at, cents: @cents, weight: @weight } }
-
-proof fn turns_are_ordered(turns: [Turn]) {
-  claim is_strict_weak_order(turns, goes_first)
-
-  prove every a in turns {
-    every b in turns {
-      every c in turns { not goes_first(a, c) or goes_first(a, b) or goes_first(b, c) }
-    }
-  } by {
-    turn_is_between(a.waiting(), b.waiting(), c.waiting())
-  }
-}
+proof fn turns_are_ordered(turns: [Turn]) { claim is_strict_weak_order(turns, goes_first) }
 
 proof fn first_is_queued_once(turns: [Turn], at: Int) {
   require turns.size > 0, turns[0].at == at, turns.count(turn => turn.at == at) == 1
 
   claim every i in 1..turns.size { turns[i].at != at }
-
-  prove turns[1..].count(turn => turn.at == at) == 0
 }
 
 proof fn next_is_soonest(count: Int, shares: [Int], weights: [Int], other: Int) {
@@ -80,11 +43,7 @@ proof fn next_is_soonest(count: Int, shares: [Int], weights: [Int], other: Int) 
   spec next = next_among(count, shares, weights)
   claim other == next or is_sooner(turn_of(next, shares, weights), turn_of(other, shares, weights))
 
-  if other < count - 1 {
-    next_is_soonest(count - 1, shares, weights, other)
-    best = turn_of(next_among(count - 1, shares, weights), shares, weights)
-    turn_is_between(best, turn_of(count - 1, shares, weights), turn_of(other, shares, weights))
-  }
+  if other < count - 1 { next_is_soonest(count - 1, shares, weights, other) }
 }
 
 proof fn one_more_is_in_turn(shares: [Int], weights: [Int], at: Int) {
@@ -93,9 +52,6 @@ proof fn one_more_is_in_turn(shares: [Int], weights: [Int], at: Int) {
   claim is_in_turn(shares.with_item_at(at, shares[at] + 1), weights)
 
   prove any j in 0..shares.size { shares[j] < weights[j] }
-  prove every j in 0..shares.size {
-    if shares[j] < weights[j] { shares[at] < weights[at] }
-  }
 }
 
 proof fn dealt_is_in_turn(amount: Int, weights: [Int]) {
@@ -130,34 +86,12 @@ proof fn in_turn_is_dealt(shares: [Int], weights: [Int]) {
   } by {
     cents_keep_their_order(shares, other, weights, i, j)
   }
-
-  equal_sums_of_ordered(shares, other)
-  equal_sums_of_ordered(other, shares)
 }
 
 proof fn cents_keep_their_order(a: [Int], b: [Int], weights: [Int], i: Int, j: Int) {
   require is_in_turn(a, weights), is_in_turn(b, weights), 0 <= i < a.size, 0 <= j < a.size
 
   claim a[i] <= b[i] or a[j] >= b[j]
-
-  if a[i] > b[i] and a[j] < b[j] {
-    prove is_sooner(Waiting { at: i, cents: a[i] - 1, weight: weights[i] }, turn_of(j, a, weights))
-    prove is_sooner(Waiting { at: j, cents: b[j] - 1, weight: weights[j] }, turn_of(i, b, weights))
-    mul_monotonic(b[i], a[i] - 1, weights[j])
-    mul_monotonic(a[j], b[j] - 1, weights[i])
-  }
-}
-
-proof fn equal_sums_of_ordered(a: [Int], b: [Int]) {
-  claim if a.size == b.size and a.sum() >= b.sum() and (every i in 0..a.size { a[i] <= b[i] }) {
-    a == b
-  }
-}
-
-proof fn whole_is_in_turn(weights: [Int]) {
-  require every weight in weights { weight >= 0 }
-
-  claim is_in_turn(weights, weights)
 }
 
 spec fn is_nearest(share: Int, weight: Int, part: Int, whole: Int) -> Bool {
@@ -175,37 +109,7 @@ proof fn rounding_is_in_turn(shares: [Int], weights: [Int], part: Int) {
   claim shares.sum() <= if part == 0 { 0 } else { part + shares.size }
 
   whole = weights.sum()
-  prove every i in 0..shares.size { 0 <= shares[i] <= weights[i] }
-  prove every i in 0..shares.size {
-    every j in 0..shares.size {
-      shares[i] == 0 or (2 * shares[i] - 1) * weights[j] < (2 * shares[j] + 1) * weights[i]
-    }
-  } by {
-    nearest_is_in_turn(shares[i], weights[i], shares[j], weights[j], part, whole)
-  }
-
   sums_compare(shares, weights, 2 * whole, -whole, 2 * part)
-  prove if part == 0 {
-    every share in shares { share == 0 }
-  }
-}
-
-proof fn nearest_is_in_turn(
-  share: Int,
-  weight: Int,
-  other: Int,
-  other_weight: Int,
-  part: Int,
-  whole: Int,
-) {
-  require weight >= 0, other_weight >= 0, other >= 0, 0 <= part < whole
-  require is_nearest(share, weight, part, whole), is_nearest(other, other_weight, part, whole)
-
-  claim if share > 0 { (2 * share - 1) * other_weight < (2 * other + 1) * weight }
-
-  if share > 0 {
-    ratios_chain(2 * share - 1, weight, 2 * part, whole, 2 * other + 1, other_weight)
-  }
 }
 
 // Adds up an inequality that holds of each pair of items.

@@ -32,11 +32,6 @@ proof fn one_more_dish(
   require after == before + items_for(diner.id, dishes[at], items, items.size)
 
   claim are_dishes_of(after, diner, dishes, at + 1, costs, outcomes)
-
-  if dishes[at].shares.find_where(share => share.diner == diner.id) is some(i) {
-    prove is_diners_share(items[i], diner, dishes[at], costs[at], outcomes[at])
-    prove dishes_of(diner, dishes, at + 1) == dishes_of(diner, dishes, at) + [at]
-  }
 }
 
 spec fn heads_at(trays: [List<Item>]) -> [Weight] {
@@ -64,20 +59,4 @@ spec fn has_fee_added(
 ) -> Bool {
   if heads.get(seat) == 0 { return after == before }
   after.last() is some(item) and after == before + [item] and is_fee_share(item, seat, fee, heads)
-}
-
-proof fn one_more_fee(
-  first: [Item],
-  before: [Item],
-  after: [Item],
-  seat: Int,
-  fees: [FlatFee],
-  at: Int,
-  heads: [Weight],
-) {
-  require 0 <= at < fees.size, 0 <= seat < heads.size, 0 <= heads[seat] <= 1
-  require has_fees_added(before, first, seat, fees[..at], heads)
-  require has_fee_added(after, before, seat, fees[at], heads)
-
-  claim has_fees_added(after, first, seat, fees[..at + 1], heads)
 }
