@@ -23,7 +23,7 @@
 3. A refund goes back to whoever paid for that item, in the proportion that they paid.
 4. Allowance money never turns into personal cash: my card gets back at most what it paid.
 5. My employer pays no more than my allowance, and only for what it covers.
-6. Nothing is refunded twice.
+6. Nothing is refunded twice, and a later report that less came takes no refund back.
 
 ## Other rules
 - The caller works out the amount of each tax, fee and discount. A discount's minimum spend isn't

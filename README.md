@@ -97,30 +97,53 @@ A bad request gives a `*Refusal`, which `errors.As` finds. Its `Reason` is one o
 | `charges_differ` | The charges aren't what `Checkout` gives for this order |
 
 ## What's proved
-These hold for every order that the library answers.
+These hold for every call of `checkout` or `settle` in src/ that's answered.
 - Personal and employer charges add up to the order's total. What they owe in the end adds up to the
   final bill. Both are exact.
+- A receipt has one line for each dish that its diner shares and, if there are any, one for each
+  flat fee. It has no others. A dish's line shows the delivery's report on that very dish.
+- At checkout, each share of a dish, a flat fee or an allowance is within a cent of its proportion.
+  A dish carries no part of a discount or a fee that isn't on it.
 - No diner or employer owes more than they were charged, on any line. A dish that came in full costs
   each of them exactly what it did at checkout, and so do the flat fees of anyone who got something.
-- A missing dish is credited in full to those who paid for it. On a short or substituted dish, the
-  diner's credit is their proportion of the fall in cost, rounded down.
-- A card's refund is its own credit less what it has already had back, and never takes it past what
-  it paid. The same goes for the employer, so allowance money can't become cash.
+- A dish for which nothing came is credited in full to those who paid for it.
+- A short or substituted dish costs its proportion for what came, less under two cents of rounding.
+  Each sharer keeps their fraction of that, to within half a cent, plus that fraction of half a cent
+  for each sharer. The diner's credit is their proportion of the fall in their share, rounded down.
 - An employer is charged the allowance's limit or the cost of the items that it covers, whichever
-  is less. It pays nothing for other items, and on a dish with an uncovered substitute it pays at
-  most the covered fraction.
+  is less, and nothing for other items. On each dish, it ends up owing its proportion, rounded down,
+  of what the share would cost without the substitutes that it doesn't cover.
+- A card's refund is its own credit less what it has already had back, and never takes it past what
+  it paid. The same goes for the employer, so allowance money can't become cash. `excess` is exactly
+  how far a payer's earlier refunds went beyond their credit.
+
+These compare two calls for the same order, and are in [proved.stet](proved.stet).
+- What becomes of dishes that you don't share doesn't change what you or your employer owe.
+- If a later report says that no more came of your dishes, neither of you loses any credit. "No
+  more" means no more things, worth no more, with or without the substitutes that aren't covered.
+- Once the refunds are recorded, settling the same report again refunds nothing, and adds no excess.
+- An order that `checkout` accepted isn't refused by `settle`, given the charges from checkout and
+  one report on each dish, of no more than was ordered.
+
+`checkout` refuses an order just when it has no dishes, its ids or shares don't fit together, it's
+too large, or its discounts and dish fees can't be spread. When that last is so is only tested.
+
+**Where the proofs stop.** They start from the decoded request, and end before the reply is encoded.
+They don't say that a call finishes without a panic. They take each dish's discount and fees as the
+library spread them, knowing only that they add up and are on the right dishes.
 
 **Checked on every call:** the ranges of the inputs, that the charges match the order, and that no
 sum overflows. If a check inside the library ever fails, the call returns an error.
 
-**Only tested,** by examples and by generated lunches against a model that never rounds:
-- that valid orders are accepted, and bad ones are refused for the right reason
-- that each dish and its delivery report reach the right people's receipts, and that a dish counts
-  as missing just when nothing came for it
-- that the final bill has the right price, discount and fees for what came
-- that dishes, discounts, fees and allowances are divided in the proportions above
-- that someone else's missing dish leaves your receipt exactly as it was, and that a later report
-  of a missing dish takes back no refund
+**Only tested,** by examples and by generated lunches for three, with up to three discounts and
+three dish fees. The lunches are compared with a model that never rounds, and with one that follows
+every cent.
+- that discounts and dish fees are spread in the proportions above, and are refused only when they
+  should be
+- that each refusal gives the right reason
+- who gets the odd cents at checkout, and that equal shares of a short dish stay within a cent
+- how a line's total, and the final bill's, are broken down into price, discount and fees
+- that someone else's missing dish leaves every other detail of your receipt as it was
 
 The JSON between Go and the library, and the Go package itself, are tested by examples, with
 concurrent callers and with 5,000 diners. Settling for twelve takes about 2 ms. Time grows with the
