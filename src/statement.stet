@@ -131,6 +131,12 @@ fn receipt_for(diner: Diner, items: [Item]) -> Receipt {
   prove lines.sum(line => line.owed.total() + line.waived)
     == items.sum(item => item.delivered.total)
 
+  // Each payer's columns balance, since they do on every line.
+  prove lines.sum(line => line.owed.personal) + lines.sum(line => line.credit.personal)
+    == lines.sum(line => line.charged.personal)
+  prove lines.sum(line => line.owed.employer) + lines.sum(line => line.credit.employer)
+    == lines.sum(line => line.charged.employer)
+
   Receipt {
     diner: diner.id,
     charged: total_of(lines, line => line.charged),
