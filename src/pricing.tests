@@ -50,3 +50,17 @@ test "a fee that goes by price needs a price, unless it's zero" {
   order.dish_fees[0].amount = 1
   expect dish_costs(order) fails Refusal { reason: :fee_on_free_dishes, subject: "tax" }
 }
+
+test "a free dish fits inside a discount that lists it with others, whichever comes first" {
+  food_offer = Adjustment { name: "food offer", amount: 300, dishes: ["curry", "cake"] }
+  free_cake = Adjustment { name: "free cake", amount: 600, dishes: ["cake"] }
+  var order = curry_and_cake()
+  order.dishes.push(dish("beer", 500, ["cy"], :alcohol))
+  order.discounts = if each(true, false) {
+    [food_offer, free_cake]
+  } else {
+    [free_cake, food_offer]
+  }
+
+  expect dish_costs(order) == [Cost(1200, 300, 0), Cost(600, 600, 0), Cost(500, 0, 0)]
+}
