@@ -64,3 +64,44 @@ test "a free dish fits inside a discount that lists it with others, whichever co
 
   expect dish_costs(order) == [Cost(1200, 300, 0), Cost(600, 600, 0), Cost(500, 0, 0)]
 }
+
+type Price = Int where 0 <= it <= 3000
+type Quarters = Int where 0 <= it <= 4
+
+// Any two of these are apart, or one is inside the other. A dish that's listed again counts once.
+table Menu    | dishes: [Size] {
+  whole_order | []
+  everything  | [0, 1, 2, 3]
+  food        | [0, 1, 2]
+  sweets      | [1, 2]
+  cake        | [1]
+  pie         | [2, 2, 2, 2, 2]
+  beer        | [3]
+}
+
+// Takes some quarters of what's left of each dish that it's on, so there's always room for it.
+data Offer { menu: Menu, quarters: [Quarters; 4] }
+
+test "nested discounts that the prices have room for are accepted in any order" (
+  prices: [Price; 4],
+  offers: List<Offer>,
+) {
+  var order = lunch(List.filled_by(4, i => dish("dish {i}", prices[i], ["ann"])))
+  var left = List.filled_by(4, i => Int(prices[i]))
+  for Offer { menu, quarters } in offers {
+    var discount = Adjustment { name: menu.name, amount: 0 }
+    for i in menu.dishes { discount.dishes.push(order.dishes[i].id) }
+    for i in 0..4 {
+      if menu is :whole_order or menu.dishes.has(i) {
+        cut = left[i] * quarters[i] / 4
+        left[i] -= cut
+        discount.amount += cut
+      }
+    }
+
+    order.discounts.push(discount)
+  }
+
+  if each(true, false) { order.discounts.reverse() }
+  expect dish_costs(order).sum(cost => cost.total) == left.sum()
+}
