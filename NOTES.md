@@ -31,7 +31,9 @@
 - The caller also decides whether an allowance applies at this time and place, and passes what's
   left of it. One diner's unused allowance never pays for another.
 - Discounts on listed dishes are taken before those on the whole order, and otherwise in the order
-  given. Each is divided by what's left of the prices.
+  given. Each is divided by what's left of the prices. If that leaves too little for one, they're
+  all taken again, with those on the fewest dishes first. Two that overlap only in part may still be
+  refused, though some other division would fit both.
 - A dish fee is divided by discounted prices, or by full prices if the discounts left nothing.
 - Odd cents go to the shares that rounding down cost the most, and in a tie to the one listed first.
 - What's left of a short or substituted dish is the exception. Its cents are dealt one at a time, in

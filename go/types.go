@@ -27,8 +27,9 @@ const (
 
 // Order is a group's order as it was placed.
 type Order struct {
-	Diners    []Diner      `json:"diners,omitempty"`
-	Dishes    []Dish       `json:"dishes,omitempty"`
+	Diners []Diner `json:"diners,omitempty"`
+	Dishes []Dish  `json:"dishes,omitempty"`
+	// Discounts on listed dishes are taken in the order given, if they fit that way.
 	Discounts []Adjustment `json:"discounts,omitempty"`
 	// DishFees follow the price of the food, as sales tax does.
 	DishFees []Adjustment `json:"dish_fees,omitempty"`

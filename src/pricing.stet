@@ -82,26 +82,51 @@ pub fn dish_costs(order: Order) -> List<Cost> {
   List.filled_by(prices.size, i => Cost(prices[i], prices[i] - net[i], fees[i]))
 }
 
-// Each discount is divided by what's left of its dishes' prices, so none goes below zero.
+// Returns what's left of each price after the discounts.
 fn discounted(dishes: [Dish], prices: [Cents], discounts: [Adjustment]) -> List<Cents> {
   require prices.size == dishes.size
 
-  claim if succeeds {
-    result.size == prices.size
-      and (every i, price in prices { result[i] <= price })
-      and result.sum() == prices.sum() - discounts.sum(discount => discount.amount)
-  }
+  claim if succeeds { are_left_by(result, discounts, dishes, prices) }
 
-  claim if succeeds {
-    every i, dish in dishes {
-      result[i] == prices[i] or discounts.any(discount => discount.is_on(dish))
+  // A discount on many dishes can leave too little for a "free dessert" to take. So one on the
+  // whole order always comes last, and if the rest don't fit as given, the narrowest come first.
+  take_in_turn(
+    dishes,
+    prices,
+    discounts.sorted_by(discount => discount.dishes.is_empty()),
+  ) catch _ {
+    narrowest_first = discounts.sorted_by(discount => {
+      (discount.dishes.is_empty(), Set.of(discount.dishes).size)
+    })
+
+    take_in_turn(dishes, prices, narrowest_first)
+  }
+}
+
+// The discounts have been taken in full, and only from dishes that some discount is on.
+spec fn are_left_by(
+  net: [Cents],
+  discounts: [Adjustment],
+  dishes: [Dish],
+  prices: [Cents],
+) -> Bool {
+  net.size == prices.size
+    and dishes.size == prices.size
+    and net.sum() == prices.sum() - discounts.sum(discount => discount.amount)
+    and (every i, price in prices { net[i] <= price })
+    and every i, dish in dishes {
+      net[i] == prices[i] or discounts.any(discount => discount.is_on(dish))
     }
-  }
+}
 
-  // A whole-order discount comes last, or it could leave too little for a "free dessert" to take.
-  in_turn = discounts.sorted_by(discount => discount.dishes.is_empty())
+// Each discount is divided by what's left of its dishes' prices, so none goes below zero.
+fn take_in_turn(dishes: [Dish], prices: [Cents], discounts: [Adjustment]) -> List<Cents> {
+  require prices.size == dishes.size
+
+  claim if succeeds { are_left_by(result, discounts, dishes, prices) }
+
   var net = copy prices
-  for discount in in_turn {
+  for discount in discounts {
     invariant net.size == prices.size and every i, price in prices { net[i] <= price }
 
     weights = weights_for(discount, dishes, net)

@@ -65,6 +65,27 @@ test "a free dish fits inside a discount that lists it with others, whichever co
   expect dish_costs(order) == [Cost(1200, 300, 0), Cost(600, 600, 0), Cost(500, 0, 0)]
 }
 
+test "discounts that fit in the order given are taken in that order" {
+  var order = curry_and_cake()
+  order.discounts = [
+    Adjustment { name: "food offer", amount: 300, dishes: ["curry", "cake"] },
+    Adjustment { name: "cake day", amount: 500, dishes: ["cake"] },
+  ]
+  expect dish_costs(order) == [Cost(1200, 200, 0), Cost(600, 600, 0)]
+}
+
+test "discounts that overlap only in part have to be given in an order that fits" {
+  var order = curry_and_cake()
+  order.dishes.push(dish("tea", 200, ["cy"], :drink))
+  order.discounts = [
+    Adjustment { name: "food offer", amount: 300, dishes: ["curry", "cake"] },
+    Adjustment { name: "free teatime", amount: 800, dishes: ["cake", "tea"] },
+  ]
+  expect dish_costs(order) fails Refusal { reason: :discount_too_large, subject: "free teatime" }
+  order.discounts.reverse()
+  expect dish_costs(order) == [Cost(1200, 300, 0), Cost(600, 600, 0), Cost(200, 200, 0)]
+}
+
 type Price = Int where 0 <= it <= 3000
 type Quarters = Int where 0 <= it <= 4
 
