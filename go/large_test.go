@@ -1,7 +1,10 @@
 package mealshares
 
 import (
+	"bytes"
+	"encoding/json"
 	"fmt"
+	"slices"
 	"testing"
 )
 
@@ -96,6 +99,49 @@ func TestLaterReportsOnADishForFiveThousandTakeNothingBack(t *testing.T) {
 		}
 		expect(t, kept, settlement.Bill.Total)
 	}
+}
+
+// replySize is how many bytes the library sends back when it settles this delivery.
+func replySize(t *testing.T, order Order, delivered []Delivered) int {
+	t.Helper()
+	charges, _ := chargesFor(t, order)
+	request, err := json.Marshal(map[string]any{"order": order, "delivered": delivered, "charges": charges})
+	if err != nil {
+		t.Fatal(err)
+	}
+	reply, err := call(settle, request)
+	if err != nil || !bytes.HasPrefix(reply, []byte(`{"settlement":`)) {
+		t.Fatalf("got %.200s, %v", reply, err)
+	}
+	return len(reply)
+}
+
+// boxes is one dish that everyone shares, and a report that lists each of its substitutes by itself.
+func boxes(diners, substitutes int) (Order, []Delivered) {
+	var order Order
+	var everyone []ID
+	for n := range diners {
+		everyone = append(everyone, ID(fmt.Sprint("diner ", n)))
+		order.Diners = append(order.Diners, Diner{everyone[n], Allowance{1000, []Category{Food}}})
+	}
+	order.Dishes = []Dish{{"box", "Lunch box", Food, 1200, diners + substitutes, For(everyone...)}}
+	veggie := slices.Repeat([]Substitute{{"Veggie box", Food, 1000, 1}}, substitutes)
+	return order, []Delivered{{"box", diners, veggie}}
+}
+
+func TestAThousandSubstitutesInADishForFiveThousand(t *testing.T) {
+	order, delivered := boxes(5000, 1000)
+	if size := replySize(t, order, delivered); size > 10<<20 {
+		t.Fatalf("the reply takes %d MB", size>>20)
+	}
+
+	charges, _ := chargesFor(t, order)
+	settlement, err := Settle(order, delivered, charges)
+	if err != nil {
+		t.Fatal(err)
+	}
+	expect(t, settlement.Bill.Total, 5000*1200+1000*1000)
+	expect(t, settlement.Receipts[4999].Lines[0].Dish.Substitutes, delivered[0].Substitutes)
 }
 
 func BenchmarkSettleTwelveDiners(b *testing.B) {
