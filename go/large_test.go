@@ -144,6 +144,42 @@ func TestAThousandSubstitutesInADishForFiveThousand(t *testing.T) {
 	expect(t, settlement.Receipts[4999].Lines[0].Dish.Substitutes, delivered[0].Substitutes)
 }
 
+// A list that's repeated on every line would make the reply grow with the product of their sizes.
+// So the same additions to a request have to add about as much for 200 diners as for two.
+func TestOnlyNewLinesAddToTheReplyForEachDiner(t *testing.T) {
+	for name, lengthen := range map[string]func(*Order, *Delivered){
+		"substitutes": func(_ *Order, report *Delivered) {
+			report.Substitutes = append(report.Substitutes, Substitute{"Soup", Food, 500, 1})
+			report.Quantity--
+		},
+		"discounts": func(order *Order, _ *Delivered) {
+			order.Discounts = append(order.Discounts, Adjustment{"Offer", 1, []ID{"box"}})
+		},
+		"dish fees": func(order *Order, _ *Delivered) {
+			order.DishFees = append(order.DishFees, Adjustment{"Tax", 1, []ID{"box"}})
+		},
+		"diners with no dishes": func(order *Order, _ *Delivered) {
+			order.Diners = append(order.Diners, Diner{ID: ID(fmt.Sprint("guest ", len(order.Diners)))})
+		},
+	} {
+		growth := func(diners int) int {
+			order, delivered := boxes(diners, 1)
+			order.Dishes[0].Quantity += 100
+			delivered[0].Quantity += 100
+			before := replySize(t, order, delivered)
+			for range 100 {
+				lengthen(&order, &delivered[0])
+			}
+			return replySize(t, order, delivered) - before
+		}
+
+		// A line's amounts may gain a few digits.
+		if few, many := growth(2), growth(200); many > few+200*20 {
+			t.Errorf("100 more %s add %d bytes for two diners, and %d for 200", name, few, many)
+		}
+	}
+}
+
 func BenchmarkSettleTwelveDiners(b *testing.B) {
 	order, delivered := banquet(12)
 	charges, _ := chargesFor(b, order)
