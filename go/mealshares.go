@@ -14,6 +14,7 @@ import (
 	"errors"
 	"fmt"
 	"runtime"
+	"slices"
 	"unicode/utf8"
 	"unsafe"
 )
@@ -37,6 +38,7 @@ func (r *Refusal) Error() string { return "mealshares: " + r.Message }
 // Checkout works out what to charge each diner and their employer when the order is placed.
 func Checkout(order Order) (Statement, error) {
 	answer, err := ask(checkout, map[string]any{"order": order})
+	answer.Statement.addSubstitutes(nil)
 	return answer.Statement, err
 }
 
@@ -48,7 +50,29 @@ func Settle(order Order, delivered []Delivered, charges []Charge) (Settlement, e
 		Delivered []Delivered `json:"delivered,omitempty"`
 		Charges   []Charge    `json:"charges,omitempty"`
 	}{order, delivered, charges})
+	answer.Settlement.addSubstitutes(delivered)
 	return answer.Settlement, err
+}
+
+// addSubstitutes fills in what the library leaves out of its reply, where it would be repeated for
+// everyone who shares a dish.
+func (s Statement) addSubstitutes(delivered []Delivered) {
+	substitutes := make(map[ID][]Substitute)
+	for _, report := range delivered {
+		substitutes[report.Dish] = slices.Clip(slices.Clone(report.Substitutes))
+	}
+	for _, receipt := range s.Receipts {
+		for _, line := range receipt.Lines {
+			if line.Dish == nil {
+				continue
+			}
+			line.Dish.Substitutes = substitutes[line.Dish.ID]
+			if line.Dish.Substitutes == nil {
+				// A caller that writes a receipt as JSON gets [], and not null.
+				line.Dish.Substitutes = []Substitute{}
+			}
+		}
+	}
 }
 
 // MarshalText refuses invalid UTF-8, which encoding/json would silently turn into another id.

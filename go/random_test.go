@@ -130,6 +130,7 @@ func settleDishByDish(t *testing.T, d dice, order Order) {
 		}
 		expect(t, kept, settlement.Bill.Total)
 		expectLinesToMakeTheBill(t, settlement.Statement)
+		expectLinesToShow(t, settlement.Statement, delivered)
 	}
 }
 
@@ -146,4 +147,18 @@ func expectLinesToMakeTheBill(t *testing.T, statement Statement) {
 		}
 	}
 	expect(t, sum, statement.Bill)
+}
+
+func expectLinesToShow(t *testing.T, statement Statement, delivered []Delivered) {
+	t.Helper()
+	for _, receipt := range statement.Receipts {
+		for _, line := range receipt.Lines {
+			if line.Dish == nil {
+				continue
+			}
+			at := slices.IndexFunc(delivered, func(report Delivered) bool { return report.Dish == line.Dish.ID })
+			expect(t, line.Dish.Arrived, delivered[at].Quantity)
+			expect(t, line.Dish.Substitutes, append([]Substitute{}, delivered[at].Substitutes...))
+		}
+	}
 }

@@ -182,7 +182,8 @@ type Item struct {
 	Delivered Cost     `json:"delivered"`
 }
 
-// Outcome is what became of a whole dish, whoever shares it.
+// Outcome is what became of a whole dish, whoever shares it. The lines for one dish share one
+// slice of Substitutes, which is a copy of the delivery's.
 type Outcome struct {
 	ID          ID           `json:"id"`
 	UnitPrice   Cents        `json:"unit_price"`

@@ -1,5 +1,7 @@
 // What came, set beside what was ordered.
 
+import json { Json }
+
 import ./money { Cents }
 import ./order { Category, Count, Dish, DishCategory, Id, are_distinct, check_known, positions }
 import ./refusal { Refusal }
@@ -17,8 +19,11 @@ pub data Outcome {
   unit_price: Cents,
   quantity: Count,
   arrived: Arrived,
-  substitutes: List<Substitute>,
+  substitutes: List<Substitute> = [],
 } where fits(arrived, substitutes, quantity)
+
+// An outcome is written on each sharer's line, and the caller already has the substitutes.
+pub Outcome is Json { skip substitutes }
 
 fn fits(arrived: Arrived, substitutes: [Substitute], quantity: Count) -> Bool {
   claim result == (arrived + substitutes.sum(substitute => substitute.quantity) <= quantity)

@@ -17,8 +17,8 @@ import ./trays {
 pub type Item {
   pub readonly name: Text,
   pub readonly category: Category,
-  // This is none for a flat fee.
-  pub readonly dish: Outcome?,
+  // This is none for a flat fee. Those who share a dish share one copy of it.
+  pub readonly dish: Frozen<Outcome>?,
   pub readonly ordered: Cost,
   pub readonly delivered: Cost,
   // What the delivered total would be without the substitutes that the allowance doesn't cover.
@@ -182,10 +182,11 @@ fn share_dish(
 
   ordered = itemize(cost, ordered_totals, portions)
   delivered = itemize(reduced, delivered_totals, portions)
+  shared_outcome = Frozen.of(outcome)
   items = List.filled_by(portions.size, i => Item {
     name: dish.name,
     category: dish.category,
-    dish: outcome,
+    dish: shared_outcome,
     ordered: ordered[i],
     delivered: delivered[i],
     coverable: coverable[i],

@@ -96,7 +96,8 @@ pub spec fn is_share(
   portions = dish.shares.map(share => share.portions)
   item.name == dish.name
     and item.category == dish.category
-    and item.dish == outcome
+    and item.dish is some(shown)
+    and shown.value == outcome
     and is_part(item.ordered.total, at, cost.total, portions)
     and divide(cost.total, portions) returns _
     and item.delivered.total
