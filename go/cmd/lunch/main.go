@@ -25,10 +25,7 @@ func run(out io.Writer) error {
 	}
 
 	// A real service charges the cards here, and stores these with the order.
-	var charges []meal.Charge
-	for _, receipt := range checkout.Receipts {
-		charges = append(charges, meal.Charge{Diner: receipt.Diner, Charged: receipt.Charged})
-	}
+	charges := chargesOf(checkout)
 
 	settlement, err := meal.Settle(order, whatCame(), charges)
 	if err != nil {
@@ -43,6 +40,13 @@ func run(out io.Writer) error {
 	fmt.Fprintf(&text, "Final bill:          %s\n", dollars(settlement.Bill.Total))
 	_, err = io.WriteString(out, text.String())
 	return err
+}
+
+func chargesOf(checkout meal.Statement) (charges []meal.Charge) {
+	for _, receipt := range checkout.Receipts {
+		charges = append(charges, meal.Charge{Diner: receipt.Diner, Charged: receipt.Charged})
+	}
+	return charges
 }
 
 func writeReceipt(text *strings.Builder, receipt meal.Receipt, refund meal.Refund) {

@@ -2,8 +2,11 @@ package main
 
 import (
 	_ "embed"
+	"slices"
 	"strings"
 	"testing"
+
+	meal "mealshares"
 )
 
 //go:embed testdata/receipts.txt
@@ -16,5 +19,38 @@ func TestReceipts(t *testing.T) {
 	}
 	if out.String() != receipts {
 		t.Errorf("the output differs from testdata/receipts.txt:\n%s", out.String())
+	}
+}
+
+// refundedWithout returns those who get a refund if all that's missing is one of this diner's dish.
+func refundedWithout(t *testing.T, diner meal.ID, name string) (refunded []meal.ID) {
+	t.Helper()
+	order := teamLunch()
+	checkout, err := meal.Checkout(order)
+	if err != nil {
+		t.Fatal(err)
+	}
+	var delivered []meal.Delivered
+	for _, dish := range order.Dishes {
+		if dish.Name == name && slices.Contains(dish.Shares, meal.Share{Diner: diner, Portions: 1}) {
+			dish.Quantity--
+		}
+		delivered = append(delivered, meal.Delivered{Dish: dish.ID, Quantity: dish.Quantity})
+	}
+	settlement, err := meal.Settle(order, delivered, chargesOf(checkout))
+	if err != nil {
+		t.Fatal(err)
+	}
+	for _, refund := range settlement.Refunds {
+		if refund.Amount != (meal.Split{}) {
+			refunded = append(refunded, refund.Diner)
+		}
+	}
+	return refunded
+}
+
+func TestOnlyAnaIsRefundedForHerPadThai(t *testing.T) {
+	if refunded := refundedWithout(t, "Ana", "Pad thai"); !slices.Equal(refunded, []meal.ID{"Ana"}) {
+		t.Errorf("the refund goes to %v", refunded)
 	}
 }
