@@ -54,3 +54,17 @@ func TestOnlyAnaIsRefundedForHerPadThai(t *testing.T) {
 		t.Errorf("the refund goes to %v", refunded)
 	}
 }
+
+func TestAMissingDishIsRefundedToItsOwnerUnlessItWasForTheTable(t *testing.T) {
+	for _, dish := range teamLunch().Dishes {
+		for _, share := range dish.Shares {
+			want := []meal.ID{share.Diner}
+			if dish.Name == "Spring rolls" {
+				want = []meal.ID{"Ana", "Fay", "Lee"}
+			}
+			if refunded := refundedWithout(t, share.Diner, dish.Name); !slices.Equal(refunded, want) {
+				t.Errorf("the refund for %s's %s goes to %v", share.Diner, dish.Name, refunded)
+			}
+		}
+	}
+}
