@@ -64,6 +64,9 @@ func main() {
 }
 ```
 
+Give each person's own food a `Dish` of its own, even if others ordered the same. If Ann and Bo share
+one `Dish` of two bowls, and Ann's doesn't come, Bo gets half of her refund.
+
 Add each refund that you send to that diner's `Charge.Refunded`. If another dish is reported missing
 later, call `Settle` again with the whole delivery, and it returns only what's still due. Settle one
 report of an order at a time, since the library knows only of the refunds that you pass it.

@@ -49,7 +49,8 @@ type Allowance struct {
 	Covers []Category `json:"covers,omitempty"`
 }
 
-// Dish is one line of the order. Its Quantity is at least 1.
+// Dish is one line of the order. Its Quantity is at least 1. Those who share it also share the
+// refund if some of it is missing, so people who each order the same thing need a Dish each.
 type Dish struct {
 	ID        ID       `json:"id"`
 	Name      string   `json:"name"`

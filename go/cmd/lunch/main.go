@@ -27,7 +27,7 @@ func run(out io.Writer) error {
 	// A real service charges the cards here, and stores these with the order.
 	charges := chargesOf(checkout)
 
-	settlement, err := meal.Settle(order, whatCame(), charges)
+	settlement, err := meal.Settle(order, whatCame(order), charges)
 	if err != nil {
 		return err
 	}

@@ -1,6 +1,10 @@
 package main
 
-import meal "mealshares"
+import (
+	"slices"
+
+	meal "mealshares"
+)
 
 // teamLunch is an order by twelve coworkers. Each has $18 for anything but alcohol and the tip,
 // except Lee, who's a contractor.
@@ -19,18 +23,26 @@ func teamLunch() meal.Order {
 		diners = append(diners, diner)
 	}
 
+	springRolls := meal.Dish{
+		ID:        "Spring rolls",
+		Name:      "Spring rolls",
+		Category:  meal.Food,
+		UnitPrice: 799,
+		Quantity:  2,
+		Shares:    meal.For("Ana", "Fay", "Lee"),
+	}
 	return meal.Order{
 		Diners: diners,
-		Dishes: []meal.Dish{
-			dish("Pad thai", meal.Food, 1450, 3, "Ana", "Ben", "Cho"),
-			dish("Green curry", meal.Food, 1595, 2, "Dev", "Eli"),
-			dish("Crispy duck", meal.Food, 2200, 1, "Fay"),
-			dish("Tofu laksa", meal.Food, 1375, 1, "Gus"),
-			dish("Fried rice", meal.Food, 1250, 5, "Hana", "Ivo", "Jo", "Kim", "Lee"),
-			dish("Spring rolls", meal.Food, 799, 2, "Ana", "Fay", "Lee"),
-			dish("Mango rice", meal.Dessert, 850, 1, "Dev"),
-			dish("Lager", meal.Alcohol, 650, 2, "Ben", "Gus"),
-		},
+		Dishes: slices.Concat(
+			oneEach("Pad thai", meal.Food, 1450, "Ana", "Ben", "Cho"),
+			oneEach("Green curry", meal.Food, 1595, "Dev", "Eli"),
+			oneEach("Crispy duck", meal.Food, 2200, "Fay"),
+			oneEach("Tofu laksa", meal.Food, 1375, "Gus"),
+			oneEach("Fried rice", meal.Food, 1250, "Hana", "Ivo", "Jo", "Kim", "Lee"),
+			[]meal.Dish{springRolls},
+			oneEach("Mango rice", meal.Dessert, 850, "Dev"),
+			oneEach("Lager", meal.Alcohol, 650, "Ben", "Gus"),
+		),
 		Discounts: []meal.Adjustment{{Name: "Group order", Amount: 2000}},
 		DishFees:  []meal.Adjustment{{Name: "Sales tax", Amount: 1696}},
 		FlatFees: []meal.FlatFee{
@@ -40,29 +52,37 @@ func teamLunch() meal.Order {
 	}
 }
 
-func dish(name string, category meal.Category, price meal.Cents, quantity int, diners ...meal.ID) meal.Dish {
-	return meal.Dish{
-		ID:        meal.ID(name),
-		Name:      name,
-		Category:  category,
-		UnitPrice: price,
-		Quantity:  quantity,
-		Shares:    meal.For(diners...),
+// oneEach gives each diner a dish of their own. If they shared one with a larger quantity, they
+// would also share the refund when one person's didn't come.
+func oneEach(name string, category meal.Category, price meal.Cents, diners ...meal.ID) (dishes []meal.Dish) {
+	for _, diner := range diners {
+		dishes = append(dishes, meal.Dish{
+			ID:        diner + "'s " + meal.ID(name),
+			Name:      name,
+			Category:  category,
+			UnitPrice: price,
+			Quantity:  1,
+			Shares:    meal.For(diner),
+		})
 	}
+	return dishes
 }
 
 // whatCame is the courier's report. The laksa and one plate of spring rolls are missing, and the
 // kitchen ran out of duck.
-func whatCame() []meal.Delivered {
-	chicken := meal.Substitute{Name: "Basil chicken", Category: meal.Food, UnitPrice: 1650, Quantity: 1}
-	return []meal.Delivered{
-		{Dish: "Pad thai", Quantity: 3},
-		{Dish: "Green curry", Quantity: 2},
-		{Dish: "Crispy duck", Quantity: 0, Substitutes: []meal.Substitute{chicken}},
-		{Dish: "Tofu laksa", Quantity: 0},
-		{Dish: "Fried rice", Quantity: 5},
-		{Dish: "Spring rolls", Quantity: 1},
-		{Dish: "Mango rice", Quantity: 1},
-		{Dish: "Lager", Quantity: 2},
+func whatCame(order meal.Order) (delivered []meal.Delivered) {
+	for _, dish := range order.Dishes {
+		report := meal.Delivered{Dish: dish.ID, Quantity: dish.Quantity}
+		switch dish.ID {
+		case "Gus's Tofu laksa", "Spring rolls":
+			report.Quantity--
+		case "Fay's Crispy duck":
+			report.Quantity--
+			report.Substitutes = []meal.Substitute{
+				{Name: "Basil chicken", Category: meal.Food, UnitPrice: 1650, Quantity: 1},
+			}
+		}
+		delivered = append(delivered, report)
 	}
+	return delivered
 }

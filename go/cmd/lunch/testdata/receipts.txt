@@ -1,24 +1,24 @@
 Ana                                         you  employer
-  Pad thai                                $1.46    $12.83
-  Spring rolls (1 of 2 missing)           $0.27     $2.36
+  Pad thai                                $1.46    $12.84
+  Spring rolls (1 of 2 missing)           $0.28     $2.35
   Delivery                                $0.05     $0.45
   Tip                                     $1.67     $0.00
-  Total                                   $3.45    $15.64
-  Charged at checkout                     $3.71    $18.00
+  Total                                   $3.46    $15.64
+  Charged at checkout                     $3.72    $18.00
   Refund                                  $0.26     $2.36
 
 Ben                                         you  employer
-  Pad thai                                $0.00    $14.29
-  Lager                                   $6.41     $0.00
+  Pad thai                                $0.00    $14.30
+  Lager                                   $6.40     $0.00
   Delivery                                $0.00     $0.50
   Tip                                     $1.67     $0.00
-  Total                                   $8.08    $14.79
+  Total                                   $8.07    $14.80
 
 Cho                                         you  employer
-  Pad thai                                $0.00    $14.29
+  Pad thai                                $0.00    $14.30
   Delivery                                $0.00     $0.50
   Tip                                     $1.67     $0.00
-  Total                                   $1.67    $14.79
+  Total                                   $1.67    $14.80
 
 Dev                                         you  employer
   Green curry                             $4.21    $11.51
@@ -34,46 +34,46 @@ Eli                                         you  employer
   Total                                   $1.67    $16.22
 
 Fay                                         you  employer
-  Crispy duck (got Basil chicken)         $5.59    $10.66
+  Crispy duck (got Basil chicken)         $5.60    $10.66
   Spring rolls (1 of 2 missing)           $0.91     $1.71
   Delivery                                $0.17     $0.33
   Tip                                     $1.67     $0.00
-  Total                                   $8.34    $12.70
-  Charged at checkout                    $11.10    $18.00
+  Total                                   $8.35    $12.70
+  Charged at checkout                    $11.11    $18.00
   Refund                                  $2.76     $5.30
 
 Gus                                         you  employer
   Tofu laksa (1 of 1 missing)             $0.00     $0.00
-  Lager                                   $6.41     $0.00
+  Lager                                   $6.40     $0.00
   Delivery                                $0.00     $0.50
   Tip                                     $1.67     $0.00
-  Total                                   $8.08     $0.50
-  Charged at checkout                     $8.08    $14.06
+  Total                                   $8.07     $0.50
+  Charged at checkout                     $8.07    $14.06
   Refund                                  $0.00    $13.56
 
 Hana                                        you  employer
-  Fried rice                              $0.00    $12.32
+  Fried rice                              $0.00    $12.31
   Delivery                                $0.00     $0.50
   Tip                                     $1.67     $0.00
-  Total                                   $1.67    $12.82
+  Total                                   $1.67    $12.81
 
 Ivo                                         you  employer
-  Fried rice                              $0.00    $12.32
+  Fried rice                              $0.00    $12.31
   Delivery                                $0.00     $0.50
   Tip                                     $1.66     $0.00
-  Total                                   $1.66    $12.82
+  Total                                   $1.66    $12.81
 
 Jo                                          you  employer
-  Fried rice                              $0.00    $12.32
+  Fried rice                              $0.00    $12.31
   Delivery                                $0.00     $0.50
   Tip                                     $1.66     $0.00
-  Total                                   $1.66    $12.82
+  Total                                   $1.66    $12.81
 
 Kim                                         you  employer
-  Fried rice                              $0.00    $12.32
+  Fried rice                              $0.00    $12.33
   Delivery                                $0.00     $0.50
   Tip                                     $1.66     $0.00
-  Total                                   $1.66    $12.82
+  Total                                   $1.66    $12.83
 
 Lee                                         you  employer
   Fried rice                             $12.32     $0.00
