@@ -129,7 +129,9 @@ These compare two calls for the same order, and are in [proved.stet](proved.stet
   one report on each dish, of no more than was ordered.
 
 `checkout` refuses an order just when it has no dishes, its ids or shares don't fit together, it's
-too large, or its discounts and dish fees can't be spread. When that last is so is only tested.
+too large, or its discounts and dish fees can't be spread. They can be if each fee is zero or has a
+dish with a price, and each discount's dishes could bear both it and every other discount that lists
+one of them. The whole order has to bear them all. Discounts that fit more tightly are only tested.
 
 **Where the proofs stop.** They start from the decoded request, and end before the reply is encoded.
 They don't say that a call finishes without a panic. They take each dish's discount and fees as the

@@ -57,8 +57,57 @@ pub spec fn Cost.is_for(self, dish: Dish) -> Bool {
   @price == dish.unit_price * dish.quantity and (@price > 0 or @total == 0)
 }
 
+// What the dishes that an adjustment is on come to, at these prices.
+spec fn price_under(adjustment: Adjustment, dishes: [Dish], prices: [Int]) -> Int {
+  prices_under(adjustment, dishes, prices).sum()
+}
+
+spec fn prices_under(adjustment: Adjustment, dishes: [Dish], prices: [Int]) -> [Int] {
+  claim result.size == prices.size
+
+  range_list(0, prices.size).map(i => {
+    if dishes.get(i) is some(dish) and adjustment.is_on(dish) { prices[i] } else { 0 }
+  })
+}
+
+spec fn full_prices(dishes: [Dish]) -> [Int] { dishes.map(dish => dish.unit_price * dish.quantity) }
+
+// Each fee is zero, or is on a dish that has a price.
+spec fn can_carry(fees: [Adjustment], dishes: [Dish], prices: [Int]) -> Bool {
+  every fee in fees { fee.amount == 0 or price_under(fee, dishes, prices) > 0 }
+}
+
+// Each discount's dishes could bear both it and every other discount that lists one of them. For a
+// discount on the whole order, that's all of the discounts.
+spec fn have_room(discounts: [Adjustment], dishes: [Dish], prices: [Int]) -> Bool {
+  every discount in discounts {
+    discounts.sum(other => rival_amount(other, discount)) <= price_under(discount, dishes, prices)
+  }
+}
+
+spec fn rival_amount(other: Adjustment, discount: Adjustment) -> Int {
+  if discount.dishes.is_empty() or other.dishes.any(id => discount.dishes.has(id)) {
+    other.amount
+  } else {
+    0
+  }
+}
+
+spec fn has_whole_order_last(discounts: [Adjustment]) -> Bool {
+  every i, discount in discounts {
+    every j in 0..i {
+      discount.dishes.is_empty() or not discounts[j].dishes.is_empty()
+    }
+  }
+}
+
 // Returns a cost for each of the order's dishes.
 pub fn dish_costs(order: Order) -> List<Cost> {
+  spec full = full_prices(order.dishes)
+  claim if have_room(order.discounts, order.dishes, full) {
+    succeeds == can_carry(order.dish_fees, order.dishes, full)
+  }
+
   claim if succeeds {
     are_costs_of(result, order.dishes)
       and result.sum(cost => cost.total) == order.total() - order.flat_fees.sum(fee => fee.amount)
@@ -87,6 +136,7 @@ fn discounted(dishes: [Dish], prices: [Cents], discounts: [Adjustment]) -> List<
   require prices.size == dishes.size
 
   claim if succeeds { are_left_by(result, discounts, dishes, prices) }
+  claim if have_room(discounts, dishes, prices) { succeeds }
 
   // A discount on many dishes can leave too little for a "free dessert" to take. So one on the
   // whole order always comes last, and if the rest don't fit as given, the narrowest come first.
@@ -124,10 +174,24 @@ fn take_in_turn(dishes: [Dish], prices: [Cents], discounts: [Adjustment]) -> Lis
   require prices.size == dishes.size
 
   claim if succeeds { are_left_by(result, discounts, dishes, prices) }
+  claim if has_whole_order_last(discounts) and have_room(discounts, dishes, prices) { succeeds }
 
   var net = copy prices
-  for discount in discounts {
+  for at, discount in discounts {
     invariant net.size == prices.size and every i, price in prices { net[i] <= price }
+    invariant if has_whole_order_last(discounts) {
+      every i in at..discounts.size {
+        price_under(discounts[i], dishes, prices) - price_under(discounts[i], dishes, net)
+          <= discounts[..at].sum(done => rival_amount(done, discounts[i]))
+      }
+    }
+
+    // It and the rivals that came before it are only some of its rivals.
+    prove discounts[..at].sum(done => rival_amount(done, discount)) + discount.amount
+        <= discounts.sum(other => rival_amount(other, discount)) by {
+      prove rival_amount(discount, discount) == discount.amount
+      sum_join(discounts[..at], discounts[at..], other => rival_amount(other, discount))
+    }
 
     weights = weights_for(discount, dishes, net)
     if discount.amount > weights.sum() {
@@ -135,10 +199,39 @@ fn take_in_turn(dishes: [Dish], prices: [Cents], discounts: [Adjustment]) -> Lis
     }
 
     cuts = divide(discount.amount, weights)
+    spec before = net
     net = List.filled_by(net.size, i => net[i] - cuts[i])
+    prove every later in discounts {
+      if later.dishes.is_empty() or not discount.dishes.is_empty() {
+        price_under(later, dishes, before) - price_under(later, dishes, net)
+          <= rival_amount(discount, later)
+      }
+    } by {
+      takes_only_from_rivals(discount, later, dishes, before, net)
+    }
   }
 
   net
+}
+
+// Taking one discount costs another's dishes no more than its amount, and nothing if they're apart.
+proof fn takes_only_from_rivals(
+  taken: Adjustment,
+  other: Adjustment,
+  dishes: [Dish],
+  before: [Int],
+  after: [Int],
+) {
+  require before.size == dishes.size, after.size == dishes.size
+  require after.sum() == before.sum() - taken.amount
+  require every i, dish in dishes {
+    after[i] <= before[i] and (taken.is_on(dish) or after[i] == before[i])
+  }
+
+  require other.dishes.is_empty() or not taken.dishes.is_empty()
+
+  spec fall = price_under(other, dishes, before) - price_under(other, dishes, after)
+  claim fall <= rival_amount(taken, other)
 }
 
 // Each fee is divided by its dishes' discounted prices, or their full ones if nothing's left.
@@ -146,6 +239,7 @@ fn spread_fees(dishes: [Dish], prices: [Cents], net: [Cents], fees: [Adjustment]
   require prices.size == dishes.size, net.size == dishes.size
   proved require every i, price in prices { net[i] <= price }
 
+  claim succeeds == can_carry(fees, dishes, prices)
   claim if succeeds {
     every i, price in prices { price > 0 or result[i] == 0 }
   }
@@ -179,6 +273,7 @@ fn spread_fees(dishes: [Dish], prices: [Cents], net: [Cents], fees: [Adjustment]
 fn weights_for(adjustment: Adjustment, dishes: [Dish], prices: [Cents]) -> List<Weight> {
   require prices.size == dishes.size
 
+  claim result == prices_under(adjustment, dishes, prices)
   claim result.size == prices.size and every i, price in prices {
     result[i] == if adjustment.is_on(dishes[i]) { price } else { 0 }
   }
