@@ -106,7 +106,9 @@ These hold for every call of `checkout` or `settle` in src/ that's answered.
 - A receipt has one line for each dish that its diner shares and, if there are any, one for each
   flat fee. It has no others. A dish's line shows the delivery's report on that very dish.
 - At checkout, each share of a dish, a flat fee or an allowance is within a cent of its proportion.
-  A dish carries no part of a discount or a fee that isn't on it.
+- A dish carries its proportion of each dish fee that's on it, rounded up or down, and no other. It
+  has a discount only if one is on it, and each discount's dishes have at least that much off. If
+  there's only one discount, each dish's part is within a cent of its proportion.
 - No diner or employer owes more than they were charged, on any line. A dish that came in full costs
   each of them exactly what it did at checkout, and so do the flat fees of anyone who got something.
 - A dish for which nothing came is credited in full to those who paid for it.
@@ -134,8 +136,7 @@ dish with a price, and each discount's dishes could bear both it and every other
 one of them. The whole order has to bear them all. Discounts that fit more tightly are only tested.
 
 **Where the proofs stop.** They start from the decoded request, and end before the reply is encoded.
-They don't say that a call finishes without a panic. They take each dish's discount and fees as the
-library spread them, knowing only that they add up and are on the right dishes.
+They don't say that a call finishes without a panic.
 
 **Checked on every call:** the ranges of the inputs, that the charges match the order, and that no
 sum overflows. If a check inside the library ever fails, the call returns an error.
@@ -143,8 +144,8 @@ sum overflows. If a check inside the library ever fails, the call returns an err
 **Only tested,** by examples and by generated lunches for three, with up to three discounts and
 three dish fees. The lunches are compared with a model that never rounds, and with one that follows
 every cent.
-- that discounts and dish fees are spread in the proportions above, and are refused only when they
-  should be
+- the proportions of two or more discounts, and that they're accepted whenever the prices have room,
+  if any two are apart or one is inside the other
 - that each refusal gives the right reason
 - who gets the odd cents at checkout, and that equal shares of a short dish stay within a cent
 - how a line's total, and the final bill's, are broken down into price, discount and fees

@@ -1,6 +1,8 @@
 // What each dish costs, once discounts and the fees that go by price are spread over the order.
 
-import ./money { Cents, Weight, divide, scale }
+part proofs/pricing
+
+import ./money { Cents, Weight, divide, is_fair, scale }
 import ./order { Adjustment, Dish, Order }
 import ./refusal { Refusal }
 
@@ -57,53 +59,11 @@ pub spec fn Cost.is_for(self, dish: Dish) -> Bool {
   @price == dish.unit_price * dish.quantity and (@price > 0 or @total == 0)
 }
 
-// What the dishes that an adjustment is on come to, at these prices.
-spec fn price_under(adjustment: Adjustment, dishes: [Dish], prices: [Int]) -> Int {
-  prices_under(adjustment, dishes, prices).sum()
-}
-
-spec fn prices_under(adjustment: Adjustment, dishes: [Dish], prices: [Int]) -> [Int] {
-  claim result.size == prices.size
-
-  range_list(0, prices.size).map(i => {
-    if dishes.get(i) is some(dish) and adjustment.is_on(dish) { prices[i] } else { 0 }
-  })
-}
-
-spec fn full_prices(dishes: [Dish]) -> [Int] { dishes.map(dish => dish.unit_price * dish.quantity) }
-
-// Each fee is zero, or is on a dish that has a price.
-spec fn can_carry(fees: [Adjustment], dishes: [Dish], prices: [Int]) -> Bool {
-  every fee in fees { fee.amount == 0 or price_under(fee, dishes, prices) > 0 }
-}
-
-// Each discount's dishes could bear both it and every other discount that lists one of them. For a
-// discount on the whole order, that's all of the discounts.
-spec fn have_room(discounts: [Adjustment], dishes: [Dish], prices: [Int]) -> Bool {
-  every discount in discounts {
-    discounts.sum(other => rival_amount(other, discount)) <= price_under(discount, dishes, prices)
-  }
-}
-
-spec fn rival_amount(other: Adjustment, discount: Adjustment) -> Int {
-  if discount.dishes.is_empty() or other.dishes.any(id => discount.dishes.has(id)) {
-    other.amount
-  } else {
-    0
-  }
-}
-
-spec fn has_whole_order_last(discounts: [Adjustment]) -> Bool {
-  every i, discount in discounts {
-    every j in 0..i {
-      discount.dishes.is_empty() or not discounts[j].dishes.is_empty()
-    }
-  }
-}
-
 // Returns a cost for each of the order's dishes.
 pub fn dish_costs(order: Order) -> List<Cost> {
   spec full = full_prices(order.dishes)
+
+  // Discounts that have room are never refused, and fees only if they have no price to go by.
   claim if have_room(order.discounts, order.dishes, full) {
     succeeds == can_carry(order.dish_fees, order.dishes, full)
   }
@@ -111,6 +71,14 @@ pub fn dish_costs(order: Order) -> List<Cost> {
   claim if succeeds {
     are_costs_of(result, order.dishes)
       and result.sum(cost => cost.total) == order.total() - order.flat_fees.sum(fee => fee.amount)
+  }
+
+  // Each discount comes off its own dishes, and each fee is spread over its own by price.
+  claim if succeeds {
+    left = result.map(cost => cost.price - cost.discount)
+    are_left_by(left, order.discounts, order.dishes, full) and every i, cost in result {
+      is_fair_fee(cost.fees, i, order.dish_fees, order.dishes, full, left)
+    }
   }
 
   // A dish carries no part of a discount or a fee that isn't on it.
@@ -140,33 +108,14 @@ fn discounted(dishes: [Dish], prices: [Cents], discounts: [Adjustment]) -> List<
 
   // A discount on many dishes can leave too little for a "free dessert" to take. So one on the
   // whole order always comes last, and if the rest don't fit as given, the narrowest come first.
-  take_in_turn(
-    dishes,
-    prices,
-    discounts.sorted_by(discount => discount.dishes.is_empty()),
-  ) catch _ {
+  as_given = discounts.sorted_by(discount => discount.dishes.is_empty())
+  take_in_turn(dishes, prices, as_given) catch _ {
     narrowest_first = discounts.sorted_by(discount => {
       (discount.dishes.is_empty(), Set.of(discount.dishes).size)
     })
 
     take_in_turn(dishes, prices, narrowest_first)
   }
-}
-
-// The discounts have been taken in full, and only from dishes that some discount is on.
-spec fn are_left_by(
-  net: [Cents],
-  discounts: [Adjustment],
-  dishes: [Dish],
-  prices: [Cents],
-) -> Bool {
-  net.size == prices.size
-    and dishes.size == prices.size
-    and net.sum() == prices.sum() - discounts.sum(discount => discount.amount)
-    and (every i, price in prices { net[i] <= price })
-    and every i, dish in dishes {
-      net[i] == prices[i] or discounts.any(discount => discount.is_on(dish))
-    }
 }
 
 // Each discount is divided by what's left of its dishes' prices, so none goes below zero.
@@ -179,6 +128,11 @@ fn take_in_turn(dishes: [Dish], prices: [Cents], discounts: [Adjustment]) -> Lis
   var net = copy prices
   for at, discount in discounts {
     invariant net.size == prices.size and every i, price in prices { net[i] <= price }
+    invariant are_left_by(net, discounts[..at], dishes, prices)
+    invariant every other in discounts {
+      price_under(other, dishes, net) <= price_under(other, dishes, prices)
+    }
+
     invariant if has_whole_order_last(discounts) {
       every i in at..discounts.size {
         price_under(discounts[i], dishes, prices) - price_under(discounts[i], dishes, net)
@@ -201,45 +155,24 @@ fn take_in_turn(dishes: [Dish], prices: [Cents], discounts: [Adjustment]) -> Lis
     cuts = divide(discount.amount, weights)
     spec before = net
     net = List.filled_by(net.size, i => net[i] - cuts[i])
-    prove every later in discounts {
-      if later.dishes.is_empty() or not discount.dishes.is_empty() {
-        price_under(later, dishes, before) - price_under(later, dishes, net)
-          <= rival_amount(discount, later)
-      }
-    } by {
-      takes_only_from_rivals(discount, later, dishes, before, net)
+    prove every other in discounts { takes_from(discount, other, dishes, before, net) } by {
+      takes_only_from_rivals(discount, other, dishes, before, net)
     }
   }
 
   net
 }
 
-// Taking one discount costs another's dishes no more than its amount, and nothing if they're apart.
-proof fn takes_only_from_rivals(
-  taken: Adjustment,
-  other: Adjustment,
-  dishes: [Dish],
-  before: [Int],
-  after: [Int],
-) {
-  require before.size == dishes.size, after.size == dishes.size
-  require after.sum() == before.sum() - taken.amount
-  require every i, dish in dishes {
-    after[i] <= before[i] and (taken.is_on(dish) or after[i] == before[i])
-  }
-
-  require other.dishes.is_empty() or not taken.dishes.is_empty()
-
-  spec fall = price_under(other, dishes, before) - price_under(other, dishes, after)
-  claim fall <= rival_amount(taken, other)
-}
-
-// Each fee is divided by its dishes' discounted prices, or their full ones if nothing's left.
+// Returns the total of each dish's fees.
 fn spread_fees(dishes: [Dish], prices: [Cents], net: [Cents], fees: [Adjustment]) -> List<Cents> {
   require prices.size == dishes.size, net.size == dishes.size
   proved require every i, price in prices { net[i] <= price }
 
   claim succeeds == can_carry(fees, dishes, prices)
+  claim if succeeds {
+    every i, carried in result { is_fair_fee(carried, i, fees, dishes, prices, net) }
+  }
+
   claim if succeeds {
     every i, price in prices { price > 0 or result[i] == 0 }
   }
@@ -253,20 +186,51 @@ fn spread_fees(dishes: [Dish], prices: [Cents], net: [Cents], fees: [Adjustment]
   }
 
   var totals: List<Cents> = List.filled(dishes.size, 0)
-  for fee in fees {
+  for at, fee in fees {
     invariant totals.size == dishes.size
-
-    var weights = weights_for(fee, dishes, net)
-    if weights.sum() == 0 { weights = weights_for(fee, dishes, prices) }
-    if fee.amount > 0 and weights.sum() == 0 {
-      fail Refusal { reason: :fee_on_free_dishes, subject: fee.name }
+    invariant every i, carried in totals {
+      is_fair_fee(carried, i, fees[..at], dishes, prices, net)
     }
 
-    parts = divide(fee.amount, weights)
+    parts = spread_fee(dishes, prices, net, fee)
     totals = List.filled_by(totals.size, i => totals[i] + parts[i])
   }
 
   totals
+}
+
+// A fee is divided by its dishes' discounted prices, or their full ones if nothing's left.
+fn spread_fee(dishes: [Dish], prices: [Cents], net: [Cents], fee: Adjustment) -> List<Cents> {
+  require prices.size == dishes.size, net.size == dishes.size
+  proved require every i, price in prices { net[i] <= price }
+
+  claim succeeds == (fee.amount == 0 or price_under(fee, dishes, prices) > 0)
+  claim if succeeds { result.size == dishes.size and result.sum() == fee.amount }
+  claim if succeeds {
+    every i, part in result { part == 0 or (prices[i] > 0 and fee.is_on(dishes[i])) }
+  }
+
+  claim if succeeds {
+    every i, part in result {
+      least_part(fee, i, dishes, prices, net) <= part <= most_part(fee, i, dishes, prices, net)
+    }
+  }
+
+  var weights = weights_for(fee, dishes, net)
+  if weights.sum() == 0 { weights = weights_for(fee, dishes, prices) }
+  if fee.amount > 0 and weights.sum() == 0 {
+    fail Refusal { reason: :fee_on_free_dishes, subject: fee.name }
+  }
+
+  parts = divide(fee.amount, weights)
+  prove every i, part in parts {
+    least_part(fee, i, dishes, prices, net) <= part <= most_part(fee, i, dishes, prices, net)
+  } by {
+    prove basis_of(fee, i, dishes, prices, net) == (weights[i], max(weights.sum(), 1))
+    fair_is_rounded(part, fee.amount, weights[i], max(weights.sum(), 1))
+  }
+
+  parts
 }
 
 // Returns the prices, with zero for each dish that the adjustment isn't on.
