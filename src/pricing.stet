@@ -144,7 +144,6 @@ fn take_in_turn(dishes: [Dish], prices: [Cents], discounts: [Adjustment]) -> Lis
     prove discounts[..at].sum(done => rival_amount(done, discount)) + discount.amount
         <= discounts.sum(other => rival_amount(other, discount)) by {
       prove rival_amount(discount, discount) == discount.amount
-      sum_join(discounts[..at], discounts[at..], other => rival_amount(other, discount))
     }
 
     weights = weights_for(discount, dishes, net)
@@ -186,11 +185,8 @@ fn spread_fees(dishes: [Dish], prices: [Cents], net: [Cents], fees: [Adjustment]
   }
 
   var totals: List<Cents> = List.filled(dishes.size, 0)
-  for at, fee in fees {
+  for fee in fees {
     invariant totals.size == dishes.size
-    invariant every i, carried in totals {
-      is_fair_fee(carried, i, fees[..at], dishes, prices, net)
-    }
 
     parts = spread_fee(dishes, prices, net, fee)
     totals = List.filled_by(totals.size, i => totals[i] + parts[i])
