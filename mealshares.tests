@@ -43,3 +43,11 @@ test "a value that's out of range is refused by its path" {
   expect checkout_of(soup_order.replace(good, bad))
     .contains(`"reason":"invalid_value","subject":"` + path + `"`)
 }
+
+// If a misspelled `refunded` were skipped, it would count as zero, and be refunded again.
+test "a field that the library doesn't know is refused" {
+  misspelled = what_happened.replace(`"charged"`, `"refund":{"personal":1,"employer":0},"charged"`)
+  expect settle("\{\"order\":{soup_order},{misspelled}}").contains(`"reason":"invalid_value"`)
+  expect checkout_of(soup_order.replace("discounts", "discount"))
+    .contains(`"reason":"invalid_value"`)
+}
