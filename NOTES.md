@@ -14,8 +14,24 @@
    up to the caller.
 4. **Who gets the odd cents when a shared dish is short?** We deal them so that a later report never
    raises anyone's share, since otherwise a cent could be refunded twice. Equal shares stay within a
-   cent of each other. The price is that someone with far more portions than the rest can be a few
-   cents from their exact share: up to 3 either way for half of a dish that ten people share.
+   cent of each other. The price is that someone with far more portions than the rest can be off
+   their exact share, either way. For half of a dish, that's about a quarter of a cent for each
+   sharer: 3 cents among twelve, 25 cents among a hundred, and $12.50 among 5,000.
+5. **Can the original charges come from anywhere but `Checkout`?** We say no. If one diner's are a
+   cent off, the whole settlement is refused, and nobody is refunded. To accept them, we'd need to
+   be told who paid for each item, or to guess.
+6. **Should `Settle` notice an order that has changed since checkout?** It compares only each
+   payer's total, so the caller has to pass the stored order. Ann's $10 for food pays for a $10
+   bowl, and she pays for $10 of wine. If `Settle` is told that it covers alcohol too, the totals
+   still match, and a missing bowl puts $5 of her employer's money on her card. To catch that, each
+   `Charge` would have to carry its lines or a digest of them, which the caller would store.
+7. **Should an allowance's restrictions apply to a fee that goes by price?** We say that it's
+   covered whenever its dish is, as tax is. So a percentage tip that's passed as a dish fee is paid
+   by an employer that doesn't cover tips. As a flat fee it isn't, but it's then divided equally.
+   The alternative is to give dish fees a category.
+8. **Should discounts that overlap only in part be made to fit?** We say no. $3 off curry and cake,
+   followed by free cake and tea, is refused, though it's accepted the other way around. The
+   alternative is to move some of the first discount to its other dishes, out of proportion.
 
 ## Rules that must always hold
 1. What we and our employers pay adds up to the bill, to the cent, at checkout and after delivery.
@@ -32,12 +48,13 @@
   left of it. One diner's unused allowance never pays for another.
 - Discounts on listed dishes are taken before those on the whole order, and otherwise in the order
   given. Each is divided by what's left of the prices. If that leaves too little for one, they're
-  all taken again, with those on the fewest dishes first. Two that overlap only in part may still be
-  refused, though some other division would fit both.
+  all taken again, with those on the fewest dishes first. A dish that a discount or a fee lists
+  twice counts once.
 - A dish fee is divided by discounted prices, or by full prices if the discounts left nothing.
 - Odd cents go to the shares that rounding down cost the most, and in a tie to the one listed first.
 - What's left of a short or substituted dish is the exception. Its cents are dealt one at a time, in
   proportion to what each sharer was charged (the Sainte-Laguë method).
+- Each discount and fee is rounded by itself, so like dishes can differ by about a cent for each.
 - A share's total is divided first, so equal shares can show prices that are a cent or two apart.
 - When a dish is short, its cost is rounded down, and the employer gets the odd cent of the credit.
 - An employer pays what it would have if the substitutes that it doesn't cover hadn't come at all.

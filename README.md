@@ -18,7 +18,8 @@ To use it from your own module:
 
 ## Use it
 Call `Checkout` when the order is placed, and store the order and what you charged. Call `Settle`
-after delivery. Amounts are in cents, and [go/types.go](go/types.go) describes each field.
+after delivery, with that same order, since it can't notice a change that leaves each payer's total
+as it was. Amounts are in cents, and [go/types.go](go/types.go) describes each field.
 
 ```go
 package main
@@ -64,8 +65,8 @@ func main() {
 }
 ```
 
-Give each person's own food a `Dish` of its own, even if others ordered the same. If Ann and Bo share
-one `Dish` of two bowls, and Ann's doesn't come, Bo gets half of her refund.
+Give each person's own food a `Dish` of its own, even if others ordered the same. If Ann and Bo
+share one `Dish` of two bowls, and Ann's doesn't come, Bo gets half of her refund.
 
 Add each refund that you send to that diner's `Charge.Refunded`. If another dish is reported missing
 later, call `Settle` again with the whole delivery, and it returns only what's still due. Settle one
@@ -91,7 +92,7 @@ A bad request gives a `*Refusal`, which `errors.As` finds. Its `Reason` is one o
 |-|-|
 | `invalid_value` | An amount is negative, a count is too low, or an id or a category isn't valid |
 | `no_dishes`, `unshared_dish` | The order has no dish, or a dish has no diner |
-| `repeated_diner`, `repeated_dish` | An id is listed twice |
+| `repeated_diner`, `repeated_dish` | An id is listed twice among the diners, the dishes, a dish's shares, the reports or the charges |
 | `unknown_diner`, `unknown_dish` | An id isn't in the order |
 | `too_large` | The prices and fees together don't fit in 64 bits |
 | `discount_too_large` | A discount is more than what's left of its dishes' prices |
@@ -106,9 +107,9 @@ These hold for every call of `checkout` or `settle` in src/ that's answered.
 - A receipt has one line for each dish that its diner shares and, if there are any, one for each
   flat fee. It has no others. A dish's line shows the delivery's report on that very dish.
 - At checkout, each share of a dish, a flat fee or an allowance is within a cent of its proportion.
-- A dish carries its proportion of each dish fee that's on it, rounded up or down, and no other. It
-  has a discount only if one is on it, and each discount's dishes have at least that much off. If
-  there's only one discount, each dish's part is within a cent of its proportion.
+- A dish's fees come to its proportion of each dish fee that's on it, rounded up or down. It has a
+  discount only if one is on it, and each discount's dishes have at least that much off. If there's
+  only one discount, each dish's part is within a cent of its proportion.
 - No diner or employer owes more than they were charged, on any line. A dish that came in full costs
   each of them exactly what it did at checkout, and so do the flat fees of anyone who got something.
 - A dish for which nothing came is credited in full to those who paid for it.
@@ -136,10 +137,12 @@ dish with a price, and each discount's dishes could bear both it and every other
 one of them. The whole order has to bear them all. Discounts that fit more tightly are only tested.
 
 **Where the proofs stop.** They start from the decoded request, and end before the reply is encoded.
-They don't say that a call finishes without a panic.
+They don't say that a call finishes without a panic. They take the order that `settle` is given for
+the one that was charged. The substitutes that a line shows in Go are filled in by the Go package.
 
-**Checked on every call:** the ranges of the inputs, that the charges match the order, and that no
-sum overflows. If a check inside the library ever fails, the call returns an error.
+**Checked on every call:** the ranges of the inputs, that each payer's total charge matches the
+order, and that no sum overflows. If a check inside the library ever fails, the call returns an
+error.
 
 **Only tested,** by examples and by generated lunches for three, with up to three discounts and
 three dish fees. The lunches are compared with a model that never rounds, and with one that follows
@@ -151,6 +154,11 @@ every cent.
 - how a line's total, and the final bill's, are broken down into price, discount and fees
 - that someone else's missing dish leaves every other detail of your receipt as it was
 
-The JSON between Go and the library, and the Go package itself, are tested by examples, with
-concurrent callers and with 5,000 diners. Settling for twelve takes about 2 ms. Time grows with the
-number of receipt lines, and with the number of dishes times the number of discounts and dish fees.
+The JSON between Go and the library, and the Go package itself, are tested by examples, by random
+lunches for twelve, with concurrent callers and with 5,000 diners.
+
+## Speed
+Settling for twelve takes about 3 ms. Time and memory grow with the size of the receipts. Time
+also grows with a dish's sharers times its substitutes, and with the number of dishes times the
+number of discounts and dish fees. With a tax of its own on each dish, 1,500 dishes take 0.1 s, and
+15,000 take 5 s. A call has no limit on its time or memory.

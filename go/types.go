@@ -31,7 +31,8 @@ type Order struct {
 	Dishes []Dish  `json:"dishes,omitempty"`
 	// Discounts on listed dishes are taken in the order given, if they fit that way.
 	Discounts []Adjustment `json:"discounts,omitempty"`
-	// DishFees follow the price of the food, as sales tax does.
+	// DishFees follow the price of the food, as sales tax does. An allowance that covers a dish
+	// also covers these fees on it, whatever they're for.
 	DishFees []Adjustment `json:"dish_fees,omitempty"`
 	FlatFees []FlatFee    `json:"flat_fees,omitempty"`
 }

@@ -116,7 +116,7 @@ pub fn settle(order: Order, delivered: [Delivered], charges: [Charge]) -> Settle
   in_order = charges_of(order.diners, charges)
   for i, receipt in statement.receipts {
     // Otherwise the order or an allowance has changed since checkout, and we'd be guessing at who
-    // paid for each item.
+    // paid for each item. A change that leaves these totals as they were can't be seen.
     if receipt.charged != in_order[i].charged {
       fail Refusal { reason: :charges_differ, subject: receipt.diner }
     }

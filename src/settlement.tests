@@ -48,7 +48,7 @@ test "too much refunded to one payer is reported, and isn't taken from the other
     == Refund { diner: "ann", amount: split(0, 900), excess: split(200, 0) }
 }
 
-test "an allowance that has changed since checkout is refused" {
+test "an allowance that would have paid a different amount at checkout is refused" {
   var order = team_lunch()
   order.diners[0].allowance.limit = each(0, 1499, 1501)
   expect settle(order, no_bowl(), team_charges()) fails Refusal {
