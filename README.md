@@ -83,7 +83,17 @@ report of an order at a time, since the library knows only of the refunds that y
 - **Two things are waived,** and come off the bill: the flat fees of someone who got nothing, and
   an employer's part of a substitute that it doesn't cover.
 
-[NOTES.md](NOTES.md) has the finer rules, and the choices that the owner should confirm.
+[NOTES.md](NOTES.md) has the finer rules.
+
+## Limits
+- **A large share of a short dish can be off by more than a cent.** The cents are dealt so that a
+  later report never raises anyone's share, and equal shares stay within a cent of each other. But
+  someone with far more portions than the rest can be off their exact share, either way. For half
+  of a dish, that's about a quarter of a cent for each sharer: 3 cents among twelve, 25 cents among
+  a hundred, and $12.50 among 5,000.
+- **Discounts that overlap only in part can be refused for the order that they're listed in.** $3
+  off curry and cake, followed by free cake and tea, is `discount_too_large`, though it's accepted
+  the other way around. So list a discount that makes its dishes free first.
 
 ## Refusals
 A bad request gives a `*Refusal`, which `errors.As` finds. Its `Reason` is one of these.
