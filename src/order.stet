@@ -59,7 +59,7 @@ pub spec fn Adjustment.is_on(self, dish: Dish) -> Bool {
 }
 
 // A fee that doesn't depend on the food, and is divided equally.
-pub data FlatFee { name: Text, category: FeeCategory, amount: Cents }
+pub data FlatFee { name: Text, category: FeeCategory, amount: Cents, by_price: Bool = false }
 
 // What the whole order costs if everything arrives.
 pub spec fn Order.total(self) -> Int {

@@ -1,4 +1,4 @@
-import ./order { Adjustment, FlatFee }
+import ./order { Adjustment, Allowance, Category, FlatFee }
 import ./delivery { Delivered, outcomes_of }
 import ./samples { came, dish, lunch, split, substitute, work_lunch }
 
@@ -33,6 +33,21 @@ test "an allowance pays for neither an item that it doesn't cover nor the tax on
   ]
   expect charges_by_line(checkout(order).receipts[0])
     == [split(0, 1100), split(550, 0), split(0, 300), split(200, 0)]
+}
+
+// Ann's allowance is $50, Bo has none, and the tip is 20%.
+fn steak_and_soup(covers: [Category]) -> Order {
+  var order = lunch([dish("steak", 3000, ["ann"]), dish("soup", 1000, ["bo"])])
+  order.diners[0].allowance = Allowance { limit: 5000, covers }
+  order.flat_fees = [FlatFee { name: "tip", category: :tip, amount: 800, by_price: true }]
+  order
+}
+
+test "a percentage tip goes by price, and an employer pays it only if it covers tips" {
+  expect checkout(steak_and_soup([:food])).receipts.map(receipt => receipt.charged)
+    == [split(600, 3000), split(1200, 0), split(0, 0)]
+  expect checkout(steak_and_soup([:food, :tip])).receipts.map(receipt => receipt.charged)
+    == [split(0, 3600), split(1200, 0), split(0, 0)]
 }
 
 fn after(order: Order, delivered: [Delivered]) -> Statement {

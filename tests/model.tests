@@ -178,7 +178,7 @@ pub fn books_for(order: Order, delivery: [Delivered]) -> Books {
   }
 
   heads = trays.map(tray => min(tray.size, 1))
-  for FlatFee { name, category, amount } in order.flat_fees {
+  for FlatFee { name, category, amount, by_price: _ } in order.flat_fees {
     bill.fees += amount
     for seat, part in divided(amount, heads) {
       if heads[seat] == 0 { continue }
