@@ -5,7 +5,8 @@ import /src/delivery { Delivered, Substitute }
 import /src/funding { Split }
 import /src/money { Cents }
 import /src/order {
-  Adjustment, Allowance, Category, Count, Diner, Dish, DishCategory, FlatFee, Order, Share,
+  Adjustment, Allowance, Category, Count, Diner, Dish, DishCategory, FeeCategory, FlatFee, Order,
+  Share,
 }
 import /src/settlement { Charge, Settlement, no_money, settle }
 import /src/statement { checkout }
@@ -36,15 +37,15 @@ type Scope = whole_order | listed([Bool; 5])
 // Takes off some quarters of what's left of its plates' prices.
 data Offer { quarters: Quarters, scope: Scope }
 data Tax { amount: Amount, scope: Scope }
+data Fee { amount: Amount, category: FeeCategory, by_price: Bool }
 
 data Lunch {
   plates: List<Plate>,
   budgets: [Budget; 3],
   offers: List<Offer>,
   taxes: List<Tax>,
-  delivery: Amount,
-  tip: Amount,
-} where 1 <= plates.size <= 5, offers.size <= 3, taxes.size <= 3
+  fees: List<Fee>,
+} where 1 <= plates.size <= 5, offers.size <= 3, taxes.size <= 3, fees.size <= 3
 
 const names: List<Text> = ["ann", "bo", "cy"]
 
@@ -113,10 +114,12 @@ fn Lunch.order(self, unit: Int) -> Order {
     dishes,
     discounts: @discounts(dishes),
     dish_fees: @dish_fees(dishes, unit),
-    flat_fees: [
-      FlatFee { name: "delivery", category: :delivery, amount: @delivery * unit },
-      FlatFee { name: "tip", category: :tip, amount: @tip * unit },
-    ],
+    flat_fees: @fees.map(fee => FlatFee {
+      name: fee.category.name,
+      category: fee.category,
+      amount: fee.amount * unit,
+      by_price: fee.by_price,
+    }),
   }
 }
 
@@ -185,6 +188,18 @@ fn Lunch.rate(self, plate: Int) -> F64 {
   rate
 }
 
+// What a diner's shares of dishes cost at checkout.
+fn Lunch.spent_by(self, seat: Int) -> F64 {
+  var spent = 0.0
+  for i, plate in @plates {
+    portions = [0, 1, 2].sum(other => plate.portions_of(other))
+    price = plate.price * plate.fates.size
+    spent += @rate(i) * F64(price * plate.portions_of(seat)) / F64(portions)
+  }
+
+  spent
+}
+
 // What a diner and their employer pay in the end, in exact proportions.
 fn Lunch.model(self, seat: Int) -> (F64, F64) {
   budget = @budgets[seat]
@@ -192,12 +207,14 @@ fn Lunch.model(self, seat: Int) -> (F64, F64) {
   if mine.all(plate => plate.fates.all(fate => fate is :missing)) { return (0.0, 0.0) }
 
   heads = [0, 1, 2].count(other => @plates.any(plate => plate.portions_of(other) > 0))
+  spent = @spent_by(0) + @spent_by(1) + @spent_by(2)
 
   // Each part is its category, its cost at checkout, its cost now, and whether what came is
   // covered.
   var parts: List<(Category, F64, F64, Bool)> = []
-  for (category, fee) in [(Category.delivery, @delivery), (Category.tip, @tip)] {
-    parts.push((category, F64(fee) / F64(heads), F64(fee) / F64(heads), true))
+  for fee in @fees {
+    fraction = if fee.by_price and spent > 0.0 { @spent_by(seat) / spent } else { 1.0 / F64(heads) }
+    parts.push((fee.category, F64(fee.amount) * fraction, F64(fee.amount) * fraction, true))
   }
 
   for i, plate in @plates {
@@ -353,8 +370,7 @@ test "if everything comes nothing is refunded, and if nothing comes everything i
 test "a lunch that costs nearly 2^63 cents doesn't overflow" (lunch: Lunch) {
   gross = lunch.plates.sum(plate => plate.price * plate.fates.size)
     + lunch.taxes.sum(tax => tax.amount)
-    + lunch.delivery
-    + lunch.tip
+    + lunch.fees.sum(fee => fee.amount)
   statement = lunch.settled(Int.max_value() / max(gross, 3000)).statement
   expect statement.receipts.sum(receipt => receipt.owed.personal + receipt.owed.employer)
     == statement.bill.total

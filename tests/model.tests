@@ -178,9 +178,10 @@ pub fn books_for(order: Order, delivery: [Delivered]) -> Books {
   }
 
   heads = trays.map(tray => min(tray.size, 1))
-  for FlatFee { name, category, amount, by_price: _ } in order.flat_fees {
+  spent = trays.map(tray => tray.sum(part => Int(part.ordered.total)))
+  for FlatFee { name, category, amount, by_price } in order.flat_fees {
     bill.fees += amount
-    for seat, part in divided(amount, heads) {
+    for seat, part in divided(amount, if by_price and spent.sum() > 0 { spent } else { heads }) {
       if heads[seat] == 0 { continue }
       cost = cost_of(0, 0, part)
       trays[seat].push(Part { name, category, ordered: cost, delivered: cost, report: none })
