@@ -6,10 +6,6 @@
    bowl, and she pays for $10 of wine. If `Settle` is told that it covers alcohol too, the totals
    still match, and a missing bowl puts $5 of her employer's money on her card. To catch that, each
    `Charge` would have to carry its lines or a digest of them, which the caller would store.
-7. **Should an allowance's restrictions apply to a fee that goes by price?** We say that it's
-   covered whenever its dish is, as tax is. So a percentage tip that's passed as a dish fee is paid
-   by an employer that doesn't cover tips. As a flat fee it isn't, but it's then divided equally.
-   The alternative is to give dish fees a category.
 
 ## Rules that must always hold
 1. What we and our employers pay adds up to the bill, to the cent, at checkout and after delivery.
@@ -18,6 +14,9 @@
 4. Allowance money never turns into personal cash: my card gets back at most what it paid.
 5. My employer pays no more than my allowance, and only for what it covers.
 6. Nothing is refunded twice, and a later report that less came takes no refund back.
+7. My employer pays no part of a flat fee, marked `ByPrice` or not, unless it covers that category.
+8. My part of a fee marked `ByPrice` is within a cent of my proportion, and never rises because a
+   dish was missing.
 
 ## Other rules
 - The caller works out the amount of each tax, fee and discount. A discount's minimum spend isn't
@@ -48,6 +47,7 @@
 - When a dish is short, its cost is rounded down, and the employer gets the odd cent of the credit.
 - An employer pays what it would have if the substitutes that it doesn't cover hadn't come at all.
 - A covered substitute for an uncovered dish doesn't draw on the allowance.
-- A diner with no dishes gets an empty receipt, and can be left out of the charges.
+- A diner with no dishes gets an empty receipt, and can be left out of the charges. Everyone else
+  has a line for each flat fee, even if their part is zero.
 - If a payer has already had more back than their credit, that's reported as `excess`. It isn't
   charged again, or taken from anyone else's refund.

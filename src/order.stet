@@ -58,7 +58,8 @@ pub spec fn Adjustment.is_on(self, dish: Dish) -> Bool {
   @dishes.is_empty() or @dishes.has(dish.id)
 }
 
-// A fee that doesn't depend on the food, and is divided equally.
+// A fee that stays as it is when a dish is missing. It's divided equally or, if it's `by_price`, by
+// what each diner's dishes cost at checkout.
 pub data FlatFee { name: Text, category: FeeCategory, amount: Cents, by_price: Bool = false }
 
 // What the whole order costs if everything arrives.

@@ -10,7 +10,8 @@ import ./money { Cents, Weight, divide }
 import ./order { Allowance, Category, Diner, Dish, FlatFee, Order, Share, are_distinct, positions }
 import ./pricing { Cost, are_costs_of, dish_costs, total_falls_with_price }
 import ./trays {
-  are_dishes_of, are_fees_of, dishes_of, heads_of, is_fee_share, is_share, is_tray_of,
+  are_dishes_of, are_fees_of, as_weight, dishes_of, heads_of, is_fee_share, is_share, is_tray_of,
+  spending_of, tray_costs_its_shares,
 }
 
 // One diner's part of a dish or of a flat fee.
@@ -126,6 +127,11 @@ pub fn share_out(order: Order, outcomes: [Outcome]) -> Shares {
 
   spec served = trays
   prove heads_at(trays) == heads_of(order)
+  prove every seat, spent in spending_at(trays) { spent == spending_of(order, costs)[seat] } by {
+    tray_costs_its_shares(trays[seat], order.diners[seat], order.dishes, costs, outcomes)
+  }
+
+  prove spending_at(trays) == spending_of(order, costs)
   share_flat_fees(edit trays, order.flat_fees)
   prove every seat, tray in trays { is_tray_of(tray, seat, order, costs, outcomes) } by {
     prove served[seat].size == dishes_of(order.diners[seat], order.dishes, order.dishes.size).size
@@ -256,42 +262,54 @@ fn hand_out(edit trays: List<List<Item>>, seats: Map<Text, Size>, dish: Dish, it
   }
 }
 
-// Divides each fee equally among the diners who have a share of some dish.
+// Divides each fee among the diners who have a share of some dish. The trays hold only dishes yet.
 fn share_flat_fees(edit trays: List<List<Item>>, fees: [FlatFee]) {
   claim trays.size == old trays.size
   claim ordered_total(trays) == ordered_total(old trays) + fees.sum(fee => fee.amount)
   claim delivered_total(trays) == delivered_total(old trays) + fees.sum(fee => fee.amount)
   claim every seat, tray in trays {
-    has_fees_added(tray, (old trays)[seat], seat, fees, heads_at(old trays))
+    has_fees_added(tray, (old trays)[seat], seat, fees, heads_at(old trays), spending_at(old trays))
   }
 
   heads: List<Weight> = trays.map(tray => if tray.is_empty() { 0 } else { 1 })
   if heads.sum() == 0 { panic("the order's check found a dish with a diner") }
-  prove heads == heads_at(trays)
+  spending: List<Weight> = trays.map(tray => tray.sum(item => item.ordered.total))
+  has_prices = spending.sum() > 0
+  prove heads == heads_at(trays) and spending == spending_at(trays)
   for at, fee in fees {
     invariant every seat, tray in trays {
-      has_fees_added(tray, (old trays)[seat], seat, fees[..at], heads)
+      has_fees_added(tray, (old trays)[seat], seat, fees[..at], heads, spending)
     }
 
-    share_flat_fee(edit trays, fee, heads)
+    share_flat_fee(
+      edit trays,
+      fee,
+      heads,
+      if fee.by_price and has_prices { spending } else { heads },
+    )
   }
 }
 
-fn share_flat_fee(edit trays: List<List<Item>>, fee: FlatFee, heads: [Weight]) {
-  require heads.size == trays.size
-  proved require heads.sum() > 0
+fn share_flat_fee(edit trays: List<List<Item>>, fee: FlatFee, heads: [Weight], weights: [Weight]) {
+  require heads.size == trays.size, weights.size == trays.size
+  proved require weights.sum() > 0 and every seat, head in heads { head > 0 or weights[seat] == 0 }
 
   claim trays.size == old trays.size
   claim ordered_total(trays) == ordered_total(old trays) + fee.amount
   claim delivered_total(trays) == delivered_total(old trays) + fee.amount
-  claim every seat, tray in trays { has_fee_added(tray, (old trays)[seat], seat, fee, heads) }
+  claim every seat, tray in trays {
+    has_fee_added(tray, (old trays)[seat], seat, fee, heads, weights)
+  }
 
-  parts = divide(fee.amount, heads)
+  parts = divide(fee.amount, weights)
   for seat, part in parts {
     invariant trays.size == old trays.size
     invariant ordered_total(trays) == ordered_total(old trays) + parts[..seat].sum()
     invariant delivered_total(trays) == delivered_total(old trays) + parts[..seat].sum()
-    invariant every i in 0..seat { has_fee_added(trays[i], (old trays)[i], i, fee, heads) }
+    invariant every i in 0..seat {
+      has_fee_added(trays[i], (old trays)[i], i, fee, heads, weights)
+    }
+
     invariant every i in seat..trays.size { trays[i] == (old trays)[i] }
 
     if heads[seat] == 0 { continue }

@@ -23,7 +23,13 @@ pub spec fn is_tray_of(
   count = dishes_of(diner, order.dishes, order.dishes.size).size
   count <= items.size
     and are_dishes_of(items[..count], diner, order.dishes, order.dishes.size, costs, outcomes)
-    and are_fees_of(items[count..], seat, order.flat_fees, heads_of(order))
+    and are_fees_of(
+      items[count..],
+      seat,
+      order.flat_fees,
+      heads_of(order),
+      spending_of(order, costs),
+    )
 }
 
 // The places of those of the first `count` dishes that the diner has a share of.
@@ -50,6 +56,31 @@ pub spec fn heads_of(order: Order) -> [Weight] {
   claim result.size == order.diners.size and every head in result { head <= 1 }
 
   order.diners.map(diner => min(dishes_of(diner, order.dishes, order.dishes.size).size, 1))
+}
+
+// What each diner's shares of dishes cost at checkout, with their discounts and dish fees.
+pub spec fn spending_of(order: Order, costs: [Cost]) -> [Weight] {
+  claim result.size == order.diners.size and every spent in result { 0 <= spent <= Int.max_value() }
+
+  order.diners.map(diner => as_weight(spent_by(diner, order.dishes, costs)))
+}
+
+// A proof's sums have no limit, and `divide` takes only 64 bits. No accepted order comes to more.
+pub spec fn as_weight(amount: Int) -> Weight { min(max(amount, 0), Int.max_value()) }
+
+spec fn spent_by(diner: Diner, dishes: [Dish], costs: [Cost]) -> Int {
+  if costs.size != dishes.size { return 0 }
+  dishes_of(diner, dishes, dishes.size).sum(at => cost_to(diner, dishes[at], costs[at]))
+}
+
+spec fn cost_to(diner: Diner, dish: Dish, cost: Cost) -> Int {
+  at = dish.shares.find_where(share => share.diner == diner.id) else return 0
+  portions = dish.shares.map(share => share.portions)
+  if portions.sum() > 0 and divide(cost.total, portions) returns _ {
+    divide(cost.total, portions)[at]
+  } else {
+    0
+  }
 }
 
 pub spec fn are_dishes_of(
@@ -105,18 +136,31 @@ pub spec fn is_share(
     and item.coverable == dealt(cost.total_at(coverable_price), divide(cost.total, portions))[at]
 }
 
-pub spec fn are_fees_of(items: [Item], seat: Int, fees: [FlatFee], heads: [Weight]) -> Bool {
+pub spec fn are_fees_of(
+  items: [Item],
+  seat: Int,
+  fees: [FlatFee],
+  heads: [Weight],
+  spending: [Weight],
+) -> Bool {
   if heads.get(seat) != 1 { return items.is_empty() }
-  items.size == fees.size and every i, fee in fees { is_fee_share(items[i], seat, fee, heads) }
+  items.size == fees.size and every i, fee in fees {
+    is_fee_share(
+      items[i],
+      seat,
+      fee,
+      if fee.by_price and spending.sum() > 0 { spending } else { heads },
+    )
+  }
 }
 
-pub spec fn is_fee_share(item: Item, seat: Int, fee: FlatFee, heads: [Weight]) -> Bool {
+pub spec fn is_fee_share(item: Item, seat: Int, fee: FlatFee, weights: [Weight]) -> Bool {
   opaque
 
   item.name == fee.name
     and item.category == fee.category
     and item.dish is none
-    and is_part(item.ordered.total, seat, fee.amount, heads)
+    and is_part(item.ordered.total, seat, fee.amount, weights)
 }
 
 pub spec fn is_part(part: Int, at: Int, amount: Cents, weights: [Weight]) -> Bool {
@@ -148,6 +192,31 @@ pub proof fn share_keeps_its_proportion(
   total_falls_with_price(cost, 0, coverable_price)
   shares_are_near(cost.total_at(outcome.worth()), totals, at)
   shares_are_near(cost.total_at(coverable_price), totals, at)
+}
+
+// Whatever came, the dishes on a tray cost at checkout what the order says that they do.
+pub proof fn tray_costs_its_shares(
+  items: [Item],
+  diner: Diner,
+  dishes: [Dish],
+  costs: [Cost],
+  outcomes: [Outcome],
+) {
+  require are_dishes_of(items, diner, dishes, dishes.size, costs, outcomes)
+
+  claim items.sum(item => item.ordered.total) == spent_by(diner, dishes, costs)
+
+  prove every i, at in dishes_of(diner, dishes, dishes.size) {
+    items[i].ordered.total == cost_to(diner, dishes[at], costs[at])
+  } by {
+    share_is_its_cost(items[i], diner, dishes[at], costs[at], outcomes[at])
+  }
+}
+
+proof fn share_is_its_cost(item: Item, diner: Diner, dish: Dish, cost: Cost, outcome: Outcome) {
+  require is_diners_share(item, diner, dish, cost, outcome)
+
+  claim item.ordered.total == cost_to(diner, dish, cost)
 }
 
 // A tray's coverable amounts were worked out for its own diner's allowance.

@@ -40,14 +40,21 @@ spec fn heads_at(trays: [List<Item>]) -> [Weight] {
   trays.map(tray => min(tray.size, 1))
 }
 
+spec fn spending_at(trays: [List<Item>]) -> [Weight] {
+  claim result.size == trays.size and every spent in result { 0 <= spent <= Int.max_value() }
+
+  trays.map(tray => as_weight(tray.sum(item => item.ordered.total)))
+}
+
 spec fn has_fees_added(
   after: [Item],
   before: [Item],
   seat: Int,
   fees: [FlatFee],
   heads: [Weight],
+  spending: [Weight],
 ) -> Bool {
-  before.is_prefix_of(after) and are_fees_of(after[before.size..], seat, fees, heads)
+  before.is_prefix_of(after) and are_fees_of(after[before.size..], seat, fees, heads, spending)
 }
 
 spec fn has_fee_added(
@@ -56,7 +63,8 @@ spec fn has_fee_added(
   seat: Int,
   fee: FlatFee,
   heads: [Weight],
+  weights: [Weight],
 ) -> Bool {
   if heads.get(seat) == 0 { return after == before }
-  after.last() is some(item) and after == before + [item] and is_fee_share(item, seat, fee, heads)
+  after.last() is some(item) and after == before + [item] and is_fee_share(item, seat, fee, weights)
 }
