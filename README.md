@@ -72,11 +72,22 @@ Add each refund that you send to that diner's `Charge.Refunded`. If another dish
 later, call `Settle` again with the whole delivery, and it returns only what's still due. Settle one
 report of an order at a time, since the library knows only of the refunds that you pass it.
 
+## Which kind of fee
+| For | Use | An allowance pays for it | If a dish is missing |
+|-|-|-|-|
+| A tax | `DishFees` | if it covers the dish | that dish's part is refunded |
+| A delivery fee, or a fixed tip | `FlatFees` | if it covers the fee's category | it stays |
+| A percentage tip or service fee | `FlatFees`, marked `ByPrice` | if it covers the fee's category | it stays |
+
+Don't enter a tip as a dish fee, or an employer that covers only food will pay it.
+
 ## How it divides
 - **Discounts and dish fees,** such as tax, are spread over their dishes by price. They're refunded
   or lost along with a missing dish, and never move to another.
 - **A dish** is divided by portions, and those who share it share any shortage.
-- **Flat fees** are divided equally among those who ordered.
+- **Flat fees** are divided equally among those who ordered. One that's marked `ByPrice` goes by
+  what each diner's shares of dishes cost at checkout, with their discounts and dish fees, before
+  any allowance or flat fee. If all the dishes cost nothing, it's divided equally too.
 - **An allowance** is spread by cost over the diner's items that it covers, with their dish fees.
   That fixes who paid for each item, and its refund follows the same proportion.
 - **A substitute** costs its own price or the ordered one, whichever is less.
@@ -154,9 +165,9 @@ the one that was charged. The substitutes that a line shows in Go are filled in 
 order, and that no sum overflows. If a check inside the library ever fails, the call returns an
 error.
 
-**Only tested,** by examples and by generated lunches for three, with up to three discounts and
-three dish fees. The lunches are compared with a model that never rounds, and with one that follows
-every cent.
+**Only tested,** by examples and by generated lunches for three, with up to three discounts,
+three dish fees and three flat fees. The lunches are compared with a model that never rounds, and
+with one that follows every cent.
 - the proportions of two or more discounts, and that they're accepted whenever the prices have room,
   if any two are apart or one is inside the other
 - that each refusal gives the right reason

@@ -13,7 +13,7 @@ func banquet(diners int) (Order, []Delivered) {
 	order := Order{
 		Discounts: []Adjustment{{Name: "Group order", Amount: 4999}},
 		DishFees:  []Adjustment{{Name: "Tax", Amount: Cents(diners) * 311}},
-		FlatFees:  []FlatFee{{"Delivery", Delivery, 1999}, {"Tip", Tip, Cents(diners) * 97}},
+		FlatFees:  []FlatFee{{"Delivery", Delivery, 1999, false}, {"Tip", Tip, Cents(diners) * 97, true}},
 	}
 	var delivered []Delivered
 	add := func(category Category, quantity int, shares []Share) {

@@ -8,7 +8,7 @@ import (
 	"testing"
 )
 
-// An order that uses every field.
+// An order that has each kind of part.
 func lunch() Order {
 	return Order{
 		Diners: []Diner{
@@ -41,6 +41,22 @@ func TestCheckout(t *testing.T) {
 	expect(t, statement.Bill, Bill{Price: 3600, Discount: 600, Fees: 940, Total: 3940})
 	expect(t, statement.Receipts[0].Charged, Split{Personal: 960, Employer: 900})
 	expect(t, statement.Receipts[1].Charged, Split{Personal: 2080})
+}
+
+func TestATipByPriceIsNotPaidByAnEmployerThatCoversOnlyFood(t *testing.T) {
+	statement, err := Checkout(Order{
+		Diners: []Diner{{ID: "ann", Allowance: Allowance{Limit: 5000, Covers: []Category{Food}}}, {ID: "bo"}},
+		Dishes: []Dish{
+			{ID: "steak", Category: Food, UnitPrice: 3000, Quantity: 1, Shares: For("ann")},
+			{ID: "soup", Category: Food, UnitPrice: 1000, Quantity: 1, Shares: For("bo")},
+		},
+		FlatFees: []FlatFee{{Name: "Tip", Category: Tip, Amount: 800, ByPrice: true}},
+	})
+	if err != nil {
+		t.Fatal(err)
+	}
+	expect(t, statement.Receipts[0].Charged, Split{Personal: 600, Employer: 3000})
+	expect(t, statement.Receipts[1].Charged, Split{Personal: 1200})
 }
 
 func TestSettle(t *testing.T) {

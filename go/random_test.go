@@ -59,7 +59,8 @@ func (d dice) order() (order Order) {
 		}
 		order.Discounts = append(order.Discounts, adjustment())
 		order.DishFees = append(order.DishFees, adjustment())
-		order.FlatFees = append(order.FlatFees, FlatFee{"", oneOf(d, feeCategories), Cents(d.number(900))})
+		fee := FlatFee{"", oneOf(d, feeCategories), Cents(d.number(900)), d.IntN(2) == 0}
+		order.FlatFees = append(order.FlatFees, fee)
 	}
 	return order
 }

@@ -32,7 +32,7 @@ type Order struct {
 	// Discounts on listed dishes are taken in the order given, if they fit that way.
 	Discounts []Adjustment `json:"discounts,omitempty"`
 	// DishFees follow the price of the food, as sales tax does. An allowance that covers a dish
-	// also covers these fees on it, whatever they're for.
+	// also covers these fees on it, whatever they're for, so a tip or a service fee is a FlatFee.
 	DishFees []Adjustment `json:"dish_fees,omitempty"`
 	FlatFees []FlatFee    `json:"flat_fees,omitempty"`
 }
@@ -83,11 +83,15 @@ type Adjustment struct {
 	Dishes []ID   `json:"dishes,omitempty"`
 }
 
-// FlatFee is divided equally among the diners who have a share of some dish.
+// FlatFee is divided among the diners who have a share of some dish. An allowance pays for it only
+// if it covers the Category, and it doesn't shrink when a dish is missing.
 type FlatFee struct {
 	Name     string   `json:"name"`
 	Category Category `json:"category"`
 	Amount   Cents    `json:"amount"`
+	// ByPrice divides it by what each diner's dishes cost at checkout, with their discounts and
+	// dish fees, as suits a percentage tip. Otherwise, or if they cost nothing, it's divided equally.
+	ByPrice bool `json:"by_price,omitempty"`
 }
 
 // Delivered says how many of a dish came as ordered, and what came in place of others. The rest
