@@ -128,6 +128,9 @@ These hold for every call of `checkout` or `settle` in src/ that's answered.
 - A receipt has one line for each dish that its diner shares and, if there are any, one for each
   flat fee. It has no others. A dish's line shows the delivery's report on that very dish.
 - At checkout, each share of a dish, a flat fee or an allowance is within a cent of its proportion.
+- Your part of a fee marked `ByPrice` is within a cent of your proportion of what the receipts say
+  that the dishes cost at checkout, whatever came. Your employer pays no part of a flat fee, marked
+  or not, unless it covers that category.
 - A dish's fees come to its proportion of each dish fee that's on it, rounded up or down. It has a
   discount only if one is on it, and each discount's dishes have at least that much off. If there's
   only one discount, each dish's part is within a cent of its proportion.

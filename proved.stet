@@ -1,11 +1,13 @@
 // Rules about more than one call. Each is proved of the real `checkout` and `settle`.
 
 import ./src/comparing { is_no_better_for, receipts_compare }
-import ./src/delivery { Delivered, Outcome, are_reports_on, outcomes_of }
+import ./src/delivery { Delivered, Outcome, are_outcomes_of, are_reports_on, outcomes_of }
+import ./src/money { is_fair }
 import ./src/order { Diner, Dish, Order }
 import ./src/pricing { dish_costs }
 import ./src/settlement { Charge, Refund, match_receipts, no_money, settle }
-import ./src/statement { checkout, statement_for }
+import ./src/statement { Receipt, checkout, statement_for }
+import ./src/trays { spending_is_on_the_tray, spending_of }
 
 // The same charges, with each refund added to what its diner has had back.
 spec fn are_recorded(recorded: [Charge], charges: [Charge], refunds: [Refund]) -> Bool {
@@ -163,5 +165,55 @@ pub proof fn others_dishes_cost_me_nothing(
 
     receipts_compare(a.statement, ones, b.statement, others, order, dish_costs(order), seat)
     receipts_compare(b.statement, others, a.statement, ones, order, dish_costs(order), seat)
+  }
+}
+
+// What the dishes on a receipt cost at checkout, with their discounts and dish fees.
+spec fn spent_on_dishes(receipt: Receipt) -> Int {
+  receipt.lines.sum(line => if line.item.dish is none { 0 } else { line.item.ordered.total })
+}
+
+proof fn dishes_are_part_of_the_charge(receipt: Receipt, diner: Diner) {
+  require receipt.is_fair_to(diner)
+
+  claim 0 <= spent_on_dishes(receipt) <= receipt.charged.total()
+}
+
+// Read from the receipts alone, and whatever came: my employer pays none of a flat fee that it
+// doesn't cover, and my part of one that goes by price is within a cent of my proportion.
+pub proof fn flat_fees_are_fair(order: Order, outcomes: [Outcome], seat: Int, at: Int) {
+  require order.fits_together(), are_outcomes_of(outcomes, order.dishes)
+  require 0 <= seat < order.diners.size, 0 <= at < order.flat_fees.size
+  require order.dishes.any(dish => dish.is_for(order.diners[seat]))
+
+  claim if statement_for(order, outcomes) returns final {
+    fee = order.flat_fees[at]
+    mine = final.receipts[seat]
+    line = mine.lines[mine.lines.size - order.flat_fees.size + at]
+    spent = final.receipts.sum(receipt => spent_on_dishes(receipt))
+    (order.diners[seat].allowance.covers.has(fee.category) or line.charged.employer == 0)
+      and line.owed.personal <= line.charged.personal
+      and line.owed.employer <= line.charged.employer
+      and if fee.by_price and spent > 0 {
+        is_fair(line.charged.total(), fee.amount, spent_on_dishes(mine), spent)
+      }
+  }
+
+  if statement_for(order, outcomes) returns final {
+    costs = dish_costs(order)
+    prove every i, receipt in final.receipts {
+      0 <= spent_on_dishes(receipt) <= receipt.charged.total()
+    } by {
+      dishes_are_part_of_the_charge(receipt, order.diners[i])
+    }
+
+    prove every i, receipt in final.receipts { receipt.charged.total() <= order.total() }
+    prove every i, receipt in final.receipts {
+      spent_on_dishes(receipt) == spending_of(order, costs)[i]
+    } by {
+      spending_is_on_the_tray(receipt.items(), i, order, costs, outcomes)
+    }
+
+    prove final.receipts.sum(receipt => spent_on_dishes(receipt)) == spending_of(order, costs).sum()
   }
 }

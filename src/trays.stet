@@ -213,10 +213,36 @@ pub proof fn tray_costs_its_shares(
   }
 }
 
+// A diner's weight in a fee by price is the cost of the dishes on their tray, and of nothing else.
+pub proof fn spending_is_on_the_tray(
+  items: [Item],
+  seat: Int,
+  order: Order,
+  costs: [Cost],
+  outcomes: [Outcome],
+) {
+  require 0 <= seat < order.diners.size, is_tray_of(items, seat, order, costs, outcomes)
+
+  claim spending_of(order, costs)[seat]
+    == as_weight(items.sum(item => if item.dish is none { 0 } else { item.ordered.total }))
+
+  diner = order.diners[seat]
+  mine = dishes_of(diner, order.dishes, order.dishes.size)
+  tray_costs_its_shares(items[..mine.size], diner, order.dishes, costs, outcomes)
+  prove every i, at in mine { items[i].dish is not none } by {
+    share_is_its_cost(items[i], diner, order.dishes[at], costs[at], outcomes[at])
+  }
+
+  prove every item in items[mine.size..] { item.dish is none }
+  prove items[mine.size..].sum(item => if item.dish is none { 0 } else { item.ordered.total }) == 0
+  prove items[..mine.size].sum(item => if item.dish is none { 0 } else { item.ordered.total })
+    == items[..mine.size].sum(item => item.ordered.total)
+}
+
 proof fn share_is_its_cost(item: Item, diner: Diner, dish: Dish, cost: Cost, outcome: Outcome) {
   require is_diners_share(item, diner, dish, cost, outcome)
 
-  claim item.ordered.total == cost_to(diner, dish, cost)
+  claim item.dish is not none and item.ordered.total == cost_to(diner, dish, cost)
 }
 
 // A tray's coverable amounts were worked out for its own diner's allowance.
