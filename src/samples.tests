@@ -4,6 +4,8 @@ import ./delivery { Arrived, Delivered, Substitute }
 import ./funding { Split }
 import ./money { Cents }
 import ./order { Allowance, Category, Count, Diner, Dish, DishCategory, Id, Order, Share }
+import ./settlement { Charge }
+import ./statement { checkout }
 
 // A dish that the named diners share equally.
 pub fn dish(
@@ -27,6 +29,11 @@ pub fn work_lunch(dishes: [Dish], limit: Cents, covers: [Category]) -> Order {
   var order = lunch(dishes)
   for edit diner in order.diners { diner.allowance = Allowance { limit, covers } }
   order
+}
+
+// What a caller stores at checkout.
+pub fn charges_for(order: Order) -> List<Charge> {
+  checkout(order).receipts.map(receipt => Charge { diner: receipt.diner, charged: receipt.charged })
 }
 
 pub fn came(dish: Id, quantity: Arrived = 1, substitutes: List<Substitute> = []) -> Delivered {

@@ -1,5 +1,5 @@
 import ./order { Adjustment }
-import ./samples { came, dish, split, substitute, work_lunch }
+import ./samples { came, charges_for, dish, split, substitute, work_lunch }
 
 fn team_lunch() -> Order {
   dishes = [dish("bowl", 1200, ["ann"]), dish("side", 800, ["ann"]), dish("soup", 600, ["bo"])]
@@ -74,4 +74,21 @@ test "each diner who paid has exactly one charge" {
     no_bowl(),
     charges + [Charge { diner: "di", charged: no_money }],
   ) fails Refusal { reason: :unknown_diner, subject: "di" }
+}
+
+// Ann's $10 for food pays for the bowl, and she pays for the wine.
+fn bowl_and_wine() -> Order {
+  work_lunch([dish("bowl", 1000, ["ann"]), dish("wine", 1000, ["ann"], :alcohol)], 1000, [:food])
+}
+
+fn only_wine() -> List<Delivered> { [came("bowl", 0), came("wine")] }
+
+test "an allowance that has come to cover more can't put the employer's money on a card" {
+  var order = bowl_and_wine()
+  charges = charges_for(order)
+  expect charges[0].charged == split(1000, 1000)
+  expect settle(order, only_wine(), charges).refunds[0].amount == split(0, 1000)
+
+  order.diners[0].allowance.covers.push(:alcohol)
+  expect settle(order, only_wine(), charges) fails Refusal { subject: "ann", .. }
 }
