@@ -8,9 +8,11 @@ import /src/order {
   Adjustment, Allowance, Category, Count, Diner, Dish, DishCategory, FeeCategory, FlatFee, Order,
   Share,
 }
-import /src/settlement { Charge, Settlement, no_money, settle }
+import /src/samples { charges_for }
+import /src/settlement { Settlement, no_money, settle }
 import /src/statement { checkout }
 
+import ./changes { Change, changed }
 import ./model { Entry, books_for, full_prices, net_prices, only_on }
 
 type Amount = Int where 0 <= it <= 3000
@@ -148,9 +150,7 @@ fn Lunch.delivered(self, unit: Int) -> List<Delivered> {
 // Charges what checkout says, and then settles.
 fn Lunch.settled(self, unit: Int = 1) -> Settlement {
   order = @order(unit)
-  charges = checkout(order).receipts
-    .map(receipt => Charge { diner: receipt.diner, charged: receipt.charged })
-  settle(order, @delivered(unit), charges)
+  settle(order, @delivered(unit), charges_for(order))
 }
 
 fn Lunch.is_on(self, scope: Scope, plate: Int) -> Bool {
@@ -318,8 +318,7 @@ test "finding one more unit missing, or a substitute cheaper, lowers no credit" 
 
 test "refunds over several reports leave exactly the final bill paid" (lunch: Lunch) {
   order = lunch.order(1)
-  var charges = checkout(order).receipts
-    .map(receipt => Charge { diner: receipt.diner, charged: receipt.charged })
+  var charges = charges_for(order)
   var known = copy lunch
   for edit plate in known.plates { plate.fates = plate.fates.map(_ => Fate.came) }
 
@@ -344,6 +343,23 @@ test "refunds over several reports leave exactly the final bill paid" (lunch: Lu
       again = settle(order, known.delivered(1), charges)
       expect again.refunds.all(refund => refund.amount == no_money and refund.excess == no_money)
     }
+  }
+}
+
+test "a changed order is refused, or refunds who really paid" (
+  lunch: Lunch,
+  changes: List<Change>,
+) {
+  var order = lunch.order(1)
+  charges = charges_for(order)
+  due = lunch.settled().refunds
+
+  // The changes that get through pile up.
+  for change in changes {
+    later = changed(order, change)
+    settlement = settle(later, lunch.delivered(1), charges) catch _ { continue }
+    expect due.all(refund => settlement.refunds.has(refund))
+    order = later
   }
 }
 
