@@ -159,6 +159,9 @@ type Receipt struct {
 	Diner ID     `json:"diner"`
 	Lines []Line `json:"lines"`
 	Amounts
+	// Seal stands for the order, and is the same on all of its receipts. It's 1 to 64 printable
+	// ASCII characters. Store the one from Checkout with the charge.
+	Seal string `json:"seal"`
 }
 
 // Line is an item, and who pays for it.

@@ -5,6 +5,7 @@ import ./funding { Line, Split, eligible_cost, fund, is_spread }
 import ./money { Cents }
 import ./order { Diner, Id, Order }
 import ./pricing { Cost, dish_costs }
+import ./seal { seal_of }
 import ./sharing { Item, delivered_total, ordered_total, share_out }
 import ./trays { is_tray_of, tray_suits_allowance }
 
@@ -19,6 +20,8 @@ pub data Receipt {
   owed: Split,
   credit: Split,
   waived: Cents,
+  // The same for all of an order's receipts, whatever came.
+  seal: Text,
 }
 
 // The whole order as it was delivered.
@@ -64,6 +67,10 @@ spec fn Receipt.totals_its_lines(self) -> Bool {
     and @waived == @lines.sum(line => line.waived)
 }
 
+pub spec fn Statement.is_sealed_with(self, seal: Text) -> Bool {
+  every receipt in @receipts { receipt.seal == seal }
+}
+
 // Works out what to charge each diner and their employer when the order is placed.
 pub fn checkout(order: Order) -> Statement {
   claim succeeds == (order.fits_together() and dish_costs(order) returns _)
@@ -71,6 +78,8 @@ pub fn checkout(order: Order) -> Statement {
   claim if succeeds {
     result.lists(order, dish_costs(order), order.dishes.map(dish => Outcome.in_full(dish)))
   }
+
+  claim if succeeds { result.is_sealed_with(seal_of(order)) }
 
   order.check()
   statement_for(order, order.dishes.map(dish => Outcome.in_full(dish)))
@@ -82,6 +91,7 @@ pub fn statement_for(order: Order, outcomes: [Outcome]) -> Statement {
   claim succeeds == (dish_costs(order) returns _)
   claim if succeeds { result.adds_up(order) and result.is_fair_to(order.diners) }
   claim if succeeds { result.lists(order, dish_costs(order), outcomes) }
+  claim if succeeds { result.is_sealed_with(seal_of(order)) }
   claim if succeeds {
     result.bill.price == outcomes.sum(outcome => outcome.worth())
   }
@@ -93,7 +103,9 @@ pub fn statement_for(order: Order, outcomes: [Outcome]) -> Statement {
     tray_suits_allowance(tray, seat, order, dish_costs(order), outcomes)
   }
 
-  receipts = List.filled_by(order.diners.size, i => receipt_for(order.diners[i], shares.trays[i]))
+  seal = seal_of(order)
+  receipts =
+    List.filled_by(order.diners.size, i => receipt_for(order.diners[i], shares.trays[i], seal))
 
   prove every seat, receipt in receipts { receipt.items() == shares.trays[seat] }
 
@@ -116,11 +128,11 @@ pub fn statement_for(order: Order, outcomes: [Outcome]) -> Statement {
   Statement { receipts, bill }
 }
 
-fn receipt_for(diner: Diner, items: [Item]) -> Receipt {
+fn receipt_for(diner: Diner, items: [Item], seal: Str) -> Receipt {
   proved require every item in items { item.suits(diner.allowance) }
 
   claim result.is_fair_to(diner)
-  claim result.items() == items
+  claim result.items() == items and result.seal == seal
   claim result.charged.total() == items.sum(item => item.ordered.total)
   claim result.owed.total() + result.waived == items.sum(item => item.delivered.total)
 
@@ -144,6 +156,7 @@ fn receipt_for(diner: Diner, items: [Item]) -> Receipt {
     credit: total_of(lines, line => line.credit),
     waived: lines.sum(line => line.waived),
     lines,
+    seal,
   }
 }
 

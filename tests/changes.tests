@@ -19,6 +19,7 @@ pub type DishChange =
   | renamed
   | category(DishCategory)
   | price(Small)
+  | quantity(Small)
   | portions(Small)
   | reordered
   | first
@@ -62,6 +63,7 @@ fn change_dish(edit dishes: [Dish], at: Int, how: DishChange) {
     :renamed => dishes[at].name += " of the day"
     :category(category) => dishes[at].category = category
     :price(more) => dishes[at].unit_price += more
+    :quantity(more) => dishes[at].quantity += more
     :portions(portions) => dishes[at].shares[0].portions = portions
     :reordered => dishes[at].shares.reverse()
     :first => dishes.swap(0, at)

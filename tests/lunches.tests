@@ -9,11 +9,12 @@ import /src/order {
   Share,
 }
 import /src/samples { charges_for }
+import /src/seal { seal_of }
 import /src/settlement { Settlement, no_money, settle }
 import /src/statement { checkout }
 
 import ./changes { Change, changed }
-import ./model { Entry, books_for, full_prices, net_prices, only_on }
+import ./model { Entry, are_the_same, books_for, full_prices, net_prices, only_on }
 
 type Amount = Int where 0 <= it <= 3000
 type Portions = Int where 0 <= it <= 3
@@ -344,6 +345,22 @@ test "refunds over several reports leave exactly the final bill paid" (lunch: Lu
       expect again.refunds.all(refund => refund.amount == no_money and refund.excess == no_money)
     }
   }
+}
+
+test "a seal changes just when the order does" (lunch: Lunch, changes: List<Change>) {
+  var order = lunch.order(1)
+  for change in changes {
+    later = changed(order, change)
+    expect (seal_of(later) == seal_of(order)) == are_the_same(later, order)
+    order = later
+  }
+}
+
+test "every receipt has the order's seal, in printable ASCII" (lunch: Lunch) {
+  seal = seal_of(lunch.order(1))
+  expect 1 <= seal.size <= 64 and seal.bytes.all(byte => byte is ' '..='~')
+  receipts = checkout(lunch.order(1)).receipts + lunch.settled().statement.receipts
+  expect receipts.all(receipt => receipt.seal == seal)
 }
 
 test "a changed order is refused, or refunds who really paid" (

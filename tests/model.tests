@@ -3,7 +3,7 @@
 
 import /src/delivery { Delivered }
 import /src/funding { Split }
-import /src/order { Adjustment, Allowance, Category, Dish, FlatFee, Order }
+import /src/order { Adjustment, Allowance, Category, Dish, FlatFee, Id, Order }
 import /src/pricing { Cost }
 import /src/statement { Bill }
 
@@ -192,4 +192,29 @@ pub fn books_for(order: Order, delivery: [Delivered]) -> Books {
   bill.total = receipts.sum(lines => lines.sum(line => line.owed.personal + line.owed.employer))
   bill.waived = bill.price - bill.discount + bill.fees - bill.total
   Books { receipts, bill }
+}
+
+// Whether two orders differ only in what a seal leaves out.
+pub fn are_the_same(one: Order, other: Order) -> Bool {
+  dishes = one.dishes + other.dishes
+  plainly(one, dishes) == plainly(other, dishes)
+}
+
+// The order with no names, and with what it covers or lists in a fixed sequence.
+fn plainly(order: Order, dishes: [Dish]) -> Order {
+  ids = dishes.map(dish => dish.id)
+  var plain = copy order
+  for edit diner in plain.diners {
+    diner.allowance.covers = Category.all.filter(category => diner.allowance.covers.has(category))
+  }
+
+  for edit dish in plain.dishes { dish.name = "" }
+  for edit fee in plain.flat_fees { fee.name = "" }
+  plain.discounts = order.discounts.map(discount => plain_adjustment(discount, ids))
+  plain.dish_fees = order.dish_fees.map(fee => plain_adjustment(fee, ids))
+  plain
+}
+
+fn plain_adjustment(adjustment: Adjustment, ids: [Id]) -> Adjustment {
+  Adjustment { ..adjustment, name: "", dishes: ids.filter(id => adjustment.dishes.has(id)) }
 }
