@@ -1,12 +1,5 @@
 # Notes
 
-## Open questions about the spec
-6. **Should `Settle` notice an order that has changed since checkout?** It compares only each
-   payer's total, so the caller has to pass the stored order. Ann's $10 for food pays for a $10
-   bowl, and she pays for $10 of wine. If `Settle` is told that it covers alcohol too, the totals
-   still match, and a missing bowl puts $5 of her employer's money on her card. To catch that, each
-   `Charge` would have to carry its lines or a digest of them, which the caller would store.
-
 ## Rules that must always hold
 1. What we and our employers pay adds up to the bill, to the cent, at checkout and after delivery.
 2. I never pay more because someone else's dish was missing. Nor does my employer.
@@ -17,6 +10,9 @@
 7. My employer pays no part of a flat fee, marked `ByPrice` or not, unless it covers that category.
 8. My part of a fee marked `ByPrice` is within a cent of my proportion, and never rises because a
    dish was missing.
+9. With the seals from checkout, my refund goes to whoever really paid for the item, or the
+   settlement is refused.
+10. A stored seal stays good, in another process and in later versions of the library.
 
 ## Other rules
 - The caller works out the amount of each tax, fee and discount. A discount's minimum spend isn't
@@ -31,6 +27,8 @@
   courier still gets the whole tip is up to the caller.
 - The charges have to be the ones from `Checkout`. If one diner's are a cent off, the whole
   settlement is refused.
+- One wrong seal refuses the whole settlement, even on a charge of zero. A malformed seal is just a
+  wrong one.
 - Discounts on listed dishes are taken before those on the whole order, and otherwise in the order
   given. Each is divided by what's left of the prices. If that leaves too little for one, they're
   all taken again, with those on the fewest dishes first. A dish that a discount or a fee lists

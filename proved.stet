@@ -5,9 +5,11 @@ import ./src/delivery { Delivered, Outcome, are_outcomes_of, are_reports_on, out
 import ./src/money { is_fair }
 import ./src/order { Diner, Dish, Order }
 import ./src/pricing { dish_costs }
-import ./src/settlement { Charge, Refund, match_receipts, no_money, settle }
-import ./src/statement { Receipt, checkout, statement_for }
-import ./src/trays { spending_is_on_the_tray, spending_of }
+import ./src/seal { seal_of }
+import ./src/settlement { Charge, Refund, have_no_seal_but, match_receipts, no_money, settle }
+import ./src/spending { spending_is_on_the_receipts, spent_on_dishes }
+import ./src/statement { checkout, statement_for }
+import ./src/trays { fees_end_the_tray }
 
 // The same charges, with each refund added to what its diner has had back.
 spec fn are_recorded(recorded: [Charge], charges: [Charge], refunds: [Refund]) -> Bool {
@@ -65,24 +67,44 @@ pub proof fn charges_are_those_of_checkout(
   }
 }
 
-// An order that checkout accepted is settled, given those charges and a report on each dish.
+// An order that checkout accepted is settled, given those charges, with their seals or without,
+// and a report on each dish.
 pub proof fn valid_reports_are_settled(order: Order, delivered: [Delivered], charges: [Charge]) {
   require are_reports_on(delivered, order.dishes)
 
   claim if checkout(order) returns placed
-      and match_receipts(charges, order.diners, placed.receipts) {
+      and match_receipts(charges, order.diners, placed.receipts)
+      and placed.receipts.any(receipt => have_no_seal_but(charges, receipt.seal)) {
     not (settle(order, delivered, charges) fails _)
   }
 
   if checkout(order) returns placed
       and outcomes_of(order.dishes, delivered) returns outcomes
       and statement_for(order, outcomes) returns final {
+    prove if placed.receipts.any(receipt => have_no_seal_but(charges, receipt.seal)) {
+      have_no_seal_but(charges, seal_of(order))
+    }
+
     in_full = order.dishes.map(dish => Outcome.in_full(dish))
     prove every seat, receipt in final.receipts {
       receipt.charged == placed.receipts[seat].charged
     } by {
       receipts_compare(final, outcomes, placed, in_full, order, dish_costs(order), seat)
     }
+  }
+}
+
+// One seal from checkout, on anyone's charge, is enough to refuse an order whose seal differs.
+pub proof fn one_seal_guards_the_order(
+  order: Order,
+  given: Order,
+  delivered: [Delivered],
+  charges: [Charge],
+) {
+  claim if checkout(order) returns placed
+      and charges.any(charge => placed.receipts.any(receipt => receipt.seal == charge.seal))
+      and settle(given, delivered, charges) returns _ {
+    seal_of(given) == seal_of(order)
   }
 }
 
@@ -168,17 +190,6 @@ pub proof fn others_dishes_cost_me_nothing(
   }
 }
 
-// What the dishes on a receipt cost at checkout, with their discounts and dish fees.
-spec fn spent_on_dishes(receipt: Receipt) -> Int {
-  receipt.lines.sum(line => if line.item.dish is none { 0 } else { line.item.ordered.total })
-}
-
-proof fn dishes_are_part_of_the_charge(receipt: Receipt, diner: Diner) {
-  require receipt.is_fair_to(diner)
-
-  claim 0 <= spent_on_dishes(receipt) <= receipt.charged.total()
-}
-
 // Read from the receipts alone, and whatever came: my employer pays none of a flat fee that it
 // doesn't cover, and my part of one that goes by price is within a cent of my proportion.
 pub proof fn flat_fees_are_fair(order: Order, outcomes: [Outcome], seat: Int, at: Int) {
@@ -200,20 +211,7 @@ pub proof fn flat_fees_are_fair(order: Order, outcomes: [Outcome], seat: Int, at
   }
 
   if statement_for(order, outcomes) returns final {
-    costs = dish_costs(order)
-    prove every i, receipt in final.receipts {
-      0 <= spent_on_dishes(receipt) <= receipt.charged.total()
-    } by {
-      dishes_are_part_of_the_charge(receipt, order.diners[i])
-    }
-
-    prove every i, receipt in final.receipts { receipt.charged.total() <= order.total() }
-    prove every i, receipt in final.receipts {
-      spent_on_dishes(receipt) == spending_of(order, costs)[i]
-    } by {
-      spending_is_on_the_tray(receipt.items(), i, order, costs, outcomes)
-    }
-
-    prove final.receipts.sum(receipt => spent_on_dishes(receipt)) == spending_of(order, costs).sum()
+    spending_is_on_the_receipts(final, order, dish_costs(order), outcomes)
+    fees_end_the_tray(final.receipts[seat].items(), seat, at, order, dish_costs(order), outcomes)
   }
 }

@@ -14,6 +14,7 @@ pub table Reason     | explanation: Str {
   unreported_dish    | "the delivery doesn't say how many of this dish came"
   too_many_delivered | "more of this dish came than was ordered, counting substitutes"
   charges_differ     | "this diner's charges aren't the ones that checkout gives for this order"
+  order_changed      | "this diner's seal isn't this order's, so the order has changed since checkout"
 }
 
 // The subject is the id or the name of what's at fault, or the path of an invalid value. It's empty

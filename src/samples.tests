@@ -33,7 +33,8 @@ pub fn work_lunch(dishes: [Dish], limit: Cents, covers: [Category]) -> Order {
 
 // What a caller stores at checkout.
 pub fn charges_for(order: Order) -> List<Charge> {
-  checkout(order).receipts.map(receipt => Charge { diner: receipt.diner, charged: receipt.charged })
+  checkout(order).receipts
+    .map(receipt => Charge { diner: receipt.diner, charged: receipt.charged, seal: receipt.seal })
 }
 
 pub fn came(dish: Id, quantity: Arrived = 1, substitutes: List<Substitute> = []) -> Delivered {

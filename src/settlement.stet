@@ -5,12 +5,14 @@ import ./funding { Split }
 import ./order { Diner, Id, Order, are_distinct, check_known, positions }
 import ./pricing { dish_costs }
 import ./refusal { Refusal }
+import ./seal { seal_of }
 import ./statement { Receipt, Statement, statement_for }
 
 pub const no_money = Split { personal: 0, employer: 0 }
 
-// What a diner and their employer were charged at checkout, and have had back since.
-pub data Charge { diner: Id, charged: Split, refunded: Split = no_money }
+// What a diner and their employer were charged at checkout, and have had back since. The seal is
+// the one on their receipt from checkout, or is empty if that wasn't stored.
+pub data Charge { diner: Id, charged: Split, refunded: Split = no_money, seal: Text = "" }
 
 pub data Refund {
   diner: Id,
@@ -55,6 +57,10 @@ pub spec fn match_receipts(charges: [Charge], diners: [Diner], receipts: [Receip
   }
 }
 
+pub spec fn have_no_seal_but(charges: [Charge], seal: Text) -> Bool {
+  every charge in charges { charge.seal.is_empty() or charge.seal == seal }
+}
+
 // A diner who was charged nothing can be left out of the charges.
 pub fn settle(order: Order, delivered: [Delivered], charges: [Charge]) -> Settlement {
   claim if succeeds {
@@ -65,8 +71,14 @@ pub fn settle(order: Order, delivered: [Delivered], charges: [Charge]) -> Settle
     match_receipts(charges, order.diners, result.statement.receipts)
   }
 
-  // If the order and the delivery are valid, only the charges can be refused.
+  claim if succeeds {
+    have_no_seal_but(charges, seal_of(order)) and result.statement.is_sealed_with(seal_of(order))
+  }
+
+  // If the order and the delivery are valid, and no seal is wrong, only the amounts or the
+  // diners in the charges can be refused.
   claim if fails
+      and have_no_seal_but(charges, seal_of(order))
       and order.fits_together()
       and are_reports_on(delivered, order.dishes)
       and dish_costs(order) returns _ {
@@ -116,9 +128,17 @@ pub fn settle(order: Order, delivered: [Delivered], charges: [Charge]) -> Settle
   in_order = charges_of(order.diners, charges)
   for i, receipt in statement.receipts {
     // Otherwise the order or an allowance has changed since checkout, and we'd be guessing at who
-    // paid for each item. A change that leaves these totals as they were can't be seen.
+    // paid for each item.
     if receipt.charged != in_order[i].charged {
       fail Refusal { reason: :charges_differ, subject: receipt.diner }
+    }
+  }
+
+  // Only a seal shows a change that leaves those totals as they were. This is a loop of its own,
+  // since a wrong total is reported before anyone's seal.
+  for i, receipt in statement.receipts {
+    if not in_order[i].seal.is_empty() and in_order[i].seal != receipt.seal {
+      fail Refusal { reason: :order_changed, subject: receipt.diner }
     }
   }
 

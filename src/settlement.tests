@@ -90,5 +90,93 @@ test "an allowance that has come to cover more can't put the employer's money on
   expect settle(order, only_wine(), charges).refunds[0].amount == split(0, 1000)
 
   order.diners[0].allowance.covers.push(:alcohol)
-  expect settle(order, only_wine(), charges) fails Refusal { subject: "ann", .. }
+  expect settle(order, only_wine(), charges) fails Refusal {
+    reason: :order_changed,
+    subject: "ann",
+  }
+}
+
+test "a charge with no seal settles by its totals alone" {
+  var order = bowl_and_wine()
+  order.diners[0].allowance.covers.push(:alcohol)
+  charges = [Charge { diner: "ann", charged: split(1000, 1000) }]
+  expect settle(order, only_wine(), charges).refunds[0].amount == split(500, 500)
+}
+
+test "a change is refused even if it moves no line's charge" {
+  var order = bowl_and_wine()
+  charges = charges_for(order)
+  cake = [came("bowl", 0, [substitute(1000, :dessert)]), came("wine")]
+  settlement = settle(order, cake, charges)
+  expect settlement.refunds[0].amount == split(0, 1000)
+  expect settlement.statement.bill.waived == 1000
+
+  order.diners[0].allowance.covers.push(:dessert)
+  expect settle(order, cake, charges) fails Refusal { reason: :order_changed, subject: "ann" }
+}
+
+test "a new name or a repeated category isn't a change" {
+  var order = bowl_and_wine()
+  order.dishes[0].name = "Poke bowl"
+  order.diners[0].allowance.covers = [:food, :food]
+  expect settle(order, only_wine(), charges_for(bowl_and_wine())).refunds[0].amount
+    == split(0, 1000)
+}
+
+test "two units at half the price are a change" {
+  var order = bowl_and_wine()
+  order.dishes[0] = dish("bowl", 500, ["ann"], quantity: 2)
+  expect settle(order, only_wine(), charges_for(bowl_and_wine())) fails Refusal {
+    reason: :order_changed,
+    subject: "ann",
+  }
+}
+
+test "a change that moves a total is refused for the total" {
+  var order = bowl_and_wine()
+  order.diners[0].allowance.limit = 900
+  expect settle(order, only_wine(), charges_for(bowl_and_wine())) fails Refusal {
+    reason: :charges_differ,
+    subject: "ann",
+  }
+}
+
+test "anyone's wrong seal is refused, whatever it looks like, and though they paid nothing" {
+  seat = each(0..3)
+  var charges = charges_for(bowl_and_wine())
+  seal = copy charges[seat].seal
+  charges[seat].seal = each("x", " ", "é", seal + "0", copy seal[..63], seal.upper_ascii())
+  expect settle(bowl_and_wine(), only_wine(), charges) fails refusal
+    and refusal == Refusal { reason: :order_changed, subject: charges[seat].diner }
+}
+
+test "the subject is the order's first diner with a wrong seal" {
+  var charges = charges_for(team_lunch())
+  charges[0].seal = ""
+  charges[1].seal = "x"
+  charges[2].seal = "x"
+  expect settle(team_lunch(), no_bowl(), charges.reversed()) fails Refusal {
+    reason: :order_changed,
+    subject: "bo",
+  }
+}
+
+test "every other refusal comes before a wrong seal" {
+  var charges = charges_for(team_lunch())
+  charges[0].seal = "x"
+  expect settle(team_lunch(), no_bowl()[1..], charges) fails Refusal {
+    reason: :unreported_dish,
+    ..,
+  }
+
+  expect settle(team_lunch(), no_bowl(), charges + [charges[1]]) fails Refusal {
+    reason: :repeated_diner,
+    ..,
+  }
+
+  charges[2].charged.personal = 1
+  expect settle(team_lunch(), no_bowl(), charges) fails Refusal {
+    reason: :charges_differ,
+    subject: "cy",
+  }
 }

@@ -239,6 +239,32 @@ pub proof fn spending_is_on_the_tray(
     == items[..mine.size].sum(item => item.ordered.total)
 }
 
+// Someone with a dish has an item for each flat fee, at the end of their tray.
+pub proof fn fees_end_the_tray(
+  items: [Item],
+  seat: Int,
+  at: Int,
+  order: Order,
+  costs: [Cost],
+  outcomes: [Outcome],
+) {
+  require 0 <= seat < order.diners.size, 0 <= at < order.flat_fees.size
+  require is_tray_of(items, seat, order, costs, outcomes)
+  require order.dishes.any(dish => dish.is_for(order.diners[seat]))
+
+  spec fee = order.flat_fees[at]
+  spec spending = spending_of(order, costs)
+  claim items.size >= order.flat_fees.size and {
+    item = items[items.size - order.flat_fees.size + at]
+    item.category == fee.category
+      and if fee.by_price and spending.sum() > 0 {
+        is_fair(item.ordered.total, fee.amount, spending[seat], spending.sum())
+      }
+  }
+
+  prove dishes_of(order.diners[seat], order.dishes, order.dishes.size).size > 0
+}
+
 proof fn share_is_its_cost(item: Item, diner: Diner, dish: Dish, cost: Cost, outcome: Outcome) {
   require is_diners_share(item, diner, dish, cost, outcome)
 

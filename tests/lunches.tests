@@ -374,7 +374,11 @@ test "a changed order is refused, or refunds who really paid" (
   // The changes that get through pile up.
   for change in changes {
     later = changed(order, change)
-    settlement = settle(later, lunch.delivered(1), charges) catch _ { continue }
+    settlement = settle(later, lunch.delivered(1), charges) catch _ {
+      expect not are_the_same(later, order)
+      continue
+    }
+
     expect due.all(refund => settlement.refunds.has(refund))
     order = later
   }
