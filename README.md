@@ -17,9 +17,9 @@ To use it from your own module:
     go mod edit -require mealshares@v0.0.0 -replace mealshares=PATH/TO/go
 
 ## Use it
-Call `Checkout` when the order is placed, and store the order and what you charged. Call `Settle`
-after delivery, with that same order, since it can't notice a change that leaves each payer's total
-as it was. Amounts are in cents, and [go/types.go](go/types.go) describes each field.
+Call `Checkout` when the order is placed, and store the order, what you charged, and each receipt's
+`Seal`. Call `Settle` after delivery, with that same order, including the allowances as they were
+then. Amounts are in cents, and [go/types.go](go/types.go) describes each field.
 
 ```go
 package main
@@ -49,7 +49,7 @@ func main() {
 	}
 	var charges []meal.Charge
 	for _, receipt := range checkout.Receipts {
-		charges = append(charges, meal.Charge{Diner: receipt.Diner, Charged: receipt.Charged})
+		charges = append(charges, meal.Charge{Diner: receipt.Diner, Charged: receipt.Charged, Seal: receipt.Seal})
 	}
 
 	delivered := []meal.Delivered{{Dish: "bowl", Quantity: 0}, {Dish: "pizza", Quantity: 1}}
@@ -71,6 +71,25 @@ share one `Dish` of two bowls, and Ann's doesn't come, Bo gets half of her refun
 Add each refund that you send to that diner's `Charge.Refunded`. If another dish is reported missing
 later, call `Settle` again with the whole delivery, and it returns only what's still due. Settle one
 report of an order at a time, since the library knows only of the refunds that you pass it.
+
+## Seals
+A seal stands for the order at checkout. It's 1 to 64 printable ASCII characters, and is the same on
+all of an order's receipts. If any `Charge` has a seal that isn't that of the order that `Settle` is
+given, the settlement is refused. Settle again with the order as it was placed.
+
+Any change to the order counts, even to the sequence of its diners or dishes, except to:
+- the names of dishes, discounts and fees
+- the sequence of, or repeats in, an allowance's categories or the dishes that a discount or a fee
+  lists
+
+An empty list and an absent one are the same. A stored seal stays good in another process, and in
+later versions of the library. It guards against mistakes, and not against forgery.
+
+**Charges with no seal can put an employer's money on a card.** They're still settled, but `Settle`
+can then compare only each payer's total. Say that Ann's $10 for food paid for a $10 bowl, and she
+paid for $10 of wine. If `Settle` is told that her allowance covers alcohol too, the totals match,
+and a missing bowl sends $5 of her employer's money to her card. Don't fill in a missing seal from a
+later call, unless you know that the order is unchanged, since it's the seal of whatever you pass.
 
 ## Which kind of fee
 | For | Use | An allowance pays for it | If a dish is missing |
@@ -120,6 +139,7 @@ A bad request gives a `*Refusal`, which `errors.As` finds. Its `Reason` is one o
 | `fee_on_free_dishes` | A dish fee's dishes are all priced at zero, so it should be a flat fee |
 | `unreported_dish`, `too_many_delivered` | The delivery leaves a dish out, or has more than was ordered |
 | `charges_differ` | The charges aren't what `Checkout` gives for this order |
+| `order_changed` | Nothing else is wrong, but a charge's seal isn't this order's. The subject is the first such diner in the order |
 
 ## What's proved
 These hold for every call of `checkout` or `settle` in src/ that's answered.
@@ -146,14 +166,18 @@ These hold for every call of `checkout` or `settle` in src/ that's answered.
 - A card's refund is its own credit less what it has already had back, and never takes it past what
   it paid. The same goes for the employer, so allowance money can't become cash. `excess` is exactly
   how far a payer's earlier refunds went beyond their credit.
+- Every receipt has the order's seal, and no charge that's settled has any other.
 
 These compare two calls for the same order, and are in [proved.stet](proved.stet).
 - What becomes of dishes that you don't share doesn't change what you or your employer owe.
 - If a later report says that no more came of your dishes, neither of you loses any credit. "No
   more" means no more things, worth no more, with or without the substitutes that aren't covered.
 - Once the refunds are recorded, settling the same report again refunds nothing, and adds no excess.
-- An order that `checkout` accepted isn't refused by `settle`, given the charges from checkout and
-  one report on each dish, of no more than was ordered.
+- An order that `checkout` accepted isn't refused by `settle`, given the charges from checkout,
+  with their seals or without, and one report on each dish, of no more than was ordered.
+
+One seal from checkout, on anyone's charge, is enough for `settle` to refuse every order whose seal
+differs. That a changed order has a different seal is only tested, and rests on SHA-256.
 
 `checkout` refuses an order just when it has no dishes, its ids or shares don't fit together, it's
 too large, or its discounts and dish fees can't be spread. They can be if each fee is zero or has a
@@ -174,6 +198,8 @@ with one that follows every cent.
 - the proportions of two or more discounts, and that they're accepted whenever the prices have room,
   if any two are apart or one is inside the other
 - that each refusal gives the right reason
+- which changes to an order change its seal, and that the others change no refund
+- that a seal is printable, and is the same as those that were stored
 - who gets the odd cents at checkout, and that equal shares of a short dish stay within a cent
 - how a line's total, and the final bill's, are broken down into price, discount and fees
 - that someone else's missing dish leaves every other detail of your receipt as it was

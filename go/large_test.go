@@ -47,7 +47,7 @@ func chargesFor(t testing.TB, order Order) (charges []Charge, total Cents) {
 		t.Fatal(err)
 	}
 	for _, receipt := range statement.Receipts {
-		charges = append(charges, Charge{Diner: receipt.Diner, Charged: receipt.Charged})
+		charges = append(charges, Charge{Diner: receipt.Diner, Charged: receipt.Charged, Seal: receipt.Seal})
 		total += receipt.Charged.Personal + receipt.Charged.Employer
 	}
 	return charges, total

@@ -43,7 +43,8 @@ func Checkout(order Order) (Statement, error) {
 }
 
 // Settle works out the final receipts, and what to refund. It takes the order that Checkout was
-// given, a report on every dish, and the charges of every diner for whom anything was paid.
+// given, a report on every dish, and the charges of every diner for whom anything was paid, with
+// their seals.
 func Settle(order Order, delivered []Delivered, charges []Charge) (Settlement, error) {
 	answer, err := ask(settle, struct {
 		Order     Order       `json:"order"`

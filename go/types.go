@@ -121,6 +121,9 @@ type Charge struct {
 	Diner    ID    `json:"diner"`
 	Charged  Split `json:"charged"`
 	Refunded Split `json:"refunded"`
+	// Seal is the one on the diner's receipt from Checkout. With it, Settle refuses an order that
+	// has changed since. If it's empty, a change that leaves each payer's total alone isn't noticed.
+	Seal string `json:"seal,omitempty"`
 }
 
 // Settlement has a receipt and a refund for each of the order's diners, in the same order.

@@ -44,7 +44,7 @@ func run(out io.Writer) error {
 
 func chargesOf(checkout meal.Statement) (charges []meal.Charge) {
 	for _, receipt := range checkout.Receipts {
-		charges = append(charges, meal.Charge{Diner: receipt.Diner, Charged: receipt.Charged})
+		charges = append(charges, meal.Charge{Diner: receipt.Diner, Charged: receipt.Charged, Seal: receipt.Seal})
 	}
 	return charges
 }

@@ -2,6 +2,7 @@ package main
 
 import (
 	_ "embed"
+	"errors"
 	"slices"
 	"strings"
 	"testing"
@@ -47,6 +48,20 @@ func refundedWithout(t *testing.T, diner meal.ID, name string) (refunded []meal.
 		}
 	}
 	return refunded
+}
+
+func TestTheChargesGuardAgainstAChangedOrder(t *testing.T) {
+	order := teamLunch()
+	checkout, err := meal.Checkout(order)
+	if err != nil {
+		t.Fatal(err)
+	}
+	// Fay's allowance is used up either way, so her totals stay as they were.
+	order.Diners[5].Allowance.Covers = []meal.Category{meal.Food, meal.Tip}
+	_, err = meal.Settle(order, whatCame(order), chargesOf(checkout))
+	if refusal := (*meal.Refusal)(nil); !errors.As(err, &refusal) || refusal.Reason != "order_changed" {
+		t.Errorf("got %v, want order_changed", err)
+	}
 }
 
 func TestOnlyAnaIsRefundedForHerPadThai(t *testing.T) {
