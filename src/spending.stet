@@ -31,7 +31,6 @@ pub proof fn spending_is_on_the_receipts(
   prove every seat, receipt in receipts {
     spent_on_dishes(receipt) == spending_of(order, costs)[seat]
   } by {
-    charge_is_part_of_the_total(receipts, seat)
     dishes_are_part_of_the_charge(receipt, order.diners[seat])
     spending_is_on_the_tray(receipt.items(), seat, order, costs, outcomes)
   }
@@ -41,10 +40,4 @@ proof fn dishes_are_part_of_the_charge(receipt: Receipt, diner: Diner) {
   require receipt.is_fair_to(diner)
 
   claim 0 <= spent_on_dishes(receipt) <= receipt.charged.total()
-}
-
-proof fn charge_is_part_of_the_total(receipts: [Receipt], seat: Int) {
-  require 0 <= seat < receipts.size
-
-  claim receipts[seat].charged.total() <= receipts.sum(receipt => receipt.charged.total())
 }

@@ -235,8 +235,6 @@ pub proof fn spending_is_on_the_tray(
 
   prove every item in items[mine.size..] { item.dish is none }
   prove items[mine.size..].sum(item => if item.dish is none { 0 } else { item.ordered.total }) == 0
-  prove items[..mine.size].sum(item => if item.dish is none { 0 } else { item.ordered.total })
-    == items[..mine.size].sum(item => item.ordered.total)
 }
 
 // Someone with a dish has an item for each flat fee, at the end of their tray.
@@ -261,8 +259,6 @@ pub proof fn fees_end_the_tray(
         is_fair(item.ordered.total, fee.amount, spending[seat], spending.sum())
       }
   }
-
-  prove dishes_of(order.diners[seat], order.dishes, order.dishes.size).size > 0
 }
 
 proof fn share_is_its_cost(item: Item, diner: Diner, dish: Dish, cost: Cost, outcome: Outcome) {
