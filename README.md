@@ -98,7 +98,8 @@ later call, unless you know that the order is unchanged, since it's the seal of 
 | A delivery fee, or a fixed tip | `FlatFees` | if it covers the fee's category | it stays |
 | A percentage tip or service fee | `FlatFees`, marked `ByPrice` | if it covers the fee's category | it stays |
 
-Don't enter a tip as a dish fee, or an employer that covers only food will pay it.
+Don't enter a tip as a dish fee, or an employer that covers only food will pay it. Any flat fee is
+waived for someone who got nothing at all.
 
 ## How it divides
 - **Discounts and dish fees,** such as tax, are spread over their dishes by price. They're refunded
@@ -148,9 +149,9 @@ These hold for every call of `checkout` or `settle` in src/ that's answered.
 - A receipt has one line for each dish that its diner shares and, if there are any, one for each
   flat fee. It has no others. A dish's line shows the delivery's report on that very dish.
 - At checkout, each share of a dish, a flat fee or an allowance is within a cent of its proportion.
-- Your part of a fee marked `ByPrice` is within a cent of your proportion of what the receipts say
-  that the dishes cost at checkout, whatever came. Your employer pays no part of a flat fee, marked
-  or not, unless it covers that category.
+- Whatever came, your part of a fee marked `ByPrice` is within a cent of your proportion of what the
+  receipts say that the dishes cost at checkout, if they cost anything. Your employer pays no part
+  of a flat fee, marked or not, unless it covers that category.
 - A dish's fees come to its proportion of each dish fee that's on it, rounded up or down. It has a
   discount only if one is on it, and each discount's dishes have at least that much off. If there's
   only one discount, each dish's part is within a cent of its proportion.
@@ -164,8 +165,9 @@ These hold for every call of `checkout` or `settle` in src/ that's answered.
   is less, and nothing for other items. On each dish, it ends up owing its proportion, rounded down,
   of what the share would cost without the substitutes that it doesn't cover.
 - A card's refund is its own credit less what it has already had back, and never takes it past what
-  it paid. The same goes for the employer, so allowance money can't become cash. `excess` is exactly
-  how far a payer's earlier refunds went beyond their credit.
+  it paid. The same goes for the employer, so if the order is the one that was charged, allowance
+  money can't become cash. `excess` is exactly how far a payer's earlier refunds went beyond their
+  credit.
 - Every receipt has the order's seal, and no charge that's settled has any other.
 
 These compare two calls for the same order, and are in [proved.stet](proved.stet).
@@ -188,9 +190,9 @@ one of them. The whole order has to bear them all. Discounts that fit more tight
 They don't say that a call finishes without a panic. They take the order that `settle` is given for
 the one that was charged. The substitutes that a line shows in Go are filled in by the Go package.
 
-**Checked on every call:** the ranges of the inputs, that each payer's total charge matches the
-order, and that no sum overflows. If a check inside the library ever fails, the call returns an
-error.
+**Checked on every call:** the ranges of the inputs, that each payer's total charge and each
+seal match the order, and that no sum overflows. If a check inside the library ever fails, the call
+returns an error.
 
 **Only tested,** by examples and by generated lunches for three, with up to three discounts,
 three dish fees and three flat fees. The lunches are compared with a model that never rounds, and

@@ -262,7 +262,7 @@ fn hand_out(edit trays: List<List<Item>>, seats: Map<Text, Size>, dish: Dish, it
   }
 }
 
-// Divides each fee among the diners who have a share of some dish. The trays hold only dishes yet.
+// Divides each fee among the diners who have a share of some dish. So far, the trays hold no fees.
 fn share_flat_fees(edit trays: List<List<Item>>, fees: [FlatFee]) {
   claim trays.size == old trays.size
   claim ordered_total(trays) == ordered_total(old trays) + fees.sum(fee => fee.amount)
