@@ -1,9 +1,11 @@
 # Notes
 
 ## Rules that must always hold
-1. What we and our employers pay adds up to the bill, to the cent, at checkout and after delivery.
+1. What we and our employers pay adds up to the bill, to the cent, at checkout and after delivery,
+   with any concessions.
 2. I never pay more because someone else's dish was missing. Nor does my employer.
-3. A refund goes back to whoever paid for that item, in the proportion that they paid.
+3. A refund goes back to whoever paid for that item, in the proportion that they paid. A concession
+   passes over a payer who has nothing left to pay on it.
 4. Allowance money never turns into personal cash: my card gets back at most what it paid.
 5. My employer pays no more than my allowance, and only for what it covers.
 6. Nothing is refunded twice, and a later report that less came takes no refund back.
@@ -13,6 +15,10 @@
 9. With the seals from checkout, my refund goes to whoever really paid for the item, or the
    settlement is refused.
 10. A stored seal stays good, in another process and in later versions of the library.
+11. A concession gives back exactly its amount, or all that's still owed on its lines if that's
+    less, and only to those who paid for those lines.
+12. Adding a concession, raising one, or reporting that less came never raises what I or my employer
+    owe on any line.
 
 ## Other rules
 - The caller works out the amount of each tax, fee and discount. A discount's minimum spend isn't
@@ -49,3 +55,12 @@
   has a line for each flat fee, even if their part is zero.
 - If a payer has already had more back than their credit, that's reported as `excess`. It isn't
   charged again, or taken from anyone else's refund.
+- A concession's cents are dealt as a short dish's are, by what each payer was charged for the line.
+  A tie goes to the diner listed first in the order, then to their earlier line, then to the
+  employer.
+- A concession changes no item's price, discount or fees, and nothing that's waived. Someone whose
+  meal is conceded in full still got it, and pays their flat fees. The allowance that it frees isn't
+  spent again.
+- A concession's id has to differ only from the other concessions' ids. It may be a dish's or a
+  diner's.
+- A concession's dishes and diners are checked even if its amount is zero, or it's on no line.
