@@ -5,46 +5,62 @@
 //
 // Here the cents are dealt one at a time, in an order that doesn't depend on how many there are.
 // Each goes to the share for which `(cents + 1/2) / weight` is least, or to the earlier of two that
-// tie. This is the Sainte-Laguë method.
+// tie. This is the Sainte-Laguë method. A share that has reached its limit is passed over.
 
 part proofs/dealing
 
 import ./money { Cents, Weight }
 
-// The shares once this many cents have been dealt.
+// The shares once this many cents have been dealt, if each can take as many as its weight.
 pub spec fn dealt(amount: Int, weights: [Int]) -> [Int] {
   claim result.size == weights.size
 
-  if amount <= 0 or weights.is_empty() { return weights.map(_ => 0) }
-  shares = dealt(amount - 1, weights)
-  at = next_among(weights.size, shares, weights)
+  dealt_within(amount, weights, weights)
+}
+
+// The same, if each has a limit of its own.
+pub spec fn dealt_within(amount: Int, weights: [Int], limits: [Int]) -> [Int] {
+  claim result.size == weights.size
+
+  if amount <= 0 or weights.is_empty() or limits.size != weights.size { return weights.map(_ => 0) }
+  shares = dealt_within(amount - 1, weights, limits)
+  at = next_among(weights.size, shares, weights, limits)
   shares.with_item_at(at, shares[at] + 1)
 }
 
+pub spec fn are_limits_for(limits: [Int], weights: [Int]) -> Bool {
+  limits.size == weights.size and every i in 0..limits.size { 0 <= limits[i] <= weights[i] }
+}
+
 // Which of the first `count` shares gets the next cent.
-spec fn next_among(count: Int, shares: [Int], weights: [Int]) -> Int {
-  require 1 <= count <= shares.size, shares.size == weights.size
+spec fn next_among(count: Int, shares: [Int], weights: [Int], limits: [Int]) -> Int {
+  require 1 <= count <= shares.size, shares.size == weights.size, shares.size == limits.size
 
   claim 0 <= result < count
 
   if count == 1 { return 0 }
-  best = next_among(count - 1, shares, weights)
+  best = next_among(count - 1, shares, weights, limits)
   last = count - 1
-  if is_sooner(turn_of(last, shares, weights), turn_of(best, shares, weights)) {
+  if is_sooner(turn_of(last, shares, weights, limits), turn_of(best, shares, weights, limits)) {
     last
   } else {
     best
   }
 }
 
-// A share that's waiting for its next cent, in a proof and in the code.
+// A share that's waiting for its next cent, in a proof and in the code. One that has reached its
+// limit has no weight, which puts it behind all those that haven't.
 spec data Waiting { at: Int, cents: Int, weight: Int }
 data Turn { at: Size, cents: Cents, weight: Weight }
 
-spec fn turn_of(at: Int, shares: [Int], weights: [Int]) -> Waiting {
-  require 0 <= at < shares.size, shares.size == weights.size
+spec fn turn_of(at: Int, shares: [Int], weights: [Int], limits: [Int]) -> Waiting {
+  require 0 <= at < shares.size, shares.size == weights.size, shares.size == limits.size
 
-  Waiting { at, cents: shares[at], weight: weights[at] }
+  Waiting { at, cents: shares[at], weight: if shares[at] < limits[at] { weights[at] } else { 0 } }
+}
+
+fn turn_after(cents: Cents, at: Size, weights: [Weight], limits: [Cents]) -> Turn {
+  Turn { at, cents, weight: if cents < limits[at] { weights[at] } else { 0 } }
 }
 
 spec fn is_sooner(a: Waiting, b: Waiting) -> Bool {
@@ -65,59 +81,102 @@ pub fn deal(amount: Cents, weights: [Weight]) -> List<Cents> {
 
   claim result == dealt(amount, weights)
 
-  var shares = head_start(amount, weights)
+  deal_within(amount, weights, weights)
+}
+
+// Deals out an amount, and gives no share more than its limit.
+pub fn deal_within(amount: Cents, weights: [Weight], limits: [Cents]) -> List<Cents> {
+  proved require are_limits_for(limits, weights) and amount <= limits.sum()
+
+  claim result == dealt_within(amount, weights, limits)
+
+  var shares = head_start(amount, weights, limits)
   first = shares.sum()
   if first < amount {
-    var queue = queue_for(shares, weights)
+    var queue = queue_for(shares, weights, limits)
     for count in first..amount {
-      invariant shares.sum() == count and is_in_turn(shares, weights)
+      invariant shares.sum() == count and is_in_turn(shares, weights, limits)
 
-      at = next_in_turn(edit queue, shares, weights)
-      proof one_more_is_in_turn(shares, weights, at)
+      at = next_in_turn(edit queue, shares, weights, limits)
+      proof one_more_is_in_turn(shares, weights, limits, at)
       shares[at] += 1
     }
   }
 
-  proof in_turn_is_dealt(shares, weights)
+  proof in_turn_is_dealt(shares, weights, limits)
   shares
 }
 
-// Jumps to a point in the deal that's less than two cents for each share short of the amount.
-fn head_start(amount: Cents, weights: [Weight]) -> List<Cents> {
-  proved require amount <= weights.sum()
+// Jumps to a point in the deal that's at most two cents for each share short of the amount.
+fn head_start(amount: Cents, weights: [Weight], limits: [Cents]) -> List<Cents> {
+  proved require are_limits_for(limits, weights) and amount <= limits.sum()
 
-  claim result.sum() <= amount and is_in_turn(result, weights)
+  claim result.sum() <= amount and is_in_turn(result, weights, limits)
+
+  if amount == limits.sum() { return limits }
+  var low = max(amount - weights.size, 0), high = weights.sum()
+  var shares = shares_at(low, weights, limits)
+  proof rounding_is_in_turn(shares, weights, limits, low)
+
+  // That's near enough unless limits held some shares back. Then the others have to go further.
+  while amount - shares.sum() > 2 * weights.size {
+    middle = low + (high - low) / 2
+    further = shares_at(middle, weights, limits)
+    if further.sum() <= amount {
+      low = middle
+      shares = further
+    } else {
+      high = middle
+    }
+  }
+
+  proof rounding_is_in_turn(shares, weights, limits, low)
+  shares
+}
+
+// The point in the deal where each share has its proportion of `level`, or else its limit.
+fn shares_at(level: Cents, weights: [Weight], limits: [Cents]) -> List<Cents> {
+  proved require are_limits_for(limits, weights) and level < weights.sum()
+
+  claim are_at(level, result, weights, limits)
 
   whole = weights.sum()
-  if amount == whole { return weights }
-  start = max(amount - weights.size, 0)
-  shares: List<Cents> = weights.map(weight => {
-    weight.mul_div(start, whole, :half_up) else panic("a part of a weight fits where it does")
+  List.filled_by(weights.size, i => {
+    part =
+      weights[i].mul_div(level, whole, :half_up) else panic("a part of a weight fits where it does")
+    min(part, limits[i])
   })
-
-  proof rounding_is_in_turn(shares, weights, start)
-  shares
 }
 
-fn queue_for(shares: [Cents], weights: [Weight]) -> Heap<Turn> {
-  require shares.size == weights.size
+fn queue_for(shares: [Cents], weights: [Weight], limits: [Cents]) -> Heap<Turn> {
+  require shares.size == weights.size, shares.size == limits.size
 
-  claim is_queue_for(result.items(), shares, weights)
+  claim is_queue_for(result.items(), shares, weights, limits)
 
-  turns = List.filled_by(weights.size, at => Turn { at, cents: shares[at], weight: weights[at] })
+  turns = List.filled_by(weights.size, at => turn_after(shares[at], at, weights, limits))
   Heap.of(turns, goes_first)
 }
 
 // Returns the share whose turn it is, and queues it for the cent after that one.
-fn next_in_turn(edit queue: Heap<Turn>, shares: [Cents], weights: [Weight]) -> Size {
-  proved require is_queue_for(queue.items(), shares, weights)
+fn next_in_turn(
+  edit queue: Heap<Turn>,
+  shares: [Cents],
+  weights: [Weight],
+  limits: [Cents],
+) -> Size {
+  proved require is_queue_for(queue.items(), shares, weights, limits)
 
-  claim is_next(result, shares, weights)
-  claim is_queue_for(queue.items(), shares.with_item_at(result, shares[result] + 1), weights)
+  claim is_next(result, shares, weights, limits)
+  claim is_queue_for(
+    queue.items(),
+    shares.with_item_at(result, shares[result] + 1),
+    weights,
+    limits,
+  )
 
   spec before = queue.items()
   first = queue.peek() else panic("every share is in the queue")
-  next = Turn { ..first, cents: first.cents + 1 }
+  next = turn_after(first.cents + 1, first.at, weights, limits)
   proof turns_are_ordered(before)
   proof turns_are_ordered(before.with_item_at(0, next))
   proof first_is_queued_once(before, next.at)
@@ -132,7 +191,7 @@ pub proof fn deal_adds_up(amount: Int, weights: [Int]) {
   claim shares.sum() == amount and every i, share in shares { 0 <= share <= weights[i] }
   claim if amount == weights.sum() { shares == weights }
 
-  dealt_is_in_turn(amount, weights)
+  dealt_is_in_turn(amount, weights, weights)
 }
 
 // With less to deal, nobody has more.
@@ -156,7 +215,7 @@ pub proof fn shares_are_near(amount: Int, weights: [Int], at: Int) {
   claim is_near(dealt(amount, weights)[at], amount, weights[at], weights.sum(), weights.size)
 
   shares = dealt(amount, weights)
-  dealt_is_in_turn(amount, weights)
+  dealt_is_in_turn(amount, weights, weights)
 
   // Its last cent came before everyone's next, and its next comes after everyone's last.
   sums_compare(weights, shares, 2 * shares[at] - 1, -weights[at], 2 * weights[at])

@@ -27,3 +27,18 @@ test "the largest amounts and weights don't overflow" {
   expect deal(most - 1, [most - 1, 1]) == [most - 2, 1]
   expect deal(most - 2, [most / 2 + 1, most / 2]) == [most / 2, most / 2 - 1]
 }
+
+test deal_within {
+  6, [6, 6, 6], [6, 6, 6]        => [2, 2, 2]
+  6, [6, 6, 6], [1, 6, 6]        => [1, 3, 2]
+  6, [8, 4, 2], [0, 4, 2]        => [0, 4, 2]
+  1, [9, 5, 5], [0, 1, 1]        => [0, 1, 0]
+  40, [90, 60, 30], [10, 60, 30] => [10, 20, 10]
+  0, [], []                      => []
+}
+
+test "a huge amount is dealt at once, even if the largest share can take almost none" {
+  most = Int.max_value()
+  expect deal_within(most / 8, [most / 2, most / 4, most / 4], [2, most / 4, most / 4])
+    == [2, most / 16, most / 16 - 1]
+}

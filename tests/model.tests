@@ -36,15 +36,17 @@ pub fn divided(amount: Int, weights: [Int]) -> List<Int> {
 }
 
 // Gives each cent in turn to the first share that would have the least for its weight, counting
-// half of that cent.
-pub fn cent_by_cent(amount: Int, weights: [Int]) -> List<Int> {
+// half of that cent, among those that are under their limits. It stops when none is.
+pub fn cent_by_cent(amount: Int, weights: [Int], limits: [Int]) -> List<Int> {
   var shares = weights.map(_ => 0)
   for _ in 0..amount {
     var best = 0
     for i, weight in weights {
-      if (2 * shares[i] + 1) * weights[best] < (2 * shares[best] + 1) * weight { best = i }
+      is_better = (2 * shares[i] + 1) * weights[best] < (2 * shares[best] + 1) * weight
+      if shares[i] < limits[i] and (is_better or shares[best] == limits[best]) { best = i }
     }
 
+    if shares == limits { break }
     shares[best] += 1
   }
 
@@ -163,7 +165,7 @@ pub fn books_for(order: Order, delivery: [Delivered]) -> Books {
 
     portions = dish.shares.map(share => Int(share.portions))
     before = divided(cost.total, portions)
-    after = cent_by_cent(final.total, before)
+    after = cent_by_cent(final.total, before, before)
     for seat, diner in order.diners {
       at = dish.shares.find_where(share => share.diner == diner.id) else continue
       covered = shrunk(cost, price_of(dish, delivered, diner.allowance.covers))
@@ -172,7 +174,7 @@ pub fn books_for(order: Order, delivery: [Delivered]) -> Books {
         category: dish.category,
         ordered: itemized(cost, before, portions, at),
         delivered: itemized(final, after, portions, at),
-        report: Report { delivered, coverable: cent_by_cent(covered.total, before)[at] },
+        report: Report { delivered, coverable: cent_by_cent(covered.total, before, before)[at] },
       })
     }
   }

@@ -1,31 +1,35 @@
 part of dealing
 
 // No share has had a cent out of turn.
-spec fn is_in_turn(shares: [Int], weights: [Int]) -> Bool {
-  shares.size == weights.size
-    and (every i in 0..shares.size { 0 <= shares[i] <= weights[i] })
-    and every i in 0..shares.size {
-      every j in 0..shares.size {
-        latest = Waiting { at: i, cents: shares[i] - 1, weight: weights[i] }
-        shares[i] == 0 or is_sooner(latest, turn_of(j, shares, weights))
-      }
+spec fn is_in_turn(shares: [Int], weights: [Int], limits: [Int]) -> Bool {
+  are_limits_for(limits, weights) and are_limits_for(shares, limits) and every i in 0..shares.size {
+    every j in 0..shares.size {
+      latest = Waiting { at: i, cents: shares[i] - 1, weight: weights[i] }
+      shares[i] == 0 or is_sooner(latest, turn_of(j, shares, weights, limits))
     }
+  }
 }
 
 // The queue has each share once, with the cents that it has now.
-spec fn is_queue_for(turns: [Turn], shares: [Int], weights: [Int]) -> Bool {
+spec fn is_queue_for(turns: [Turn], shares: [Int], weights: [Int], limits: [Int]) -> Bool {
   shares.size == weights.size
+    and shares.size == limits.size
     and is_heap(turns, goes_first)
     and (every turn in turns {
-      turn.at < shares.size and turn.cents == shares[turn.at] and turn.weight == weights[turn.at]
+      turn.at < shares.size
+        and turn.cents == shares[turn.at]
+        and turn.weight == turn_of(turn.at, shares, weights, limits).weight
     })
     and every i in 0..shares.size { turns.count(turn => turn.at == i) == 1 }
 }
 
-spec fn is_next(at: Int, shares: [Int], weights: [Int]) -> Bool {
-  0 <= at < shares.size and shares.size == weights.size and every j in 0..shares.size {
-    j == at or is_sooner(turn_of(at, shares, weights), turn_of(j, shares, weights))
-  }
+spec fn is_next(at: Int, shares: [Int], weights: [Int], limits: [Int]) -> Bool {
+  0 <= at < shares.size
+    and shares.size == weights.size == limits.size
+    and every j in 0..shares.size {
+      j == at
+        or is_sooner(turn_of(at, shares, weights, limits), turn_of(j, shares, weights, limits))
+    }
 }
 
 proof fn turns_are_ordered(turns: [Turn]) { claim is_strict_weak_order(turns, goes_first) }
@@ -36,80 +40,95 @@ proof fn first_is_queued_once(turns: [Turn], at: Int) {
   claim every i in 1..turns.size { turns[i].at != at }
 }
 
-proof fn next_is_soonest(count: Int, shares: [Int], weights: [Int], other: Int) {
-  require 0 <= other < count <= shares.size, shares.size == weights.size
-  require every i in 0..shares.size { 0 <= shares[i] <= weights[i] }
+proof fn next_is_soonest(count: Int, shares: [Int], weights: [Int], limits: [Int], other: Int) {
+  require 0 <= other < count <= shares.size
+  require are_limits_for(limits, weights), are_limits_for(shares, limits)
 
-  spec next = next_among(count, shares, weights)
-  claim other == next or is_sooner(turn_of(next, shares, weights), turn_of(other, shares, weights))
+  spec next = next_among(count, shares, weights, limits)
+  claim other == next
+    or is_sooner(turn_of(next, shares, weights, limits), turn_of(other, shares, weights, limits))
 
-  if other < count - 1 { next_is_soonest(count - 1, shares, weights, other) }
+  if other < count - 1 { next_is_soonest(count - 1, shares, weights, limits, other) }
 }
 
-proof fn one_more_is_in_turn(shares: [Int], weights: [Int], at: Int) {
-  require is_in_turn(shares, weights), is_next(at, shares, weights), shares.sum() < weights.sum()
+proof fn one_more_is_in_turn(shares: [Int], weights: [Int], limits: [Int], at: Int) {
+  require is_in_turn(shares, weights, limits),
+    is_next(at, shares, weights, limits),
+    shares.sum() < limits.sum()
 
-  claim is_in_turn(shares.with_item_at(at, shares[at] + 1), weights)
+  claim is_in_turn(shares.with_item_at(at, shares[at] + 1), weights, limits)
 
-  prove any j in 0..shares.size { shares[j] < weights[j] }
+  prove any j in 0..shares.size { shares[j] < limits[j] }
 }
 
-proof fn dealt_is_in_turn(amount: Int, weights: [Int]) {
-  require 0 <= amount <= weights.sum(), every weight in weights { weight >= 0 }
+proof fn dealt_is_in_turn(amount: Int, weights: [Int], limits: [Int]) {
+  require 0 <= amount <= limits.sum(), are_limits_for(limits, weights)
 
-  claim dealt(amount, weights).sum() == amount and is_in_turn(dealt(amount, weights), weights)
+  claim dealt_within(amount, weights, limits).sum() == amount
+    and is_in_turn(dealt_within(amount, weights, limits), weights, limits)
 
   if amount > 0 {
-    dealt_is_in_turn(amount - 1, weights)
-    shares = dealt(amount - 1, weights)
-    at = next_among(weights.size, shares, weights)
+    dealt_is_in_turn(amount - 1, weights, limits)
+    shares = dealt_within(amount - 1, weights, limits)
+    at = next_among(weights.size, shares, weights, limits)
     prove every j in 0..shares.size {
-      j == at or is_sooner(turn_of(at, shares, weights), turn_of(j, shares, weights))
+      j == at
+        or is_sooner(turn_of(at, shares, weights, limits), turn_of(j, shares, weights, limits))
     } by {
-      next_is_soonest(weights.size, shares, weights, j)
+      next_is_soonest(weights.size, shares, weights, limits, j)
     }
 
-    one_more_is_in_turn(shares, weights, at)
+    one_more_is_in_turn(shares, weights, limits, at)
   }
 }
 
 // There's only one way to share an amount with no cent out of turn.
-proof fn in_turn_is_dealt(shares: [Int], weights: [Int]) {
-  require is_in_turn(shares, weights)
+proof fn in_turn_is_dealt(shares: [Int], weights: [Int], limits: [Int]) {
+  require is_in_turn(shares, weights, limits)
 
-  claim shares == dealt(shares.sum(), weights)
+  claim shares == dealt_within(shares.sum(), weights, limits)
 
-  dealt_is_in_turn(shares.sum(), weights)
-  other = dealt(shares.sum(), weights)
+  dealt_is_in_turn(shares.sum(), weights, limits)
+  other = dealt_within(shares.sum(), weights, limits)
   prove every i in 0..shares.size {
     every j in 0..shares.size { shares[i] <= other[i] or shares[j] >= other[j] }
   } by {
-    cents_keep_their_order(shares, other, weights, i, j)
+    cents_keep_their_order(shares, other, weights, limits, i, j)
   }
 }
 
-proof fn cents_keep_their_order(a: [Int], b: [Int], weights: [Int], i: Int, j: Int) {
-  require is_in_turn(a, weights), is_in_turn(b, weights), 0 <= i < a.size, 0 <= j < a.size
+proof fn cents_keep_their_order(a: [Int], b: [Int], weights: [Int], limits: [Int], i: Int, j: Int) {
+  require is_in_turn(a, weights, limits),
+    is_in_turn(b, weights, limits),
+    0 <= i < a.size,
+    0 <= j < a.size
 
   claim a[i] <= b[i] or a[j] >= b[j]
 }
 
-spec fn is_nearest(share: Int, weight: Int, part: Int, whole: Int) -> Bool {
-  (2 * share - 1) * whole <= 2 * weight * part < (2 * share + 1) * whole
+// The share is the weight's proportion of `level`, to the nearest cent, or its limit if that's
+// less.
+spec fn is_nearest(share: Int, weight: Int, limit: Int, level: Int, whole: Int) -> Bool {
+  0 <= share <= limit
+    and (2 * share - 1) * whole <= 2 * weight * level
+    and (share == limit or 2 * weight * level < (2 * share + 1) * whole)
+}
+
+spec fn are_at(level: Int, shares: [Int], weights: [Int], limits: [Int]) -> Bool {
+  shares.size == weights.size and are_limits_for(limits, weights) and every i in 0..shares.size {
+    is_nearest(shares[i], weights[i], limits[i], level, weights.sum())
+  }
 }
 
 // Rounding the same fraction of every weight gives a point in the deal.
-proof fn rounding_is_in_turn(shares: [Int], weights: [Int], part: Int) {
-  require shares.size == weights.size, 0 <= part < weights.sum()
-  require every i in 0..shares.size {
-    weights[i] >= 0 and is_nearest(shares[i], weights[i], part, weights.sum())
-  }
+proof fn rounding_is_in_turn(shares: [Int], weights: [Int], limits: [Int], level: Int) {
+  require 0 <= level < weights.sum(), are_at(level, shares, weights, limits)
 
-  claim is_in_turn(shares, weights)
-  claim shares.sum() <= if part == 0 { 0 } else { part + shares.size }
+  claim is_in_turn(shares, weights, limits)
+  claim shares.sum() <= if level == 0 { 0 } else { level + shares.size }
 
   whole = weights.sum()
-  sums_compare(shares, weights, 2 * whole, -whole, 2 * part)
+  sums_compare(shares, weights, 2 * whole, -whole, 2 * level)
 }
 
 // Adds up an inequality that holds of each pair of items.
