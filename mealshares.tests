@@ -16,8 +16,13 @@ const what_happened = `
 fn checkout_of(order: Str) -> Text { checkout("\{\"order\":{order}}") }
 
 test "checkout replies with a statement" {
-  expect checkout_of(soup_order)
-    .ends_with(`"bill":{"price":1200,"discount":300,"fees":150,"waived":0,"total":1050}}}`)
+  expect checkout_of(soup_order).ends_with(
+    `"bill":{"price":1200,"discount":300,"fees":150,"waived":0,"conceded":0,"total":1050}}}`
+  )
+}
+
+test "a line with nothing conceded takes no room to say so" {
+  expect checkout_of(soup_order).contains(`"credit":{"personal":0,"employer":0},"waived":0}]`)
 }
 
 test "settle replies with a settlement" {

@@ -2,11 +2,12 @@
 
 import ./src/comparing { is_no_better_for, receipts_compare }
 import ./src/delivery { Delivered, Outcome, are_outcomes_of, are_reports_on, outcomes_of }
+import ./src/funding { no_money }
 import ./src/money { is_fair }
 import ./src/order { Diner, Dish, Order }
 import ./src/pricing { dish_costs }
 import ./src/seal { seal_of }
-import ./src/settlement { Charge, Refund, have_no_seal_but, match_receipts, no_money, settle }
+import ./src/settlement { Charge, Refund, have_no_seal_but, match_receipts, settle }
 import ./src/spending { spending_is_on_the_receipts, spent_on_dishes }
 import ./src/statement { checkout, statement_for }
 import ./src/trays { fees_end_the_tray }

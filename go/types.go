@@ -148,12 +148,14 @@ type Statement struct {
 	Bill     Bill      `json:"bill"`
 }
 
-// Bill is the whole order as it was delivered. Total is Price - Discount + Fees - Waived.
+// Bill is the whole order as it was delivered. Total is Price - Discount + Fees - Waived -
+// Conceded.
 type Bill struct {
 	Price    Cents `json:"price"`
 	Discount Cents `json:"discount"`
 	Fees     Cents `json:"fees"`
 	Waived   Cents `json:"waived"`
+	Conceded Cents `json:"conceded"`
 	Total    Cents `json:"total"`
 }
 
@@ -180,6 +182,8 @@ type Amounts struct {
 	Owed    Split `json:"owed"`
 	// Credit is the difference. It counts earlier refunds too, so pay Refund.Amount and not this.
 	Credit Split `json:"credit"`
+	// Conceded is the part of the credit that came from concessions.
+	Conceded Split `json:"conceded"`
 	// Waived is the part of the delivered cost that nobody pays.
 	Waived Cents `json:"waived"`
 }

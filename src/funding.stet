@@ -8,6 +8,8 @@ import ./trays { is_part }
 // An amount, by who pays it or gets it back.
 pub data Split { personal: Cents, employer: Cents }
 
+pub const no_money = Split { personal: 0, employer: 0 }
+
 pub data Line {
   item: Item,
   // What was paid at checkout.
@@ -16,15 +18,48 @@ pub data Line {
   owed: Split,
   // The difference between those two.
   credit: Split,
+  // The part of the credit that came from concessions.
+  conceded: Split,
   // The part of the delivered cost that nobody pays.
   waived: Cents,
 }
 
+// A line as it's sent. Most of a call's time goes in reading the reply, so `conceded` is left out
+// where it's zero.
+pub data SentLine {
+  item: Item,
+  charged: Split,
+  owed: Split,
+  credit: Split,
+  conceded: Split?,
+  waived: Cents,
+}
+
+pub Line is StandIn {
+  fn stand_in(self) -> SentLine {
+    Line { item, charged, owed, credit, conceded, waived } = self
+    SentLine {
+      item,
+      charged,
+      owed,
+      credit,
+      conceded: if conceded == no_money { none } else { conceded },
+      waived,
+    }
+  }
+
+  fn from_stand_in(take sent: SentLine) -> Line? {
+    SentLine { item, charged, owed, credit, conceded, waived } = take sent
+    Line { item, charged, owed, credit, conceded: conceded else no_money, waived }
+  }
+}
+
 pub spec fn Split.total(self) -> Int { @personal + @employer }
 
-// Every cent is accounted for, and no cent passes from one payer to the other.
+// Before any concession, every cent is accounted for, and none passes from one payer to the other.
 pub spec fn Line.is_balanced(self) -> Bool {
   @charged.total() == @item.ordered.total
+    and @conceded == no_money
     and @owed.total() + @waived == @item.delivered.total
     and @owed.personal + @credit.personal == @charged.personal
     and @owed.employer + @credit.employer == @charged.employer
@@ -125,7 +160,7 @@ fn line_for(item: Item, covered: Cents, allowance: Allowance, is_served: Bool) -
         employer: scale(covered, item.coverable, item.ordered.total),
       }
     }
-    none => if is_served { charged } else { Split { personal: 0, employer: 0 } }
+    none => if is_served { charged } else { no_money }
   }
 
   Line {
@@ -136,6 +171,7 @@ fn line_for(item: Item, covered: Cents, allowance: Allowance, is_served: Bool) -
       personal: charged.personal - owed.personal,
       employer: charged.employer - owed.employer,
     },
+    conceded: no_money,
     waived: item.delivered.total - owed.personal - owed.employer,
   }
 }

@@ -3,7 +3,7 @@
 import ./delivery { Arrived, Delivered, Substitute }
 import ./funding { Split }
 import ./money { Cents }
-import ./order { Allowance, Category, Count, Diner, Dish, DishCategory, Id, Order, Share }
+import ./order { Allowance, Category, Count, Diner, Dish, DishCategory, FlatFee, Id, Order, Share }
 import ./settlement { Charge }
 import ./statement { checkout }
 
@@ -50,3 +50,18 @@ pub fn substitute(
 }
 
 pub fn split(personal: Cents, employer: Cents) -> Split { Split { personal, employer } }
+
+// Ann has $15 for food. She has a bowl, and shares a pizza with Bo, who has no allowance.
+pub fn bowl_and_pizza() -> Order {
+  Order {
+    diners: [
+      Diner { id: "ann", allowance: Allowance { limit: 1500, covers: [:food] } },
+      Diner { id: "bo" },
+    ],
+    dishes: [dish("bowl", 1200, ["ann"]), dish("pizza", 1600, ["ann", "bo"])],
+    flat_fees: [
+      FlatFee { name: "Delivery", category: :delivery, amount: 400 },
+      FlatFee { name: "Tip", category: :tip, amount: 600 },
+    ],
+  }
+}

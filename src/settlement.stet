@@ -1,14 +1,12 @@
 // Compares what's owed with the money that has really moved, and says what to send back.
 
 import ./delivery { Delivered, are_outcomes_of, are_reports_on, outcomes_of }
-import ./funding { Split }
+import ./funding { Split, no_money }
 import ./order { Diner, Id, Order, are_distinct, check_known, positions }
 import ./pricing { dish_costs }
 import ./refusal { Refusal }
 import ./seal { seal_of }
 import ./statement { Receipt, Statement, statement_for }
-
-pub const no_money = Split { personal: 0, employer: 0 }
 
 // What a diner and their employer were charged at checkout, and have had back since. The seal is
 // the one on their receipt from checkout, or is empty if that wasn't stored.

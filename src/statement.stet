@@ -1,7 +1,7 @@
 // Everyone's receipts, and the bill that they add up to.
 
 import ./delivery { Outcome, are_outcomes_of }
-import ./funding { Line, Split, eligible_cost, fund, is_spread }
+import ./funding { Line, Split, eligible_cost, fund, is_spread, no_money }
 import ./money { Cents }
 import ./order { Diner, Id, Order }
 import ./pricing { Cost, dish_costs }
@@ -19,19 +19,28 @@ pub data Receipt {
   charged: Split,
   owed: Split,
   credit: Split,
+  conceded: Split,
   waived: Cents,
   // The same for all of an order's receipts, whatever came.
   seal: Text,
 }
 
 // The whole order as it was delivered.
-pub data Bill { price: Cents, discount: Cents, fees: Cents, waived: Cents, total: Cents }
+pub data Bill {
+  price: Cents,
+  discount: Cents,
+  fees: Cents,
+  waived: Cents,
+  conceded: Cents = 0,
+  total: Cents,
+}
 
 pub spec fn Statement.adds_up(self, order: Order) -> Bool {
   @receipts.sum(receipt => receipt.charged.total()) == order.total()
     and @receipts.sum(receipt => receipt.owed.total()) == @bill.total
     and @receipts.sum(receipt => receipt.waived) == @bill.waived
-    and @bill.total == @bill.price - @bill.discount + @bill.fees - @bill.waived
+    and @receipts.sum(receipt => receipt.conceded.total()) == @bill.conceded
+    and @bill.total == @bill.price - @bill.discount + @bill.fees - @bill.waived - @bill.conceded
 }
 
 // Each receipt has its own diner's shares, and nobody else's.
@@ -64,6 +73,8 @@ spec fn Receipt.totals_its_lines(self) -> Bool {
     and @charged.employer == @lines.sum(line => line.charged.employer)
     and @owed.personal == @lines.sum(line => line.owed.personal)
     and @owed.employer == @lines.sum(line => line.owed.employer)
+    and @conceded.personal == @lines.sum(line => line.conceded.personal)
+    and @conceded.employer == @lines.sum(line => line.conceded.employer)
     and @waived == @lines.sum(line => line.waived)
 }
 
@@ -154,6 +165,7 @@ fn receipt_for(diner: Diner, items: [Item], seal: Str) -> Receipt {
     charged: total_of(lines, line => line.charged),
     owed: total_of(lines, line => line.owed),
     credit: total_of(lines, line => line.credit),
+    conceded: no_money,
     waived: lines.sum(line => line.waived),
     lines,
     seal,

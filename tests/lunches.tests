@@ -2,7 +2,7 @@
 // against one that follows every cent.
 
 import /src/delivery { Delivered, Substitute }
-import /src/funding { Split }
+import /src/funding { Split, no_money }
 import /src/money { Cents }
 import /src/order {
   Adjustment, Allowance, Category, Count, Diner, Dish, DishCategory, FeeCategory, FlatFee, Order,
@@ -10,7 +10,7 @@ import /src/order {
 }
 import /src/samples { charges_for }
 import /src/seal { seal_of }
-import /src/settlement { Settlement, no_money, settle }
+import /src/settlement { Settlement, settle }
 import /src/statement { checkout }
 
 import ./changes { Change, changed }
