@@ -5,6 +5,7 @@
 
 import json { Json }
 
+import ./src/concession { Concession }
 import ./src/delivery { Delivered }
 import ./src/order { Order }
 import ./src/refusal { Reason, Refusal }
@@ -17,6 +18,7 @@ data SettleRequest is Json {
   order: Order,
   delivered: List<Delivered> = [],
   charges: List<Charge> = [],
+  concessions: List<Concession> = [],
 }
 
 type Reply = statement(Statement) | settlement(Settlement) | refusal(Explained)
@@ -32,8 +34,9 @@ export fn checkout(request: [u8]) -> Text {
 // Replies with {"settlement": …} or {"refusal": …}.
 export fn settle(request: [u8]) -> Text {
   answer(() => {
-    SettleRequest { order, delivered, charges } = json.decode_strict<SettleRequest>(request)
-    :settlement(settlement.settle(order, delivered, charges))
+    SettleRequest { order, delivered, charges, concessions } =
+      json.decode_strict<SettleRequest>(request)
+    :settlement(settlement.settle(order, delivered, charges, concessions))
   })
 }
 

@@ -56,3 +56,26 @@ test "a field that the library doesn't know is refused" {
   expect checkout_of(soup_order.replace("discounts", "discount"))
     .contains(`"reason":"invalid_value"`)
 }
+
+fn settled_with(concession: Str) -> Text {
+  settle("\{\"order\":{soup_order},{what_happened},\"concessions\":[{concession}]}")
+}
+
+const no_tip = `{"id":"rude","amount":80,"fees":["tip"]}`
+
+test "settle replies with what was conceded" {
+  reply = settled_with(no_tip)
+  expect reply.contains(`"conceded":{"personal":50,"employer":0},"waived":0}]`)
+  expect reply.ends_with(`"grants":[{"id":"rude","given":50,"unused":30}]}}`)
+}
+
+test "a concession's value that's out of range is refused by its path" {
+  (good, bad, path) = each(
+    ("80", "-1", "concessions[0].amount"),
+    ("rude", "", "concessions[0].id"),
+    ("tip", "food", "concessions[0].fees[0]"),
+    ("tip", "tax", "concessions[0].fees[0]"),
+  )
+  expect settled_with(no_tip.replace(good, bad))
+    .contains(`"reason":"invalid_value","subject":"` + path + `"`)
+}

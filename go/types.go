@@ -130,6 +130,18 @@ type Charge struct {
 type Settlement struct {
 	Statement `json:"statement"`
 	Refunds   []Refund `json:"refunds"`
+	// Grants has one for each concession, in the order given.
+	Grants []Grant `json:"grants"`
+}
+
+// Grant is what became of a concession's amount.
+type Grant struct {
+	ID ID `json:"id"`
+	// Given is what came off the bill. Like a credit, it counts what earlier settlements refunded,
+	// and it can fall if less turns out to have come.
+	Given Cents `json:"given"`
+	// Unused is the rest, which nobody on the concession's lines still owed.
+	Unused Cents `json:"unused"`
 }
 
 // Refund is the money to move for one diner, which is often none.

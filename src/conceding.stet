@@ -1,4 +1,4 @@
-// Takes a concession off what's owed, and credits it to those who paid for its lines.
+// Takes concessions off what's owed, and credits them to those who paid for their lines.
 
 import ./concession { Concession, Grant }
 import ./dealing { deal_within }
@@ -12,7 +12,14 @@ pub type Payer = employer | card
 // Where to find one payer's part of one line in a statement.
 pub data Debt { seat: Size, line: Size, payer: Payer }
 
-pub fn concede(edit statement: Statement, concession: Concession) -> Grant {
+// Takes each concession from what the earlier ones left.
+pub fn concede_all(edit statement: Statement, concessions: [Concession]) -> List<Grant> {
+  var grants = List<Grant>()
+  for concession in concessions { grants.push(concede(edit statement, concession)) }
+  grants
+}
+
+fn concede(edit statement: Statement, concession: Concession) -> Grant {
   debts = debts_under(concession, statement.receipts)
   charged: List<Cents> = debts.map(debt => part_of(line_of(debt, statement).charged, debt.payer))
   owed: List<Cents> = debts.map(debt => part_of(line_of(debt, statement).owed, debt.payer))

@@ -1,7 +1,7 @@
 // Money that support gives back, though nothing may be missing, and which lines it's on.
 
 import ./money { Cents }
-import ./order { FeeCategory, Id }
+import ./order { FeeCategory, Id, Order, are_distinct, check_known, positions }
 import ./sharing { Item }
 
 // It's on the listed dishes, and on the flat fees in the listed categories. If it lists neither,
@@ -24,4 +24,26 @@ pub spec fn Concession.is_for(self, diner: Text) -> Bool {
 pub spec fn Concession.is_on(self, item: Item) -> Bool {
   dish = item.dish else return @fees.has(item.category)
   @dishes.has(dish.id) or (@dishes.is_empty() and @fees.is_empty())
+}
+
+// No id is used twice, and they list only the order's dishes and diners.
+pub spec fn are_concessions_for(concessions: [Concession], order: Order) -> Bool {
+  are_distinct(concessions.map(concession => concession.id)) and every concession in concessions {
+    (every id in concession.dishes { order.dishes.any(dish => dish.id == id) })
+      and every id in concession.diners { order.diners.any(diner => diner.id == id) }
+  }
+}
+
+pub fn check_concessions(concessions: [Concession], order: Order) {
+  proved require order.fits_together()
+
+  claim succeeds == are_concessions_for(concessions, order)
+
+  _ = positions(concessions.map(concession => concession.id), :repeated_concession)
+  dishes = positions(order.dishes.map(dish => dish.id), :repeated_dish)
+  diners = positions(order.diners.map(diner => diner.id), :repeated_diner)
+  for concession in concessions {
+    check_known(concession.dishes, dishes, :unknown_dish)
+    check_known(concession.diners, diners, :unknown_diner)
+  }
 }

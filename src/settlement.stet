@@ -1,5 +1,7 @@
 // Compares what's owed with the money that has really moved, and says what to send back.
 
+import ./conceding { concede_all }
+import ./concession { Concession, Grant, check_concessions }
 import ./delivery { Delivered, are_outcomes_of, are_reports_on, outcomes_of }
 import ./funding { Split, no_money }
 import ./order { Diner, Id, Order, are_distinct, check_known, positions }
@@ -21,7 +23,8 @@ pub data Refund {
 }
 
 // There's a refund for each of the order's diners, in the same order, though most may be zero.
-pub data Settlement { statement: Statement, refunds: List<Refund> }
+// There's a grant for each concession, in the order given.
+pub data Settlement { statement: Statement, refunds: List<Refund>, grants: List<Grant> }
 
 // Each payer ends up with exactly their own credit, unless they've had more than that already. Then
 // the excess is exactly how much more.
@@ -60,7 +63,12 @@ pub spec fn have_no_seal_but(charges: [Charge], seal: Text) -> Bool {
 }
 
 // A diner who was charged nothing can be left out of the charges.
-pub fn settle(order: Order, delivered: [Delivered], charges: [Charge]) -> Settlement {
+pub fn settle(
+  order: Order,
+  delivered: [Delivered],
+  charges: [Charge],
+  concessions: [Concession] = [],
+) -> Settlement {
   claim if succeeds {
     order.fits_together() and are_reports_on(delivered, order.dishes)
   }
@@ -122,7 +130,8 @@ pub fn settle(order: Order, delivered: [Delivered], charges: [Charge]) -> Settle
   }
 
   order.check()
-  statement = statement_for(order, outcomes_of(order.dishes, delivered))
+  var statement = statement_for(order, outcomes_of(order.dishes, delivered))
+  check_concessions(concessions, order)
   in_order = charges_of(order.diners, charges)
   for i, receipt in statement.receipts {
     // Otherwise the order or an allowance has changed since checkout, and we'd be guessing at who
@@ -140,8 +149,9 @@ pub fn settle(order: Order, delivered: [Delivered], charges: [Charge]) -> Settle
     }
   }
 
+  grants = concede_all(edit statement, concessions)
   refunds = List.filled_by(in_order.size, i => refund_for(statement.receipts[i], in_order[i]))
-  Settlement { statement, refunds }
+  Settlement { statement, refunds, grants }
 }
 
 // Returns a charge for each diner.

@@ -1,0 +1,164 @@
+// What support does, and what each payer gets back.
+
+import /src/concession { Concession, Grant }
+import /src/delivery { Delivered }
+import /src/funding { Split, no_money }
+import /src/money { Cents }
+import /src/order { Id }
+import /src/refusal { Refusal }
+import /src/samples {
+  bowl_and_pizza, came, charges_for, dish, lunch, split, substitute, work_lunch,
+}
+import /src/settlement { Settlement, settle }
+
+// Settles the bowl and the pizza. Ann and Bo have had these amounts back already.
+fn settled(
+  concessions: [Concession],
+  delivered: [Delivered] = [came("bowl"), came("pizza")],
+  refunded: [Split] = [no_money, no_money],
+) -> Settlement {
+  var charges = charges_for(bowl_and_pizza())
+  for seat, amount in refunded { charges[seat].refunded = amount }
+  settle(bowl_and_pizza(), delivered, charges, concessions)
+}
+
+fn amounts(settlement: Settlement) -> List<Split> {
+  settlement.refunds.map(refund => refund.amount)
+}
+
+fn excesses(settlement: Settlement) -> List<Split> {
+  settlement.refunds.map(refund => refund.excess)
+}
+
+fn on(dish_id: Id, amount: Cents) -> Concession {
+  Concession { id: "cold", amount, dishes: [dish_id] }
+}
+
+fn apology(amount: Cents) -> Concession { Concession { id: "late", amount } }
+
+test "half off a pizza goes back to those who paid for it, and only once" {
+  first = settled([on("pizza", 800)])
+  expect amounts(first) == [split(100, 300), split(400, 0)]
+  expect first.grants == [Grant { id: "cold", given: 800, unused: 0 }]
+  expect first.statement.bill.conceded == 800 and first.statement.bill.total == 3000
+
+  again = settled([on("pizza", 800)], refunded: amounts(first))
+  expect amounts(again) == [no_money, no_money] and excesses(again) == [no_money, no_money]
+  expect excesses(settled([], refunded: amounts(first))) == amounts(first)
+}
+
+test "a concession for one diner gives the others nothing" {
+  expect amounts(settled([Concession { ..on("pizza", 400), diners: ["ann"] }]))
+    == [split(100, 300), no_money]
+}
+
+test "a conceded dish that's then reported missing isn't refunded twice" {
+  later =
+    settled([on("pizza", 800)], [came("bowl"), came("pizza", 0)], [split(100, 300), split(400, 0)])
+  expect later.grants == [Grant { id: "cold", given: 0, unused: 800 }]
+  expect amounts(later) == [split(100, 300), split(900, 0)]
+  expect excesses(later) == [no_money, no_money]
+  expect later.statement.bill.total == 1700 and later.statement.bill.waived == 500
+}
+
+test "a concession on a fee gives no more than the fee" {
+  settlement = settled([
+    Concession { id: "late", amount: 1000, fees: [:delivery] },
+    Concession { id: "rude", amount: 201, fees: [:tip] },
+    Concession { id: "slow", amount: 100, fees: [:service] },
+  ])
+
+  expect settlement.grants == [
+    Grant { id: "late", given: 400, unused: 600 },
+    Grant { id: "rude", given: 201, unused: 0 },
+    Grant { id: "slow", given: 0, unused: 100 },
+  ]
+
+  expect amounts(settlement) == [split(301, 0), split(300, 0)]
+  expect settlement.statement.bill.total == 3199
+}
+
+test "an apology moves to the dishes that came" {
+  first = settled([apology(700)])
+  expect amounts(first) == [split(125, 375), split(200, 0)]
+
+  later = settled([apology(700)], [came("bowl", 0), came("pizza")], amounts(first))
+  expect later.grants == [Grant { id: "late", given: 700, unused: 0 }]
+  expect later.statement.receipts[0].lines[1].conceded == split(87, 263)
+  expect later.statement.receipts[1].conceded == split(350, 0)
+  expect amounts(later) == [split(262, 788), split(150, 0)]
+  expect later.statement.bill.total == 1900
+}
+
+test "those whose meals are conceded in full still pay their flat fees" {
+  amount: Cents = each(5000, Int.max_value())
+  settlement = settled([apology(amount)])
+  expect settlement.grants == [Grant { id: "late", given: 2800, unused: amount - 2800 }]
+  expect settlement.statement.receipts.all(receipt => receipt.owed == split(500, 0))
+}
+
+test "concessions are taken in the order given" {
+  bowl_first = settled([on("bowl", 1200), apology(700)])
+  expect bowl_first.grants.map(grant => grant.given) == [1200, 700]
+  expect amounts(bowl_first) == [split(387, 1163), split(350, 0)]
+
+  bowl_last = settled([apology(700), on("bowl", 1200)])
+  expect bowl_last.grants.map(grant => grant.given) == [700, 900]
+  expect amounts(bowl_last) == [split(350, 1050), split(200, 0)]
+}
+
+test "what was waived isn't conceded too" {
+  cake = [came("bowl", 0, [substitute(1200, :dessert)]), came("pizza")]
+  settlement = settled([on("bowl", 500)], cake)
+  expect settlement.grants == [Grant { id: "cold", given: 300, unused: 200 }]
+  expect settlement.statement.receipts[0].conceded == split(300, 0)
+  expect amounts(settlement) == [split(300, 900), no_money]
+  expect settlement.statement.bill.waived == 900 and settlement.statement.bill.total == 2600
+}
+
+test "odd cents go to the first diner's employer, their card, and the next one's employer" {
+  order = work_lunch([dish("bo's", 1000, ["bo"]), dish("ann's", 1000, ["ann"])], 500, [:food])
+  expect amounts(settle(order, [came("ann's"), came("bo's")], charges_for(order), [apology(3)]))
+    == [split(1, 1), split(0, 1), no_money]
+}
+
+test "what one payer can't take of a huge amount goes to the other" {
+  trillion = 1_000_000_000_000
+  order = lunch([dish("a", trillion, ["ann"], quantity: 4), dish("b", 4 * trillion, ["bo"])])
+  settlement = settle(order, [came("a"), came("b")], charges_for(order), [apology(3 * trillion)])
+  expect settlement.statement.receipts.map(receipt => receipt.owed)
+    == [no_money, split(2 * trillion, 0), no_money]
+}
+
+test "a concession is refused if its id is repeated, or it lists what isn't in the order" {
+  expect settled([apology(1), apology(2)]) fails Refusal {
+    reason: :repeated_concession,
+    subject: "late",
+  }
+
+  expect settled([on("soup", each(0, 100))]) fails Refusal {
+    reason: :unknown_dish,
+    subject: "soup",
+  }
+
+  expect settled([Concession { ..apology(1), diners: ["ann", "cy"] }]) fails Refusal {
+    reason: :unknown_diner,
+    subject: "cy",
+  }
+}
+
+test "a concession of nothing, or on no line, isn't refused" {
+  expect settled([apology(0)]).grants == [Grant { id: "late", given: 0, unused: 0 }]
+
+  on_no_line = settled([Concession { ..on("bowl", 100), diners: ["bo"] }])
+  expect on_no_line.grants == [Grant { id: "cold", given: 0, unused: 100 }]
+  expect on_no_line.statement == settled([]).statement
+}
+
+test "a bad concession is reported before a wrong seal" {
+  var charges = charges_for(bowl_and_pizza())
+  charges[0].seal = "x"
+  expect settle(bowl_and_pizza(), [came("bowl"), came("pizza")], charges, [
+    on("soup", 1),
+  ]) fails Refusal { reason: :unknown_dish, .. }
+}
