@@ -1,6 +1,7 @@
 // Whole generated lunches, checked against the rules against a model that never rounds, and
 // against one that follows every cent.
 
+import /src/concession { Concession }
 import /src/delivery { Delivered, Substitute }
 import /src/funding { Split, no_money }
 import /src/money { Cents }
@@ -20,6 +21,7 @@ type Amount = Int where 0 <= it <= 3000
 type Portions = Int where 0 <= it <= 3
 type Quarters = Int where 0 <= it <= 4
 type Seat = Int where 0 <= it <= 2
+type PlateNumber = Int where 0 <= it <= 4
 type Fate = came | missing | replaced(Amount, DishCategory)
 type Fates = List<Fate> where 1 <= it.size <= 3
 
@@ -49,6 +51,16 @@ data Lunch {
   taxes: List<Tax>,
   fees: List<Fee>,
 } where 1 <= plates.size <= 5, offers.size <= 3, taxes.size <= 3, fees.size <= 3
+
+// A concession. Its lists are short, so that they're often empty and seldom have everything.
+data Gesture {
+  amount: Amount,
+  plates: List<PlateNumber>,
+  fees: List<FeeCategory>,
+  seats: List<Seat>,
+} where plates.size <= 2, fees.size <= 2, seats.size <= 2
+
+type Gestures = List<Gesture> where it.size <= 4
 
 const names: List<Text> = ["ann", "bo", "cy"]
 
@@ -148,10 +160,20 @@ fn Lunch.delivered(self, unit: Int) -> List<Delivered> {
   reports.reversed()
 }
 
+fn Lunch.concessions(self, gestures: [Gesture], unit: Int = 1) -> List<Concession> {
+  List.filled_by(gestures.size, i => Concession {
+    id: "gesture {i}",
+    amount: gestures[i].amount * unit,
+    dishes: gestures[i].plates.map(plate => "dish {plate % @plates.size}"),
+    fees: gestures[i].fees,
+    diners: gestures[i].seats.map(seat => names[seat]),
+  })
+}
+
 // Charges what checkout says, and then settles.
-fn Lunch.settled(self, unit: Int = 1) -> Settlement {
+fn Lunch.settled(self, unit: Int = 1, gestures: [Gesture] = []) -> Settlement {
   order = @order(unit)
-  settle(order, @delivered(unit), charges_for(order))
+  settle(order, @delivered(unit), charges_for(order), @concessions(gestures, unit))
 }
 
 fn Lunch.is_on(self, scope: Scope, plate: Int) -> Bool {
@@ -259,9 +281,14 @@ test "each payer owes what the model says" (lunch: Lunch) {
   }
 }
 
-test "every cent on every line, and on the bill, is where the rules put it" (lunch: Lunch) {
-  books = books_for(lunch.order(1), lunch.delivered(1))
-  statement = lunch.settled().statement
+test "every cent on every line, and on the bill, is where the rules put it" (
+  lunch: Lunch,
+  drawn: Gestures,
+) {
+  gestures = drawn[..each(0, drawn.size)]
+  books = books_for(lunch.order(1), lunch.delivered(1), lunch.concessions(gestures))
+  Settlement { statement, grants, .. } = lunch.settled(1, gestures)
+  expect grants == books.grants
   expect statement.bill == books.bill
   for seat, receipt in statement.receipts {
     entries = receipt.lines.map(line => Entry {
@@ -270,6 +297,7 @@ test "every cent on every line, and on the bill, is where the rules put it" (lun
       delivered: line.item.delivered,
       charged: line.charged,
       owed: line.owed,
+      conceded: line.conceded,
     })
 
     expect entries == books.receipts[seat]
@@ -317,8 +345,49 @@ test "finding one more unit missing, or a substitute cheaper, lowers no credit" 
   }
 }
 
-test "refunds over several reports leave exactly the final bill paid" (lunch: Lunch) {
+fn expect_no_line_to_cost_more(later: Settlement, earlier: Settlement) {
+  for seat, receipt in later.statement.receipts {
+    for at, line in receipt.lines {
+      before = earlier.statement.receipts[seat].lines[at].owed
+      expect line.owed.personal <= before.personal and line.owed.employer <= before.employer
+    }
+  }
+}
+
+test "adding a concession anywhere in the list, or raising one, raises no line" (
+  lunch: Lunch,
+  gestures: Gestures,
+) {
+  settlement = lunch.settled(1, gestures)
+  for i, gesture in gestures {
+    expect_no_line_to_cost_more(settlement, lunch.settled(1, gestures[..i] + gestures[i + 1..]))
+
+    var lower = copy gestures
+    lower[i].amount = max(gesture.amount - 1, 0)
+    expect_no_line_to_cost_more(settlement, lunch.settled(1, lower))
+  }
+}
+
+test "with concessions, finding one more unit missing raises no line" (
+  lunch: Lunch,
+  gestures: Gestures,
+) {
+  before = lunch.settled(1, gestures)
+  for i, plate in lunch.plates {
+    for unit in 0..plate.fates.size {
+      var worse = copy lunch
+      worse.plates[i].fates[unit] = :missing
+      expect_no_line_to_cost_more(worse.settled(1, gestures), before)
+    }
+  }
+}
+
+test "refunds over several reports leave exactly the final bill paid" (
+  lunch: Lunch,
+  drawn: Gestures,
+) {
   order = lunch.order(1)
+  concessions = lunch.concessions(drawn[..each(0, drawn.size)])
   var charges = charges_for(order)
   var known = copy lunch
   for edit plate in known.plates { plate.fates = plate.fates.map(_ => Fate.came) }
@@ -327,7 +396,7 @@ test "refunds over several reports leave exactly the final bill paid" (lunch: Lu
   for i, plate in lunch.plates {
     for unit, fate in plate.fates {
       known.plates[i].fates[unit] = fate
-      settlement = settle(order, known.delivered(1), charges)
+      settlement = settle(order, known.delivered(1), charges, concessions)
       for seat, refund in settlement.refunds {
         expect refund.excess == no_money
         charges[seat].refunded.personal += refund.amount.personal
@@ -341,7 +410,7 @@ test "refunds over several reports leave exactly the final bill paid" (lunch: Lu
           - charge.refunded.employer
       )
       expect kept == settlement.statement.bill.total
-      again = settle(order, known.delivered(1), charges)
+      again = settle(order, known.delivered(1), charges, concessions)
       expect again.refunds.all(refund => refund.amount == no_money and refund.excess == no_money)
     }
   }
@@ -404,11 +473,12 @@ test "if everything comes nothing is refunded, and if nothing comes everything i
   }
 }
 
-test "a lunch that costs nearly 2^63 cents doesn't overflow" (lunch: Lunch) {
+test "a lunch that costs nearly 2^63 cents doesn't overflow" (lunch: Lunch, drawn: Gestures) {
+  gestures = drawn[..each(0, drawn.size)]
   gross = lunch.plates.sum(plate => plate.price * plate.fates.size)
     + lunch.taxes.sum(tax => tax.amount)
     + lunch.fees.sum(fee => fee.amount)
-  statement = lunch.settled(Int.max_value() / max(gross, 3000)).statement
+  statement = lunch.settled(Int.max_value() / max(gross, 3000), gestures).statement
   expect statement.receipts.sum(receipt => receipt.owed.personal + receipt.owed.employer)
     == statement.bill.total
 }

@@ -1,6 +1,7 @@
 // A slow, plain version of the rules in README.md and NOTES.md, down to the odd cents. It uses the
 // library's types, and none of its functions.
 
+import /src/concession { Concession, Grant }
 import /src/delivery { Delivered }
 import /src/funding { Split }
 import /src/order { Adjustment, Allowance, Category, Dish, FlatFee, Id, Order }
@@ -8,10 +9,17 @@ import /src/pricing { Cost }
 import /src/statement { Bill }
 
 // What a line of a receipt should say.
-pub data Entry { name: Text, ordered: Cost, delivered: Cost, charged: Split, owed: Split }
+pub data Entry {
+  name: Text,
+  ordered: Cost,
+  delivered: Cost,
+  charged: Split,
+  owed: Split,
+  conceded: Split,
+}
 
-// The lines of each diner's receipt, and the bill.
-pub data Books { receipts: List<List<Entry>>, bill: Bill }
+// The lines of each diner's receipt, the bill, and what became of each concession.
+pub data Books { receipts: List<List<Entry>>, bill: Bill, grants: List<Grant> }
 
 // A diner's part of a dish, or of a flat fee if there's no report.
 data Part { name: Text, category: Category, ordered: Cost, delivered: Cost, report: Report? }
@@ -143,12 +151,53 @@ fn entries(parts: [Part], allowance: Allowance) -> List<Entry> {
       none => if got_something { charged } else { Split { personal: 0, employer: 0 } }
     }
 
-    Entry { name, ordered, delivered, charged, owed }
+    Entry { name, ordered, delivered, charged, owed, conceded: Split { personal: 0, employer: 0 } }
   })
 }
 
+fn is_under(concession: Concession, diner: Id, part: Part) -> Bool {
+  if not concession.diners.is_empty() and not concession.diners.has(diner) { return false }
+  if concession.dishes.is_empty() and concession.fees.is_empty() { return part.report is not none }
+  match part.report {
+    some(report) => concession.dishes.has(report.delivered.dish)
+    none => concession.fees.any(category => category == part.category)
+  }
+}
+
+// Every employer and card of every line is in the deal, with a limit of zero if the concession
+// isn't on that line.
+fn give_back(
+  edit receipts: List<List<Entry>>,
+  trays: [List<Part>],
+  order: Order,
+  concession: Concession,
+) -> Grant {
+  var weights = List<Int>(), limits = List<Int>()
+  for seat, lines in receipts {
+    for i, line in lines {
+      is_on = is_under(concession, order.diners[seat].id, trays[seat][i])
+      weights.extend([line.charged.employer, line.charged.personal])
+      limits.extend(if is_on { [line.owed.employer, line.owed.personal] } else { [0, 0] })
+    }
+  }
+
+  cents = cent_by_cent(concession.amount, weights, limits)
+  var next = 0
+  for edit lines in receipts {
+    for edit line in lines {
+      line.owed.employer -= cents[next]
+      line.conceded.employer += cents[next]
+      line.owed.personal -= cents[next + 1]
+      line.conceded.personal += cents[next + 1]
+      next += 2
+    }
+  }
+
+  Grant { id: concession.id, given: cents.sum(), unused: concession.amount - cents.sum() }
+}
+
 // The order and the delivery have to be valid, with amounts that are small enough to multiply.
-pub fn books_for(order: Order, delivery: [Delivered]) -> Books {
+pub fn books_for(order: Order, delivery: [Delivered], concessions: [Concession]) -> Books {
   prices = full_prices(order.dishes)
   net = net_prices(order.dishes, order.discounts)
   fees = fees_of(order)
@@ -190,10 +239,19 @@ pub fn books_for(order: Order, delivery: [Delivered]) -> Books {
     }
   }
 
-  receipts = List.filled_by(trays.size, seat => entries(trays[seat], order.diners[seat].allowance))
+  var receipts =
+    List.filled_by(trays.size, seat => entries(trays[seat], order.diners[seat].allowance))
   bill.total = receipts.sum(lines => lines.sum(line => line.owed.personal + line.owed.employer))
   bill.waived = bill.price - bill.discount + bill.fees - bill.total
-  Books { receipts, bill }
+
+  var grants = List<Grant>()
+  for concession in concessions {
+    grants.push(give_back(edit receipts, trays, order, concession))
+  }
+
+  bill.conceded = grants.sum(grant => grant.given)
+  bill.total -= bill.conceded
+  Books { receipts, bill, grants }
 }
 
 // Whether two orders differ only in what a seal leaves out.
