@@ -101,6 +101,31 @@ func TestLaterReportsOnADishForFiveThousandTakeNothingBack(t *testing.T) {
 	}
 }
 
+func TestHugeConcessionsForFiveThousandAreGivenInFull(t *testing.T) {
+	order, delivered := banquet(5000)
+	var everything []ID
+	for n, dish := range order.Dishes {
+		order.Dishes[n].UnitPrice *= 100_000_000_000
+		everything = append(everything, dish.ID)
+	}
+	charges, kept := chargesFor(t, order)
+
+	// The short dishes run out early, so the second one has to go much further on the rest.
+	concessions := []Concession{
+		{ID: "late", Amount: kept / 3},
+		{ID: "cold", Amount: kept / 3, Dishes: everything, Fees: feeCategories},
+	}
+	for _, diner := range order.Diners[:500] {
+		concessions = append(concessions, Concession{ID: diner.ID, Amount: 2000, Diners: []ID{diner.ID}})
+	}
+	settlement, err := SettleWithConcessions(order, delivered, charges, concessions)
+	if err != nil {
+		t.Fatal(err)
+	}
+	expect(t, settlement.Bill.Conceded, kept/3*2+500*2000)
+	expect(t, kept-record(t, settlement.Refunds, charges), settlement.Bill.Total)
+}
+
 // replySize is how many bytes the library sends back when it settles this delivery.
 func replySize(t *testing.T, order Order, delivered []Delivered) int {
 	t.Helper()

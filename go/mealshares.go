@@ -46,11 +46,19 @@ func Checkout(order Order) (Statement, error) {
 // given, a report on every dish, and the charges of every diner for whom anything was paid, with
 // their seals.
 func Settle(order Order, delivered []Delivered, charges []Charge) (Settlement, error) {
+	return SettleWithConcessions(order, delivered, charges, nil)
+}
+
+// SettleWithConcessions is Settle for an order on which support has given money back. It takes all
+// of the order's concessions each time, including those that have been refunded, and takes each
+// from what the earlier ones left. One that's left out shows as excess.
+func SettleWithConcessions(order Order, delivered []Delivered, charges []Charge, concessions []Concession) (Settlement, error) {
 	answer, err := ask(settle, struct {
-		Order     Order       `json:"order"`
-		Delivered []Delivered `json:"delivered,omitempty"`
-		Charges   []Charge    `json:"charges,omitempty"`
-	}{order, delivered, charges})
+		Order       Order        `json:"order"`
+		Delivered   []Delivered  `json:"delivered,omitempty"`
+		Charges     []Charge     `json:"charges,omitempty"`
+		Concessions []Concession `json:"concessions,omitempty"`
+	}{order, delivered, charges, concessions})
 	answer.Settlement.addSubstitutes(delivered)
 	return answer.Settlement, err
 }

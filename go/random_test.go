@@ -82,6 +82,20 @@ func (d dice) report(dish Dish) Delivered {
 	return report
 }
 
+func (d dice) concession(id ID, order Order) Concession {
+	concession := Concession{ID: id, Amount: Cents(d.number(2500))}
+	for range d.IntN(3) {
+		concession.Dishes = append(concession.Dishes, oneOf(d, order.Dishes).ID)
+	}
+	for range d.IntN(2) {
+		concession.Fees = append(concession.Fees, oneOf(d, feeCategories))
+	}
+	for range d.IntN(2) * d.IntN(6) {
+		concession.Diners = append(concession.Diners, oneOf(d, order.Diners).ID)
+	}
+	return concession
+}
+
 // The dishes are reported one at a time, and each refund is recorded, as a service would do it.
 func TestRandomLunchesForTwelveKeepTheRules(t *testing.T) {
 	const lunches = 600
@@ -96,6 +110,7 @@ func TestRandomLunchesForTwelveKeepTheRules(t *testing.T) {
 		}
 		accepted++
 		t.Run(fmt.Sprint(seed), func(t *testing.T) { settleDishByDish(t, d, order) })
+		t.Run(fmt.Sprint(seed, " with concessions"), func(t *testing.T) { concedeDishByDish(t, d, order) })
 	}
 	if accepted < lunches/2 {
 		t.Errorf("only %d of %d lunches were accepted", accepted, lunches)
@@ -104,10 +119,7 @@ func TestRandomLunchesForTwelveKeepTheRules(t *testing.T) {
 
 func settleDishByDish(t *testing.T, d dice, order Order) {
 	charges, kept := chargesFor(t, order)
-	var delivered []Delivered
-	for _, dish := range order.Dishes {
-		delivered = append(delivered, Delivered{Dish: dish.ID, Quantity: dish.Quantity})
-	}
+	delivered := inFull(order)
 
 	for at, dish := range order.Dishes {
 		delivered[at] = d.report(dish)
@@ -135,6 +147,32 @@ func settleDishByDish(t *testing.T, d dice, order Order) {
 	}
 }
 
+// Each report comes with one more concession, which goes anywhere among the others.
+func concedeDishByDish(t *testing.T, d dice, order Order) {
+	charges, kept := chargesFor(t, order)
+	delivered := inFull(order)
+	var concessions []Concession
+	for at, dish := range order.Dishes {
+		delivered[at] = d.report(dish)
+		concessions = slices.Insert(concessions, d.IntN(at+1), d.concession(dish.ID, order))
+		settlement, err := SettleWithConcessions(order, delivered, charges, concessions)
+		if err != nil {
+			t.Fatal(err)
+		}
+		kept -= record(t, settlement.Refunds, charges)
+		expect(t, kept, settlement.Bill.Total)
+		expectLinesToMakeTheBill(t, settlement.Statement)
+
+		var given Cents
+		for n, concession := range concessions {
+			grant := settlement.Grants[n]
+			expect(t, grant, Grant{concession.ID, grant.Given, concession.Amount - grant.Given})
+			given += grant.Given
+		}
+		expect(t, given, settlement.Bill.Conceded)
+	}
+}
+
 func expectLinesToMakeTheBill(t *testing.T, statement Statement) {
 	t.Helper()
 	var sum Bill
@@ -144,6 +182,7 @@ func expectLinesToMakeTheBill(t *testing.T, statement Statement) {
 			sum.Discount += line.Delivered.Discount
 			sum.Fees += line.Delivered.Fees
 			sum.Waived += line.Waived
+			sum.Conceded += line.Conceded.Personal + line.Conceded.Employer
 			sum.Total += line.Owed.Personal + line.Owed.Employer
 		}
 	}

@@ -3,7 +3,8 @@ package mealshares
 // Cents is an amount in the currency's smallest unit. It's never negative.
 type Cents int64
 
-// ID names a diner or a dish within one order. It's non-empty UTF-8, and is compared exactly.
+// ID names a diner, a dish or a concession within one order. It's non-empty UTF-8, and is compared
+// exactly.
 type ID string
 
 // Category says what a line of a receipt is for, and so whether an allowance covers it.
@@ -108,6 +109,18 @@ type Substitute struct {
 	Category  Category `json:"category"`
 	UnitPrice Cents    `json:"unit_price"`
 	Quantity  int      `json:"quantity"`
+}
+
+// Concession is money that support gives back, as for cold food or a late order. It's on the lines
+// for the listed Dishes, and for every flat fee whose category is in Fees. If it lists neither,
+// it's on all the dishes and no flat fee.
+type Concession struct {
+	ID     ID         `json:"id"`
+	Amount Cents      `json:"amount"`
+	Dishes []ID       `json:"dishes,omitempty"`
+	Fees   []Category `json:"fees,omitempty"`
+	// Diners, if there are any, narrows it to their lines.
+	Diners []ID `json:"diners,omitempty"`
 }
 
 // Split is an amount, by who pays it or gets it back.
