@@ -1,15 +1,15 @@
 # mealshares
 
 Works out who owes what on a shared food order, after split dishes, discounts, fees, employer
-allowances, substitutions and missing items. It's a Stet library with a Go package. It returns
-personal receipts and refunds, keeps no state, and leaves the cards to you.
+allowances, substitutions, missing items and money that support gives back. It's a Stet library with
+a Go package. It returns personal receipts and refunds, keeps no state, and leaves the cards to you.
 
 ## Build and try it
 You need Stet, Go 1.24 or later, and a C compiler for cgo.
 
     stet release mealshares.stet --lib c -o go/lib
     cd go
-    go run ./cmd/lunch   # twelve coworkers, two missing items and a substitute
+    go run ./cmd/lunch   # twelve coworkers, two missing items, a substitute and a concession
     go test ./...
 
 To use it from your own module:
@@ -72,6 +72,42 @@ Add each refund that you send to that diner's `Charge.Refunded`. If another dish
 later, call `Settle` again with the whole delivery, and it returns only what's still due. Settle one
 report of an order at a time, since the library knows only of the refunds that you pass it.
 
+## Concessions
+A concession is money that support gives back: half off a cold pizza, the delivery fee, part of a
+tip, or $20 as an apology. Don't divide it by hand. Call `SettleWithConcessions` in place of
+`Settle`, and send and record its refunds as usual. With the order above, if everything came:
+
+```go
+settlement, err := meal.SettleWithConcessions(order, delivered, charges, []meal.Concession{
+	{ID: "cold", Amount: 800, Dishes: []meal.ID{"pizza"}},
+	{ID: "late", Amount: 1000, Fees: []meal.Category{meal.Delivery}},
+})
+// Refunds: ann {Personal:300 Employer:300}, bo {Personal:600 Employer:0}
+// Grants:  {ID:cold Given:800 Unused:0}, {ID:late Given:400 Unused:600}
+```
+
+**Store an order's concessions, and pass them all each time, in the same sequence.** One that's left
+out later shows as excess, and so may a change of sequence. They aren't part of the order, so they
+don't change its seal.
+
+- **What it's on:** the lines for its `Dishes`, and for every flat fee whose category is in its
+  `Fees`. If it lists neither, it's on all the dishes and no flat fee. If it lists `Diners`, it's
+  only on their lines among those. Repeats and sequence in these lists don't matter.
+- **When it's taken:** after shortages, substitutes and waivers, from what the earlier concessions
+  left.
+- **Who gets it:** the cards and the employers that paid for its lines, in proportion to what each
+  was charged at checkout. Nobody gets more than they still owe on a line, and what they can't take
+  goes to the rest, in the same proportion. What nobody can take is unused, which isn't a refusal.
+- **What comes back:** each line and receipt shows what was `Conceded`, which is part of its credit.
+  The bill shows the sum, and its total is less by that much. `Grants` says how much of each
+  concession was `Given` and how much was `Unused`.
+
+Bill restaurants and couriers from the latest `Grants`, and don't add up those of several
+settlements. If a cold pizza is then reported missing, it's refunded as a missing dish, and its
+concession is unused. An apology on all the dishes moves to those that came, so someone else's
+missing dish can lower what you owe. It never raises it, but you may have an excess if their dish
+then turns up.
+
 ## Seals
 A seal stands for the order at checkout. It's 1 to 64 printable ASCII characters, and is the same on
 all of an order's receipts. If any `Charge` has a seal that isn't that of the order that `Settle` is
@@ -121,7 +157,8 @@ waived for someone who got nothing at all.
   later report never raises anyone's share, and equal shares stay within a cent of each other. But
   someone with far more portions than the rest can be off their exact share, either way. For half
   of a dish, that's about a quarter of a cent for each sharer: 3 cents among twelve, 25 cents among
-  a hundred, and $12.50 among 5,000.
+  a hundred, and $12.50 among 5,000. A concession's cents are dealt the same way, among all the
+  payers of all its lines.
 - **Discounts that overlap only in part can be refused for the order that they're listed in.** $3
   off curry and cake, followed by free cake and tea, is `discount_too_large`, though it's accepted
   the other way around. So list a discount that makes its dishes free first.
@@ -134,6 +171,7 @@ A bad request gives a `*Refusal`, which `errors.As` finds. Its `Reason` is one o
 | `invalid_value` | An amount is negative, a count is too low, or an id or a category isn't valid |
 | `no_dishes`, `unshared_dish` | The order has no dish, or a dish has no diner |
 | `repeated_diner`, `repeated_dish` | An id is listed twice among the diners, the dishes, a dish's shares, the reports or the charges |
+| `repeated_concession` | Two concessions have the same id |
 | `unknown_diner`, `unknown_dish` | An id isn't in the order |
 | `too_large` | The prices and fees together don't fit in 64 bits |
 | `discount_too_large` | A discount is more than what's left of its dishes' prices |

@@ -1,4 +1,5 @@
-// Lunch checks out a sample order, settles it after a short delivery, and prints the receipts.
+// Lunch checks out a sample order, settles it after a short delivery and a concession, and prints
+// the receipts.
 package main
 
 import (
@@ -27,7 +28,7 @@ func run(out io.Writer) error {
 	// A real service charges the cards here, and stores these with the order.
 	charges := chargesOf(checkout)
 
-	settlement, err := meal.Settle(order, whatCame(order), charges)
+	settlement, err := meal.SettleWithConcessions(order, whatCame(order), charges, whatSupportGave())
 	if err != nil {
 		return err
 	}
@@ -35,6 +36,9 @@ func run(out io.Writer) error {
 	var text strings.Builder
 	for i, receipt := range settlement.Receipts {
 		writeReceipt(&text, receipt, settlement.Refunds[i])
+	}
+	for _, grant := range settlement.Grants {
+		fmt.Fprintf(&text, "%s: %s given, %s unused\n", grant.ID, dollars(grant.Given), dollars(grant.Unused))
 	}
 	fmt.Fprintf(&text, "Charged at checkout: %s\n", dollars(checkout.Bill.Total))
 	fmt.Fprintf(&text, "Final bill:          %s\n", dollars(settlement.Bill.Total))
@@ -58,6 +62,9 @@ func writeReceipt(text *strings.Builder, receipt meal.Receipt, refund meal.Refun
 	fmt.Fprintf(text, columns, receipt.Diner, "you", "employer")
 	for _, line := range receipt.Lines {
 		row(describe(line.Item), line.Owed)
+		if line.Conceded != (meal.Split{}) {
+			row("  after a concession of", line.Conceded)
+		}
 	}
 	row("Total", receipt.Owed)
 	if refund.Amount != (meal.Split{}) {

@@ -86,3 +86,8 @@ func whatCame(order meal.Order) (delivered []meal.Delivered) {
 	}
 	return delivered
 }
+
+// whatSupportGave is $4 off the spring rolls that did come, since they were cold.
+func whatSupportGave() []meal.Concession {
+	return []meal.Concession{{ID: "Cold spring rolls", Amount: 400, Dishes: []meal.ID{"Spring rolls"}}}
+}

@@ -1,11 +1,12 @@
 Ana                                         you  employer
   Pad thai                                $1.46    $12.84
-  Spring rolls (1 of 2 missing)           $0.28     $2.35
+  Spring rolls (1 of 2 missing)           $0.14     $1.15
+    after a concession of                 $0.14     $1.20
   Delivery                                $0.05     $0.45
   Tip                                     $1.67     $0.00
-  Total                                   $3.46    $15.64
+  Total                                   $3.32    $14.44
   Charged at checkout                     $3.72    $18.00
-  Refund                                  $0.26     $2.36
+  Refund                                  $0.40     $3.56
 
 Ben                                         you  employer
   Pad thai                                $0.00    $14.30
@@ -35,12 +36,13 @@ Eli                                         you  employer
 
 Fay                                         you  employer
   Crispy duck (got Basil chicken)         $5.60    $10.66
-  Spring rolls (1 of 2 missing)           $0.91     $1.71
+  Spring rolls (1 of 2 missing)           $0.45     $0.84
+    after a concession of                 $0.46     $0.87
   Delivery                                $0.17     $0.33
   Tip                                     $1.67     $0.00
-  Total                                   $8.35    $12.70
+  Total                                   $7.89    $11.83
   Charged at checkout                    $11.11    $18.00
-  Refund                                  $2.76     $5.30
+  Refund                                  $3.22     $6.17
 
 Gus                                         you  employer
   Tofu laksa (1 of 1 missing)             $0.00     $0.00
@@ -77,12 +79,14 @@ Kim                                         you  employer
 
 Lee                                         you  employer
   Fried rice                             $12.32     $0.00
-  Spring rolls (1 of 2 missing)           $2.62     $0.00
+  Spring rolls (1 of 2 missing)           $1.29     $0.00
+    after a concession of                 $1.33     $0.00
   Delivery                                $0.49     $0.00
   Tip                                     $1.66     $0.00
-  Total                                  $17.09     $0.00
+  Total                                  $15.76     $0.00
   Charged at checkout                    $19.72     $0.00
-  Refund                                  $2.63     $0.00
+  Refund                                  $3.96     $0.00
 
+Cold spring rolls: $4.00 given, $0.00 unused
 Charged at checkout: $234.08
-Final bill:          $207.21
+Final bill:          $203.21
