@@ -1,6 +1,8 @@
 // Rules about more than one call. Each is proved of the real `checkout` and `settle`.
 
 import ./src/comparing { is_no_better_for, receipts_compare }
+import ./src/concession { Concession, are_concessions_for }
+import ./src/debts { grants_are_determined }
 import ./src/delivery { Delivered, Outcome, are_outcomes_of, are_reports_on, outcomes_of }
 import ./src/funding { no_money }
 import ./src/money { is_fair }
@@ -32,13 +34,24 @@ pub proof fn nothing_is_refunded_twice(
   delivered: [Delivered],
   charges: [Charge],
   recorded: [Charge],
+  concessions: [Concession],
 ) {
-  claim if settle(order, delivered, charges) returns first
-      and settle(order, delivered, recorded) returns again
+  claim if settle(order, delivered, charges, concessions) returns first
+      and settle(order, delivered, recorded, concessions) returns again
       and are_recorded(recorded, charges, first.refunds) {
-    again.statement == first.statement and every seat, refund in again.refunds {
-      refund.amount == no_money and refund.excess == first.refunds[seat].excess
-    }
+    again.statement == first.statement
+      and again.grants == first.grants
+      and every seat, refund in again.refunds {
+        refund.amount == no_money and refund.excess == first.refunds[seat].excess
+      }
+  }
+
+  if settle(order, delivered, charges, concessions) returns first
+      and settle(order, delivered, recorded, concessions) returns again {
+    before = statement_for(order, outcomes_of(order.dishes, delivered))
+    grants_are_determined(
+      again.statement, again.grants, first.statement, first.grants, before, concessions,
+    )
   }
 }
 
@@ -47,17 +60,19 @@ pub proof fn charges_are_those_of_checkout(
   order: Order,
   delivered: [Delivered],
   charges: [Charge],
+  concessions: [Concession],
   seat: Int,
 ) {
   require 0 <= seat < order.diners.size
 
-  claim if checkout(order) returns placed and settle(order, delivered, charges) returns settled {
+  claim if checkout(order) returns placed
+      and settle(order, delivered, charges, concessions) returns settled {
     settled.statement.receipts[seat].charged == placed.receipts[seat].charged
   }
 
-  if checkout(order) returns placed and settle(order, delivered, charges) returns settled {
+  if checkout(order) returns placed and settle(order, delivered, charges, concessions) returns _ {
     receipts_compare(
-      settled.statement,
+      statement_for(order, outcomes_of(order.dishes, delivered)),
       outcomes_of(order.dishes, delivered),
       placed,
       order.dishes.map(dish => Outcome.in_full(dish)),
@@ -69,14 +84,19 @@ pub proof fn charges_are_those_of_checkout(
 }
 
 // An order that checkout accepted is settled, given those charges, with their seals or without,
-// and a report on each dish.
-pub proof fn valid_reports_are_settled(order: Order, delivered: [Delivered], charges: [Charge]) {
-  require are_reports_on(delivered, order.dishes)
+// a report on each dish, and any concessions that are valid.
+pub proof fn valid_reports_are_settled(
+  order: Order,
+  delivered: [Delivered],
+  charges: [Charge],
+  concessions: [Concession],
+) {
+  require are_reports_on(delivered, order.dishes), are_concessions_for(concessions, order)
 
   claim if checkout(order) returns placed
       and match_receipts(charges, order.diners, placed.receipts)
       and placed.receipts.any(receipt => have_no_seal_but(charges, receipt.seal)) {
-    not (settle(order, delivered, charges) fails _)
+    not (settle(order, delivered, charges, concessions) fails _)
   }
 
   if checkout(order) returns placed
@@ -101,16 +121,17 @@ pub proof fn one_seal_guards_the_order(
   given: Order,
   delivered: [Delivered],
   charges: [Charge],
+  concessions: [Concession],
 ) {
   claim if checkout(order) returns placed
       and charges.any(charge => placed.receipts.any(receipt => receipt.seal == charge.seal))
-      and settle(given, delivered, charges) returns _ {
+      and settle(given, delivered, charges, concessions) returns _ {
     seal_of(given) == seal_of(order)
   }
 }
 
-// If a later report says that no more came of my dishes, neither I nor my employer owe more,
-// whatever it says of anyone else's. So none of the earlier credit becomes an excess.
+// Without concessions, if a later report says that no more came of my dishes, neither I nor my
+// employer owe more, whatever it says of anyone else's. So no earlier credit becomes an excess.
 pub proof fn less_takes_back_no_refund(
   order: Order,
   seat: Int,
@@ -162,7 +183,8 @@ spec fn agree_for(diner: Diner, dishes: [Dish], one: [Delivered], other: [Delive
   }
 }
 
-// What becomes of other people's dishes doesn't change what I owe, or what my employer does.
+// Without concessions, what becomes of other people's dishes doesn't change what I owe, or what my
+// employer does.
 pub proof fn others_dishes_cost_me_nothing(
   order: Order,
   seat: Int,

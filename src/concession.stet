@@ -22,7 +22,7 @@ pub spec fn Concession.is_for(self, diner: Text) -> Bool {
 }
 
 pub spec fn Concession.is_on(self, item: Item) -> Bool {
-  dish = item.dish else return @fees.has(item.category)
+  dish = item.dish else return @fees.any(category => category == item.category)
   @dishes.has(dish.id) or (@dishes.is_empty() and @fees.is_empty())
 }
 

@@ -194,6 +194,15 @@ pub proof fn deal_adds_up(amount: Int, weights: [Int]) {
   dealt_is_in_turn(amount, weights, weights)
 }
 
+pub proof fn deal_keeps_its_limits(amount: Int, weights: [Int], limits: [Int]) {
+  require 0 <= amount <= limits.sum(), are_limits_for(limits, weights)
+
+  spec shares = dealt_within(amount, weights, limits)
+  claim shares.sum() == amount and are_limits_for(shares, limits)
+
+  dealt_is_in_turn(amount, weights, limits)
+}
+
 // With less to deal, nobody has more.
 pub proof fn less_raises_no_share(less: Int, more: Int, weights: [Int]) {
   require less <= more

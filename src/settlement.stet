@@ -1,7 +1,8 @@
 // Compares what's owed with the money that has really moved, and says what to send back.
 
 import ./conceding { concede_all }
-import ./concession { Concession, Grant, check_concessions }
+import ./concession { Concession, Grant, are_concessions_for, check_concessions }
+import ./debts { are_granted, is_reduced, is_tallied }
 import ./delivery { Delivered, are_outcomes_of, are_reports_on, outcomes_of }
 import ./funding { Split, no_money }
 import ./order { Diner, Id, Order, are_distinct, check_known, positions }
@@ -70,7 +71,9 @@ pub fn settle(
   concessions: [Concession] = [],
 ) -> Settlement {
   claim if succeeds {
-    order.fits_together() and are_reports_on(delivered, order.dishes)
+    order.fits_together()
+      and are_reports_on(delivered, order.dishes)
+      and are_concessions_for(concessions, order)
   }
 
   claim if succeeds {
@@ -81,12 +84,13 @@ pub fn settle(
     have_no_seal_but(charges, seal_of(order)) and result.statement.is_sealed_with(seal_of(order))
   }
 
-  // If the order and the delivery are valid, and no seal is wrong, only the amounts or the
-  // diners in the charges can be refused.
+  // If the order, the delivery and the concessions are valid, and no seal is wrong, only the
+  // amounts or the diners in the charges can be refused.
   claim if fails
       and have_no_seal_but(charges, seal_of(order))
       and order.fits_together()
       and are_reports_on(delivered, order.dishes)
+      and are_concessions_for(concessions, order)
       and dish_costs(order) returns _ {
     outcomes_of(order.dishes, delivered) returns _
       and statement_for(order, outcomes_of(order.dishes, delivered)) returns _
@@ -99,7 +103,8 @@ pub fn settle(
 
   claim if succeeds {
     result.statement.adds_up(order)
-      and result.statement.is_fair_to(order.diners)
+      and is_tallied(result.statement)
+      and result.statement.bill.conceded == result.grants.sum(grant => grant.given)
       and result.refunds.size == order.diners.size
   }
 
@@ -109,7 +114,16 @@ pub fn settle(
     are_outcomes_of(outcomes, order.dishes)
       and (every outcome in outcomes { outcome.is_as_reported(delivered) })
       and result.statement.lists(order, dish_costs(order), outcomes)
-      and result.statement == statement_for(order, outcomes)
+  }
+
+  // The concessions come off a fair statement for the delivery, and nothing else changes it.
+  claim if succeeds {
+    before = statement_for(order, outcomes_of(order.dishes, delivered))
+    before.is_fair_to(order.diners)
+      and before.lists(order, dish_costs(order), outcomes_of(order.dishes, delivered))
+      and are_granted(result.statement, result.grants, before, concessions)
+      and is_reduced(result.statement, before)
+      and if concessions.is_empty() { result.statement == before }
   }
 
   claim if succeeds {

@@ -68,7 +68,7 @@ pub spec fn Receipt.is_fair_to(self, diner: Diner) -> Bool {
     and (every line in @lines { line.is_fairly_credited(allowance, is_served) })
 }
 
-spec fn Receipt.totals_its_lines(self) -> Bool {
+pub spec fn Receipt.totals_its_lines(self) -> Bool {
   @charged.personal == @lines.sum(line => line.charged.personal)
     and @charged.employer == @lines.sum(line => line.charged.employer)
     and @owed.personal == @lines.sum(line => line.owed.personal)
@@ -104,7 +104,7 @@ pub fn statement_for(order: Order, outcomes: [Outcome]) -> Statement {
   claim if succeeds { result.lists(order, dish_costs(order), outcomes) }
   claim if succeeds { result.is_sealed_with(seal_of(order)) }
   claim if succeeds {
-    result.bill.price == outcomes.sum(outcome => outcome.worth())
+    result.bill.price == outcomes.sum(outcome => outcome.worth()) and result.bill.conceded == 0
   }
 
   shares = share_out(order, outcomes)
@@ -143,7 +143,7 @@ fn receipt_for(diner: Diner, items: [Item], seal: Str) -> Receipt {
   proved require every item in items { item.suits(diner.allowance) }
 
   claim result.is_fair_to(diner)
-  claim result.items() == items and result.seal == seal
+  claim result.items() == items and result.seal == seal and result.conceded == no_money
   claim result.charged.total() == items.sum(item => item.ordered.total)
   claim result.owed.total() + result.waived == items.sum(item => item.delivered.total)
 
