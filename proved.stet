@@ -1,6 +1,10 @@
 // Rules about more than one call. Each is proved of the real `checkout` and `settle`.
 
 import ./src/comparing { is_no_better_for, receipts_compare }
+import ./src/comparing_concessions {
+  concessions_compare, costs_no_more, credits_compare, credits_no_less, deliveries_compare,
+  give_no_less, is_no_better_for_all,
+}
 import ./src/concession { Concession, are_concessions_for }
 import ./src/debts { grants_are_determined }
 import ./src/delivery { Delivered, Outcome, are_outcomes_of, are_reports_on, outcomes_of }
@@ -169,6 +173,45 @@ pub proof fn less_takes_back_no_refund(
       dish_costs(order),
       seat,
     )
+  }
+}
+
+// Adding concessions, raising them, or reporting that less came of anyone's dishes never raises
+// what any payer owes on any line. So it takes back no refund either.
+pub proof fn conceding_more_raises_no_line(
+  order: Order,
+  earlier: [Delivered],
+  earlier_charges: [Charge],
+  fewer: [Concession],
+  later: [Delivered],
+  later_charges: [Charge],
+  more: [Concession],
+) {
+  require give_no_less(more, fewer)
+
+  claim if settle(order, earlier, earlier_charges, fewer) returns first
+      and settle(order, later, later_charges, more) returns second
+      and is_no_better_for_all(
+        order,
+        outcomes_of(order.dishes, later),
+        outcomes_of(order.dishes, earlier),
+      ) {
+    costs_no_more(second.statement, first.statement)
+      and credits_no_less(second.statement, first.statement)
+  }
+
+  if settle(order, earlier, earlier_charges, fewer) returns first
+      and settle(order, later, later_charges, more) returns second {
+    less = outcomes_of(order.dishes, later)
+    known = outcomes_of(order.dishes, earlier)
+    if not is_no_better_for_all(order, less, known) { return }
+    after = statement_for(order, less)
+    before = statement_for(order, known)
+    deliveries_compare(after, less, before, known, order, dish_costs(order))
+    concessions_compare(
+      second.statement, second.grants, after, more, first.statement, first.grants, before, fewer,
+    )
+    credits_compare(second.statement, first.statement)
   }
 }
 

@@ -2,7 +2,7 @@
 // this.
 
 import ./dealing { dealt, less_raises_no_share }
-import ./delivery { Outcome }
+import ./delivery { Outcome, are_outcomes_of }
 import ./funding { Line, eligible_costs, is_spread }
 import ./money { divide }
 import ./order { Allowance, Diner, Dish, Order }
@@ -30,6 +30,21 @@ pub spec fn is_no_better(later: Outcome, earlier: Outcome, allowance: Allowance)
     and later.worth_within(allowance.covers) <= earlier.worth_within(allowance.covers)
 }
 
+// The lines are for the same things and were charged the same, and neither payer owes more on any.
+pub spec fn is_no_dearer(later: [Line], earlier: [Line]) -> Bool {
+  later.size == earlier.size and every i, line in later {
+    are_for_the_same(line.item, earlier[i].item)
+      and line.charged == earlier[i].charged
+      and line.owed.personal <= earlier[i].owed.personal
+      and line.owed.employer <= earlier[i].owed.employer
+  }
+}
+
+spec fn are_for_the_same(one: Item, other: Item) -> Bool {
+  dish = one.dish else return other.dish is none and one.category == other.category
+  other.dish is some(others) and others.id == dish.id
+}
+
 pub proof fn receipts_compare(
   later: Statement,
   later_outcomes: [Outcome],
@@ -42,6 +57,8 @@ pub proof fn receipts_compare(
   require 0 <= seat < order.diners.size
   require later.is_fair_to(order.diners), later.lists(order, costs, later_outcomes)
   require earlier.is_fair_to(order.diners), earlier.lists(order, costs, earlier_outcomes)
+  require are_outcomes_of(later_outcomes, order.dishes),
+    are_outcomes_of(earlier_outcomes, order.dishes)
 
   spec after = later.receipts[seat]
   spec before = earlier.receipts[seat]
@@ -49,7 +66,9 @@ pub proof fn receipts_compare(
     is_no_better_for(order.diners[seat], order.dishes, later_outcomes, earlier_outcomes)
   claim after.charged == before.charged
   claim if is_less {
-    after.owed.personal <= before.owed.personal and after.owed.employer <= before.owed.employer
+    after.owed.personal <= before.owed.personal
+      and after.owed.employer <= before.owed.employer
+      and is_no_dearer(after.lines, before.lines)
   }
 
   trays_compare(after.items(), later_outcomes, before.items(), earlier_outcomes, order, costs, seat)
@@ -60,7 +79,7 @@ pub proof fn receipts_compare(
 spec fn are_alike(later: Item, earlier: Item, is_less: Bool) -> Bool {
   later.category == earlier.category
     and later.ordered.total == earlier.ordered.total
-    and (later.dish is none) == (earlier.dish is none)
+    and are_for_the_same(later, earlier)
     and if is_less {
       later.units() <= earlier.units()
         and later.delivered.total <= earlier.delivered.total
@@ -80,6 +99,8 @@ proof fn trays_compare(
   require 0 <= seat < order.diners.size
   require is_tray_of(later, seat, order, costs, later_outcomes)
   require is_tray_of(earlier, seat, order, costs, earlier_outcomes)
+  require are_outcomes_of(later_outcomes, order.dishes),
+    are_outcomes_of(earlier_outcomes, order.dishes)
 
   spec diner = order.diners[seat]
   spec is_less = is_no_better_for(diner, order.dishes, later_outcomes, earlier_outcomes)
@@ -111,6 +132,7 @@ proof fn shares_compare(
 ) {
   require is_diners_share(later, diner, dish, cost, later_outcome)
   require is_diners_share(earlier, diner, dish, cost, earlier_outcome)
+  require later_outcome.id == earlier_outcome.id
 
   spec is_less = is_no_better(later_outcome, earlier_outcome, diner.allowance)
   claim are_alike(later, earlier, is_less)
@@ -145,7 +167,9 @@ proof fn totals_compare(later: Receipt, earlier: Receipt, diner: Diner, is_less:
 
   claim later.charged == earlier.charged
   claim if is_less {
-    later.owed.personal <= earlier.owed.personal and later.owed.employer <= earlier.owed.employer
+    later.owed.personal <= earlier.owed.personal
+      and later.owed.employer <= earlier.owed.employer
+      and is_no_dearer(later.lines, earlier.lines)
   }
 
   spreads_agree(later.lines, earlier.lines, diner.allowance)
@@ -194,7 +218,7 @@ proof fn lines_compare(
     and later.owed.employer <= earlier.owed.employer
 }
 
-proof fn sums_compare(later: [Line], earlier: [Line], column: fn(Line) -> Int) {
+pub proof fn sums_compare(later: [Line], earlier: [Line], column: fn(Line) -> Int) {
   require later.size == earlier.size, every i, line in later { column(line) <= column(earlier[i]) }
 
   claim later.sum(column) <= earlier.sum(column)

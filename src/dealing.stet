@@ -210,6 +210,26 @@ pub proof fn less_raises_no_share(less: Int, more: Int, weights: [Int]) {
   claim every i in 0..weights.size { 0 <= dealt(less, weights)[i] <= dealt(more, weights)[i] }
 }
 
+// With more to deal, or with lower limits, nobody is left further from their limit. Each deal stops
+// when everyone has reached theirs.
+pub proof fn less_is_left(more: Int, lower: [Int], amount: Int, limits: [Int], weights: [Int]) {
+  require 0 <= amount <= more, are_limits_for(lower, limits), are_limits_for(limits, weights)
+
+  spec later = dealt_within(min(more, lower.sum()), weights, lower)
+  spec earlier = dealt_within(min(amount, limits.sum()), weights, limits)
+  claim every i in 0..weights.size { lower[i] - later[i] <= limits[i] - earlier[i] }
+
+  dealt_is_in_turn(min(more, lower.sum()), weights, lower)
+  dealt_is_in_turn(min(amount, limits.sum()), weights, limits)
+  if more >= lower.sum() {
+    prove later == lower
+  } else {
+    prove every i in 0..weights.size { later[i] == lower[i] or later[i] >= earlier[i] } by {
+      nobody_falls_behind(later, lower, earlier, limits, weights, i)
+    }
+  }
+}
+
 // Whether `share` is as near to `weight / whole` of `amount` as a deal among `count` shares comes:
 // within half a cent, plus that fraction of half a cent for each share. Among equals that's a cent.
 pub spec fn is_near(share: Int, amount: Int, weight: Int, whole: Int, count: Int) -> Bool {

@@ -106,6 +106,25 @@ proof fn cents_keep_their_order(a: [Int], b: [Int], weights: [Int], limits: [Int
   claim a[i] <= b[i] or a[j] >= b[j]
 }
 
+// If one share fell while it still had room, another would have had one of its cents out of turn.
+proof fn nobody_falls_behind(
+  later: [Int],
+  lower: [Int],
+  earlier: [Int],
+  limits: [Int],
+  weights: [Int],
+  at: Int,
+) {
+  require is_in_turn(later, weights, lower), is_in_turn(earlier, weights, limits)
+  require are_limits_for(lower, limits), later.sum() >= earlier.sum(), 0 <= at < weights.size
+
+  claim later[at] == lower[at] or later[at] >= earlier[at]
+
+  if later[at] < lower[at] and later[at] < earlier[at] {
+    prove every j in 0..weights.size { later[j] <= earlier[j] }
+  }
+}
+
 // The share is the weight's proportion of `level`, to the nearest cent, or its limit if that's
 // less.
 spec fn is_nearest(share: Int, weight: Int, limit: Int, level: Int, whole: Int) -> Bool {
