@@ -111,7 +111,8 @@ pub fn deal_within(amount: Cents, weights: [Weight], limits: [Cents]) -> List<Ce
 fn head_start(amount: Cents, weights: [Weight], limits: [Cents]) -> List<Cents> {
   proved require are_limits_for(limits, weights) and amount <= limits.sum()
 
-  claim result.sum() <= amount and is_in_turn(result, weights, limits)
+  claim 0 <= amount - result.sum() <= 2 * weights.size and is_in_turn(result, weights, limits)
+  claim terminates
 
   if amount == limits.sum() { return limits }
   var low = max(amount - weights.size, 0), high = weights.sum()
@@ -119,7 +120,17 @@ fn head_start(amount: Cents, weights: [Weight], limits: [Cents]) -> List<Cents> 
   proof rounding_is_in_turn(shares, weights, limits, low)
 
   // That's near enough unless limits held some shares back. Then the others have to go further.
+  spec var too_many: [Int] = limits
   while amount - shares.sum() > 2 * weights.size {
+    invariant low < high <= weights.sum()
+    invariant are_at(low, shares, weights, limits) and shares.sum() <= amount
+    invariant are_at(high, too_many, weights, limits) and too_many.sum() > amount
+    decreases high - low
+
+    prove if high == low + 1 { too_many.sum() <= shares.sum() + weights.size } by {
+      next_level_is_near(shares, too_many, weights, limits, low)
+    }
+
     middle = low + (high - low) / 2
     further = shares_at(middle, weights, limits)
     if further.sum() <= amount {
@@ -127,6 +138,7 @@ fn head_start(amount: Cents, weights: [Weight], limits: [Cents]) -> List<Cents> 
       shares = further
     } else {
       high = middle
+      spec too_many = further
     }
   }
 

@@ -150,6 +150,17 @@ proof fn rounding_is_in_turn(shares: [Int], weights: [Int], limits: [Int], level
   sums_compare(shares, weights, 2 * whole, -whole, 2 * level)
 }
 
+proof fn next_level_is_near(shares: [Int], next: [Int], weights: [Int], limits: [Int], level: Int) {
+  require 0 <= level < weights.sum()
+  require are_at(level, shares, weights, limits), are_at(level + 1, next, weights, limits)
+
+  claim next.sum() <= shares.sum() + shares.size
+
+  prove every i in 0..shares.size { next[i] <= shares[i] + 1 }
+
+  sums_compare(next, shares, 1, -1, 1)
+}
+
 // Adds up an inequality that holds of each pair of items.
 proof fn sums_compare(xs: [Int], ys: [Int], x_rate: Int, extra: Int, y_rate: Int) {
   require xs.size == ys.size, every i in 0..xs.size { xs[i] * x_rate + extra <= ys[i] * y_rate }
