@@ -218,7 +218,7 @@ proof fn lines_compare(
     and later.owed.employer <= earlier.owed.employer
 }
 
-pub proof fn sums_compare(later: [Line], earlier: [Line], column: fn(Line) -> Int) {
+proof fn sums_compare(later: [Line], earlier: [Line], column: fn(Line) -> Int) {
   require later.size == earlier.size, every i, line in later { column(line) <= column(earlier[i]) }
 
   claim later.sum(column) <= earlier.sum(column)

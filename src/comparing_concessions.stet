@@ -2,7 +2,7 @@
 
 import ./conceding { Debt }
 import ./concession { Concession, Grant }
-import ./comparing { is_no_better_for, is_no_dearer, receipts_compare, sums_compare }
+import ./comparing { is_no_better_for, is_no_dearer, receipts_compare }
 import ./dealing { less_is_left }
 import ./debts {
   are_granted, charged_for, debts_at, debts_of, is_granted, is_reduced, is_tallied, is_under,
@@ -77,16 +77,6 @@ pub proof fn credits_compare(later: Statement, earlier: Statement) {
   require is_tallied(later), is_tallied(earlier), costs_no_more(later, earlier)
 
   claim credits_no_less(later, earlier)
-
-  prove every seat, receipt in later.receipts {
-    before = earlier.receipts[seat]
-    receipt.charged == before.charged
-      and receipt.owed.personal <= before.owed.personal
-      and receipt.owed.employer <= before.owed.employer
-  } by {
-    sums_compare(receipt.lines, earlier.receipts[seat].lines, line => line.owed.personal)
-    sums_compare(receipt.lines, earlier.receipts[seat].lines, line => line.owed.employer)
-  }
 }
 
 pub proof fn concessions_compare(

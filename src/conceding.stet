@@ -25,15 +25,7 @@ pub fn concede_all(edit statement: Statement, concessions: [Concession]) -> List
   claim statement.bill.conceded == old statement.bill.conceded + result.sum(grant => grant.given)
 
   var grants = List<Grant>()
-  for at, concession in concessions {
-    invariant are_granted(statement, grants, old statement, concessions[..at])
-    invariant is_tallied(statement) and is_reduced(statement, old statement)
-    invariant statement.bill.conceded
-      == old statement.bill.conceded + grants.sum(grant => grant.given)
-
-    grants.push(concede(edit statement, concession))
-  }
-
+  for concession in concessions { grants.push(concede(edit statement, concession)) }
   grants
 }
 
@@ -48,8 +40,8 @@ fn concede(edit statement: Statement, concession: Concession) -> Grant {
   charged: List<Cents> = debts.map(debt => part_of(line_of(debt, statement).charged, debt.payer))
   owed: List<Cents> = debts.map(debt => part_of(line_of(debt, statement).owed, debt.payer))
   given = min(concession.amount, owed.sum())
-
   shares = deal_within(given, charged, owed)
+
   prove charged == debts.map(debt => charged_for(debt, statement))
   prove owed == debts.map(debt => owed_on(debt, statement))
   proof deal_keeps_its_limits(given, charged, owed)

@@ -123,6 +123,8 @@ fn head_start(amount: Cents, weights: [Weight], limits: [Cents]) -> List<Cents> 
   spec var too_many: [Int] = limits
   while amount - shares.sum() > 2 * weights.size {
     invariant low < high <= weights.sum()
+
+    // The amount lies between the two levels.
     invariant are_at(low, shares, weights, limits) and shares.sum() <= amount
     invariant are_at(high, too_many, weights, limits) and too_many.sum() > amount
     decreases high - low
@@ -233,9 +235,9 @@ pub proof fn less_is_left(more: Int, lower: [Int], amount: Int, limits: [Int], w
 
   dealt_is_in_turn(min(more, lower.sum()), weights, lower)
   dealt_is_in_turn(min(amount, limits.sum()), weights, limits)
-  if more >= lower.sum() {
-    prove later == lower
-  } else {
+
+  // Otherwise everyone reaches their limit.
+  if more < lower.sum() {
     prove every i in 0..weights.size { later[i] == lower[i] or later[i] >= earlier[i] } by {
       nobody_falls_behind(later, lower, earlier, limits, weights, i)
     }

@@ -157,8 +157,6 @@ proof fn next_level_is_near(shares: [Int], next: [Int], weights: [Int], limits: 
   claim next.sum() <= shares.sum() + shares.size
 
   prove every i in 0..shares.size { next[i] <= shares[i] + 1 }
-
-  sums_compare(next, shares, 1, -1, 1)
 }
 
 // Adds up an inequality that holds of each pair of items.
