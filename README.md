@@ -181,7 +181,7 @@ A bad request gives a `*Refusal`, which `errors.As` finds. Its `Reason` is one o
 | `order_changed` | Nothing else is wrong, but a charge's seal isn't this order's. The subject is the first such diner in the order |
 
 ## What's proved
-These hold for every call of `checkout` or `settle` in src/ that's answered.
+These hold for every call of `checkout` or `settle` in src/ that's answered, with any concessions.
 - Personal and employer charges add up to the order's total. What they owe in the end adds up to the
   final bill. Both are exact.
 - A receipt has one line for each dish that its diner shares and, if there are any, one for each
@@ -193,15 +193,23 @@ These hold for every call of `checkout` or `settle` in src/ that's answered.
 - A dish's fees come to its proportion of each dish fee that's on it, rounded up or down. It has a
   discount only if one is on it, and each discount's dishes have at least that much off. If there's
   only one discount, each dish's part is within a cent of its proportion.
-- No diner or employer owes more than they were charged, on any line. A dish that came in full costs
-  each of them exactly what it did at checkout, and so do the flat fees of anyone who got something.
+- No diner or employer owes more than they were charged, on any line. Before concessions, a dish
+  that came in full costs each of them exactly what it did at checkout, and so do the flat fees of
+  anyone who got something.
 - A dish for which nothing came is credited in full to those who paid for it.
 - A short or substituted dish costs its proportion for what came, less under two cents of rounding.
   Each sharer keeps their fraction of that, to within half a cent, plus that fraction of half a cent
-  for each sharer. The diner's credit is their proportion of the fall in their share, rounded down.
+  for each sharer. Before concessions, the diner's credit is their proportion of the fall in their
+  share, rounded down.
 - An employer is charged the allowance's limit or the cost of the items that it covers, whichever
-  is less, and nothing for other items. On each dish, it ends up owing its proportion, rounded down,
-  of what the share would cost without the substitutes that it doesn't cover.
+  is less, and nothing for other items. On each dish, before concessions, it owes its proportion,
+  rounded down, of what the share would cost without the substitutes that it doesn't cover.
+- Each concession, in its turn, gives exactly its amount, or all that's still owed on its lines if
+  that's less, and reports the rest as unused. It gives only to the payers of those lines, and to
+  none more than they still owe there. Each gets what dealing the cents one at a time by their
+  charges would give, ties included.
+- Concessions change nothing but what's owed, credited and conceded, and the bill's total. What the
+  lines, the receipts and the bill show as conceded adds up to what the concessions gave.
 - A card's refund is its own credit less what it has already had back, and never takes it past what
   it paid. The same goes for the employer, so if the order is the one that was charged, allowance
   money can't become cash. `excess` is exactly how far a payer's earlier refunds went beyond their
@@ -209,12 +217,19 @@ These hold for every call of `checkout` or `settle` in src/ that's answered.
 - Every receipt has the order's seal, and no charge that's settled has any other.
 
 These compare two calls for the same order, and are in [proved.stet](proved.stet).
-- What becomes of dishes that you don't share doesn't change what you or your employer owe.
-- If a later report says that no more came of your dishes, neither of you loses any credit. "No
-  more" means no more things, worth no more, with or without the substitutes that aren't covered.
-- Once the refunds are recorded, settling the same report again refunds nothing, and adds no excess.
+- Without concessions, what becomes of dishes that you don't share doesn't change what you or your
+  employer owe.
+- Without concessions, if a later report says that no more came of your dishes, neither of you loses
+  any credit. "No more" means no more things, worth no more, with or without the substitutes that
+  aren't covered.
+- If concessions are added anywhere in the list or raised, and no more came of anyone's dishes,
+  no payer owes more on any line, or loses any credit. The earlier concessions have to keep their
+  sequence and their lists.
+- Once the refunds are recorded, settling the same report and concessions again refunds nothing, and
+  adds no excess.
 - An order that `checkout` accepted isn't refused by `settle`, given the charges from checkout,
-  with their seals or without, and one report on each dish, of no more than was ordered.
+  with their seals or without, one report on each dish, of no more than was ordered, and any
+  concessions that have different ids and list only the order's dishes and diners.
 
 One seal from checkout, on anyone's charge, is enough for `settle` to refuse every order whose seal
 differs. That a changed order has a different seal is only tested, and rests on SHA-256.
@@ -233,8 +248,8 @@ seal match the order, and that no sum overflows. If a check inside the library e
 returns an error.
 
 **Only tested,** by examples and by generated lunches for three, with up to three discounts,
-three dish fees and three flat fees. The lunches are compared with a model that never rounds, and
-with one that follows every cent.
+three dish fees, three flat fees and four concessions. The lunches are compared with a model that
+follows every cent and, without concessions, with one that never rounds.
 - the proportions of two or more discounts, and that they're accepted whenever the prices have room,
   if any two are apart or one is inside the other
 - that each refusal gives the right reason
@@ -242,7 +257,8 @@ with one that follows every cent.
 - that a seal is printable, and is the same as those that were stored
 - who gets the odd cents at checkout, and that equal shares of a short dish stay within a cent
 - how a line's total, and the final bill's, are broken down into price, discount and fees
-- that someone else's missing dish leaves every other detail of your receipt as it was
+- that, without concessions, someone else's missing dish leaves every other detail of your receipt
+  as it was
 
 The JSON between Go and the library, and the Go package itself, are tested by examples, by random
 lunches for twelve, with concurrent callers and with 5,000 diners.
@@ -252,3 +268,7 @@ Settling for twelve takes about 3 ms. Time and memory grow with the size of the 
 also grows with a dish's sharers times its substitutes, and with the number of dishes times the
 number of discounts and dish fees. With a tax of its own on each dish, 1,500 dishes take 0.1 s, and
 15,000 take 5 s. A call has no limit on its time or memory.
+
+Each concession takes time by the number of lines, and hardly by its amount. Settling for 5,000
+diners takes 1 s. A concession on all of their dishes adds about 50 ms, and one on a single dish
+under 1 ms.
