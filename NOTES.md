@@ -1,5 +1,21 @@
 # Notes
 
+## Open question
+**May a percent make me pay more because your dish was missing?** Its ticket takes the percent of all
+that's still owed, and divides that by what each payer was charged. Once something has come off its
+lines, that breaks rules 2, 6 and 12, which the ticket doesn't name. So those rules are kept, as
+rule 15 says.
+- Ann has soup at 1000, and Bo two bowls at 500. With 20 percent off, each owes 800. If one of Bo's
+  is missing, the ticket would give each 150, so Ann would owe 850. Here she keeps her 200, and Bo
+  gets 100. It's the same if support first gives Bo 500.
+- Dividing it another way isn't enough. Each has a dish at 999, and half off gives Ann 500 and Bo
+  499. If Bo's is missing, the ticket's amount is 499, which takes a cent back. Here she keeps it.
+
+A settlement can't know which reports came before it or will follow. So wherever something has come
+off its lines, a percent is rounded for each payer of each line, and its total can be some cents
+from the ticket's. To have the ticket's amounts there, rules 2, 6 and 12 would have to leave out
+percents.
+
 ## Rules that must always hold
 1. What we and our employers pay adds up to the bill, to the cent, at checkout and after delivery,
    with any concessions.
@@ -16,9 +32,15 @@
    settlement is refused.
 10. A stored seal stays good, in another process and in later versions of the library.
 11. A concession gives back exactly its amount, or all that's still owed on its lines if that's
-    less, and only to those who paid for those lines.
+    less, and only to those who paid for those lines. Rules 14 and 15 give a percent's amount.
 12. Adding a concession, raising one, or reporting that less came never raises what I or my employer
     owe on any line.
+13. A concession of 100 percent leaves nothing owed on its lines, and no percent changes a line that
+    it isn't on. None of a percent is ever unused.
+14. If its lines are still owed in full when its turn comes, a percent's amount is that percent of
+    them, rounded down, and is divided like any other.
+15. Otherwise each payer gets that percent of what they still owe on each of its lines, rounded
+    down. They get more only if they'd be left owing more there than under rule 14.
 
 ## Other rules
 - The caller works out the amount of each tax, fee and discount. A discount's minimum spend isn't
@@ -64,3 +86,7 @@
 - A concession's id has to differ only from the other concessions' ids. It may be a dish's or a
   diner's.
 - A concession's dishes and diners are checked even if its amount is zero, or it's on no line.
+- A percent that's out of range, or that comes with an amount, is refused as early as a negative
+  amount is.
+- A percent off a substitute that the employer doesn't cover goes to the card alone, which is the
+  only one that still pays for it.
