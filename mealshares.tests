@@ -69,9 +69,20 @@ test "settle replies with what was conceded" {
   expect reply.ends_with(`"grants":[{"id":"rude","given":50,"unused":30}]}}`)
 }
 
+test "settle takes a percent, and one of zero goes by its amount" {
+  expect settled_with(no_tip.replace("80", `0,"percent":30`))
+    .ends_with(`"grants":[{"id":"rude","given":15,"unused":0}]}}`)
+  expect settled_with(no_tip.replace("80", `80,"percent":0`)) == settled_with(no_tip)
+  expect settled_with(no_tip.replace("80", `0,"percent":0`))
+    .ends_with(`"grants":[{"id":"rude","given":0,"unused":0}]}}`)
+}
+
 test "a concession's value that's out of range is refused by its path" {
   (good, bad, path) = each(
     ("80", "-1", "concessions[0].amount"),
+    ("80", `0,"percent":101`, "concessions[0].percent"),
+    ("80", `0,"percent":-1`, "concessions[0].percent"),
+    ("80", `100,"percent":10`, "concessions[0]"),
     ("rude", "", "concessions[0].id"),
     ("tip", "food", "concessions[0].fees[0]"),
     ("tip", "tax", "concessions[0].fees[0]"),

@@ -1,7 +1,7 @@
 // Takes concessions off what's owed, and credits them to those who paid for their lines.
 
 import ./concession { Concession, Grant }
-import ./dealing { deal_within, deal_keeps_its_limits }
+import ./dealing { are_limits_for, deal_within }
 import ./debts {
   are_granted, charged_for, debts_at, debts_of, is_granted, is_in, is_reduced, is_tallied, owed_on,
   receipt_is_reduced, receipt_is_tallied,
@@ -9,6 +9,7 @@ import ./debts {
 import ./funding { Line, Split }
 import ./money { Cents }
 import ./order { Category }
+import ./percentage { percent_off }
 import ./statement { Receipt, Statement }
 
 pub type Payer = employer | card
@@ -39,12 +40,11 @@ fn concede(edit statement: Statement, concession: Concession) -> Grant {
   debts = debts_under(concession, statement)
   charged: List<Cents> = debts.map(debt => part_of(line_of(debt, statement).charged, debt.payer))
   owed: List<Cents> = debts.map(debt => part_of(line_of(debt, statement).owed, debt.payer))
-  given = min(concession.amount, owed.sum())
-  shares = deal_within(given, charged, owed)
+  shares = shares_of(concession, charged, owed)
+  given = shares.sum()
 
   prove charged == debts.map(debt => charged_for(debt, statement))
   prove owed == debts.map(debt => owed_on(debt, statement))
-  proof deal_keeps_its_limits(given, charged, owed)
   for i, debt in debts {
     invariant is_tallied(statement) and is_reduced(statement, old statement)
     invariant statement.bill.total == old statement.bill.total - shares[..i].sum()
@@ -59,7 +59,16 @@ fn concede(edit statement: Statement, concession: Concession) -> Grant {
     forgive(edit statement, debt, shares[i])
   }
 
-  Grant { id: concession.id, given, unused: concession.amount - given }
+  unused = if concession.percent > 0 { 0 } else { concession.amount - given }
+  Grant { id: concession.id, given, unused }
+}
+
+// What comes off each of a concession's debts.
+fn shares_of(concession: Concession, charged: [Cents], owed: [Cents]) -> List<Cents> {
+  proved require are_limits_for(owed, charged)
+
+  if concession.percent > 0 { return percent_off(concession.percent, charged, owed) }
+  deal_within(min(concession.amount, owed.sum()), charged, owed)
 }
 
 // The debts on a concession's lines, in the order that wins a tie.

@@ -2,6 +2,7 @@
 
 import ./money { Cents }
 import ./order { FeeCategory, Id, Order, are_distinct, check_known, positions }
+import ./percentage { Percent }
 import ./sharing { Item }
 
 // It's on the listed dishes, and on the flat fees in the listed categories. If it lists neither,
@@ -9,12 +10,14 @@ import ./sharing { Item }
 pub data Concession {
   id: Id,
   amount: Cents,
+  // If this isn't zero, it gives this percent of what's still owed, in place of an amount.
+  percent: Percent = 0,
   dishes: List<Id> = [],
   fees: List<FeeCategory> = [],
   diners: List<Id> = [],
-}
+} where amount == 0 or percent == 0, "can't have both an amount and a percent"
 
-// What became of a concession's amount.
+// What became of a concession's amount. None of a percent is unused.
 pub data Grant { id: Id, given: Cents, unused: Cents }
 
 pub spec fn Concession.is_for(self, diner: Text) -> Bool {

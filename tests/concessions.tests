@@ -1,10 +1,11 @@
 // What support does, and what each payer gets back.
 
 import /src/concession { Concession, Grant }
-import /src/delivery { Delivered }
+import /src/delivery { Arrived, Delivered }
 import /src/funding { Split, no_money }
 import /src/money { Cents }
-import /src/order { Id }
+import /src/order { Diner, Id, Order }
+import /src/percentage { Percent }
 import /src/refusal { Refusal }
 import /src/samples {
   bowl_and_pizza, came, charges_for, dish, lunch, split, substitute, work_lunch,
@@ -161,4 +162,107 @@ test "a bad concession is reported before a wrong seal" {
   expect settle(bowl_and_pizza(), [came("bowl"), came("pizza")], charges, [
     on("soup", 1),
   ]) fails Refusal { reason: :unknown_dish, .. }
+}
+
+fn percent_on(dishes: [Id], percent: Percent) -> Concession {
+  Concession { id: "off", amount: 0, percent, dishes }
+}
+
+fn gave(given: Cents) -> List<Grant> { [Grant { id: "off", given, unused: 0 }] }
+
+test "50 percent off a pizza is what half of its cost would be, and is given only once" {
+  first = settled([percent_on(["pizza"], 50)])
+  expect amounts(first) == [split(100, 300), split(400, 0)]
+  expect first.grants == gave(800) and first.statement.bill.total == 3000
+  expect first.statement == settled([on("pizza", 800)]).statement
+
+  again = settled([percent_on(["pizza"], 50)], refunded: amounts(first))
+  expect amounts(again) == [no_money, no_money] and excesses(again) == [no_money, no_money]
+}
+
+test "a percent that lists no dish is on all of them, or on all of its diners'" {
+  everyone = settled([percent_on([], 20)])
+  expect amounts(everyone) == [split(100, 300), split(160, 0)]
+  expect everyone.grants == gave(560) and everyone.statement.bill.total == 3240
+
+  expect amounts(settled([Concession { ..percent_on([], 25), diners: ["bo"] }]))
+    == [no_money, split(200, 0)]
+}
+
+test "a percent can be on a fee, and has nothing unused if there's no such fee" {
+  settlement = settled([
+    Concession { id: "late", amount: 0, percent: 100, fees: [:delivery] },
+    Concession { id: "rude", amount: 0, percent: 50, fees: [:tip] },
+    Concession { id: "slow", amount: 0, percent: 50, fees: [:service] },
+  ])
+
+  expect settlement.grants == [
+    Grant { id: "late", given: 400, unused: 0 },
+    Grant { id: "rude", given: 300, unused: 0 },
+    Grant { id: "slow", given: 0, unused: 0 },
+  ]
+
+  expect amounts(settlement) == [split(350, 0), split(350, 0)]
+  expect settlement.statement.bill.total == 3100
+}
+
+test "a percent is of what's still owed when its turn comes" {
+  percent_last = settled([on("pizza", 400), percent_on(["pizza"], 50)])
+  expect percent_last.grants.map(grant => grant.given) == [400, 600]
+  expect amounts(percent_last) == [split(125, 375), split(500, 0)]
+
+  percent_first = settled([percent_on(["pizza"], 50), on("pizza", 400)])
+  expect percent_first.grants.map(grant => grant.given) == [800, 400]
+  expect amounts(percent_first) == [split(150, 450), split(600, 0)]
+}
+
+test "a percent off a substituted dish is of what the substitute costs" {
+  flatbread = [came("bowl"), came("pizza", 0, [substitute(800)])]
+  settlement = settled([percent_on(["pizza"], 50)], flatbread)
+  expect settlement.grants == gave(400) and settlement.statement.bill.total == 2600
+  expect amounts(settlement) == [split(150, 450), split(600, 0)]
+}
+
+test "a percent off a substitute that isn't covered goes to the card alone" {
+  cake = [came("bowl", 0, [substitute(1200, :dessert)]), came("pizza")]
+  expect settled([percent_on(["bowl"], 50)], cake).statement.receipts[0].conceded == split(150, 0)
+}
+
+test "a percent off a missing dish gives nothing" {
+  no_pizza = [came("bowl"), came("pizza", 0)]
+  settlement = settled([percent_on(["pizza"], 50)], no_pizza)
+  expect settlement.grants == gave(0)
+  expect amounts(settlement) == [split(200, 600), split(1300, 0)]
+  expect settlement.statement == settled([], no_pizza).statement
+}
+
+test "a percent is rounded down, and doesn't overflow" {
+  (price, percent, refund): (Cents, Percent, Cents) =
+    each((999, 15, 149), (9_000_000_000_000_000_000, 99, 8_910_000_000_000_000_000))
+  order = Order { diners: [Diner { id: "cy" }], dishes: [dish("soup", price, ["cy"])] }
+  expect amounts(settle(order, [came("soup")], charges_for(order), [percent_on([], percent)]))
+    == [split(refund, 0)]
+}
+
+// If the percent of 1500 were divided by what was charged, Ann would owe 850.
+test "Ann keeps her percent when Bo's dish is short, or he's given something first" {
+  order = lunch([dish("soup", 1000, ["ann"]), dish("bowls", 500, ["bo"], quantity: 2)])
+  (bowls, earlier): (Arrived, Cents) = each((1, 0), (2, 500))
+  settlement = settle(order, [came("soup"), came("bowls", bowls)], charges_for(order), [
+    on("bowls", earlier),
+    percent_on([], 20),
+  ])
+
+  expect settlement.grants[1..] == gave(300)
+  expect settlement.statement.receipts.map(receipt => receipt.owed)
+    == [split(800, 0), split(400, 0), no_money]
+}
+
+// Half of her 999, rounded down, would be 499.
+test "Ann keeps her odd cent of a percent when Bo's dish is missing" {
+  order = lunch([dish("soup", 999, ["ann"]), dish("bowl", 999, ["bo"])])
+  bowls: Arrived = each(1, 0)
+  settlement =
+    settle(order, [came("soup"), came("bowl", bowls)], charges_for(order), [percent_on([], 50)])
+  expect amounts(settlement)[0] == split(500, 0)
 }
