@@ -9,6 +9,7 @@ import /src/order {
   Adjustment, Allowance, Category, Count, Diner, Dish, DishCategory, FeeCategory, FlatFee, Order,
   Share,
 }
+import /src/percentage { Percent }
 import /src/samples { charges_for }
 import /src/seal { seal_of }
 import /src/settlement { Settlement, settle }
@@ -52,9 +53,11 @@ data Lunch {
   fees: List<Fee>,
 } where 1 <= plates.size <= 5, offers.size <= 3, taxes.size <= 3, fees.size <= 3
 
-// A concession. Its lists are short, so that they're often empty and seldom have everything.
+// A concession, which goes by its percent if it has one. Its lists are short, so that they're often
+// empty and seldom have everything.
 data Gesture {
   amount: Amount,
+  percent: Percent?,
   plates: List<PlateNumber>,
   fees: List<FeeCategory>,
   seats: List<Seat>,
@@ -163,7 +166,8 @@ fn Lunch.delivered(self, unit: Int) -> List<Delivered> {
 fn Lunch.concessions(self, gestures: [Gesture], unit: Int = 1) -> List<Concession> {
   List.filled_by(gestures.size, i => Concession {
     id: "gesture {i}",
-    amount: gestures[i].amount * unit,
+    amount: if gestures[i].percent is none { gestures[i].amount * unit } else { 0 },
+    percent: gestures[i].percent else 0,
     dishes: gestures[i].plates.map(plate => "dish {plate % @plates.size}"),
     fees: gestures[i].fees,
     diners: gestures[i].seats.map(seat => names[seat]),
@@ -364,6 +368,7 @@ test "adding a concession anywhere in the list, or raising one, raises no line" 
 
     var lower = copy gestures
     lower[i].amount = max(gesture.amount - 1, 0)
+    if edit lower[i].percent is some(percent) { percent = max(percent - 1, 0) }
     expect_no_line_to_cost_more(settlement, lunch.settled(1, lower))
   }
 }
@@ -379,6 +384,20 @@ test "with concessions, finding one more unit missing raises no line" (
       worse.plates[i].fates[unit] = :missing
       expect_no_line_to_cost_more(worse.settled(1, gestures), before)
     }
+  }
+}
+
+test "a percent gives its part of what's owed on its lines, to within a cent for each payer" (
+  lunch: Lunch,
+  gestures: Gestures,
+) {
+  for i, gesture in gestures {
+    percent = gesture.percent else continue
+    everything = Gesture { ..gesture, percent: 100 }
+    cleared = lunch.settled(1, gestures[..i] + [everything])
+    payers = 2 * cleared.statement.receipts.sum(receipt => receipt.lines.size)
+    given = lunch.settled(1, gestures).grants[i].given
+    expect (given - cleared.grants[i].given * percent / 100).abs() <= payers
   }
 }
 

@@ -164,8 +164,23 @@ fn is_under(concession: Concession, diner: Id, part: Part) -> Bool {
   }
 }
 
-// Every employer and card of every line is in the deal, with a limit of zero if the concession
-// isn't on that line.
+// Rules 14 and 15 in NOTES.md.
+fn cents_of_percent(percent: Int, charged: [Int], owed: [Int]) -> List<Int> {
+  if owed.sum() == charged.sum() {
+    return cent_by_cent(owed.sum() * percent / 100, charged, owed)
+  }
+
+  if_all_were_owed = cents_of_percent(percent, charged, charged)
+  var cents = owed.map(debt => debt * percent / 100)
+  for i, debt in owed {
+    while debt - cents[i] > charged[i] - if_all_were_owed[i] { cents[i] += 1 }
+  }
+
+  cents
+}
+
+// Every employer and card of every line is in the deal, with a weight and a limit of zero if the
+// concession isn't on that line.
 fn give_back(
   edit receipts: List<List<Entry>>,
   trays: [List<Part>],
@@ -176,12 +191,17 @@ fn give_back(
   for seat, lines in receipts {
     for i, line in lines {
       is_on = is_under(concession, order.diners[seat].id, trays[seat][i])
-      weights.extend([line.charged.employer, line.charged.personal])
+      weights.extend(if is_on { [line.charged.employer, line.charged.personal] } else { [0, 0] })
       limits.extend(if is_on { [line.owed.employer, line.owed.personal] } else { [0, 0] })
     }
   }
 
-  cents = cent_by_cent(concession.amount, weights, limits)
+  cents = if concession.percent == 0 {
+    cent_by_cent(concession.amount, weights, limits)
+  } else {
+    cents_of_percent(concession.percent, weights, limits)
+  }
+
   var next = 0
   for edit lines in receipts {
     for edit line in lines {
@@ -193,7 +213,7 @@ fn give_back(
     }
   }
 
-  Grant { id: concession.id, given: cents.sum(), unused: concession.amount - cents.sum() }
+  Grant { id: concession.id, given: cents.sum(), unused: max(concession.amount - cents.sum(), 0) }
 }
 
 // The order and the delivery have to be valid, with amounts that are small enough to multiply.
