@@ -61,6 +61,22 @@ func TestConcessionsAreRefundedAndAreExcessIfLeftOutLater(t *testing.T) {
 	expect(t, settlement.Refunds, []Refund{{Diner: "ann", Excess: Split{100, 300}}, {Diner: "bo", Excess: Split{600, 0}}})
 }
 
+func TestAPercentIsOfWhatEarlierConcessionsLeft(t *testing.T) {
+	order := bowlAndPizza()
+	charges, _ := chargesFor(t, order)
+	settlement, err := SettleWithConcessions(order, inFull(order), charges, []Concession{
+		{ID: "cold", Amount: 400, Dishes: []ID{"pizza"}},
+		{ID: "burnt", Percent: 50, Dishes: []ID{"pizza"}},
+		{ID: "slow", Percent: 50, Fees: []Category{Service}},
+	})
+	if err != nil {
+		t.Fatal(err)
+	}
+	expect(t, settlement.Grants, []Grant{{ID: "cold", Given: 400}, {ID: "burnt", Given: 600}, {ID: "slow"}})
+	expect(t, settlement.Bill, Bill{Price: 2800, Fees: 1000, Conceded: 1000, Total: 2800})
+	expect(t, settlement.Refunds, []Refund{{Diner: "ann", Amount: Split{125, 375}}, {Diner: "bo", Amount: Split{500, 0}}})
+}
+
 func TestConcessionRefusals(t *testing.T) {
 	order := bowlAndPizza()
 	charges, _ := chargesFor(t, order)
@@ -72,6 +88,10 @@ func TestConcessionRefusals(t *testing.T) {
 		{Concession{ID: "cold", Dishes: []ID{"soup"}}, "unknown_dish", "soup"},
 		{Concession{ID: "cold", Diners: []ID{"cy"}}, "unknown_diner", "cy"},
 		{Concession{ID: "cold", Amount: -1}, "invalid_value", "concessions[1].amount"},
+		{Concession{ID: "cold", Percent: 101}, "invalid_value", "concessions[1].percent"},
+		{Concession{ID: "cold", Percent: -1}, "invalid_value", "concessions[1].percent"},
+		{Concession{ID: "cold", Amount: 100, Percent: 10}, "invalid_value", "concessions[1]"},
+		{Concession{ID: "late", Amount: 100, Percent: 10}, "invalid_value", "concessions[1]"},
 		{Concession{ID: "cold", Fees: []Category{Food}}, "invalid_value", "concessions[1].fees[0]"},
 		{Concession{}, "invalid_value", "concessions[1].id"},
 		{Concession{ID: "\xff"}, "invalid_value", "\xff"},

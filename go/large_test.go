@@ -126,6 +126,23 @@ func TestHugeConcessionsForFiveThousandAreGivenInFull(t *testing.T) {
 	expect(t, kept-record(t, settlement.Refunds, charges), settlement.Bill.Total)
 }
 
+func TestPercentsForFiveThousandTakeNothingBackWhenDishesAreShort(t *testing.T) {
+	order, delivered := banquet(5000)
+	for n := range order.Dishes {
+		order.Dishes[n].UnitPrice *= 100_000_000_003
+	}
+	charges, kept := chargesFor(t, order)
+	concessions := []Concession{{ID: "late", Percent: 17}, {ID: "cold", Percent: 33}}
+	for _, report := range [][]Delivered{inFull(order), delivered} {
+		settlement, err := SettleWithConcessions(order, report, charges, concessions)
+		if err != nil {
+			t.Fatal(err)
+		}
+		kept -= record(t, settlement.Refunds, charges)
+		expect(t, kept, settlement.Bill.Total)
+	}
+}
+
 // replySize is how many bytes the library sends back when it settles this delivery.
 func replySize(t *testing.T, order Order, delivered []Delivered) int {
 	t.Helper()

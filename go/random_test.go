@@ -84,6 +84,9 @@ func (d dice) report(dish Dish) Delivered {
 
 func (d dice) concession(id ID, order Order) Concession {
 	concession := Concession{ID: id, Amount: Cents(d.number(2500))}
+	if d.IntN(3) == 0 {
+		concession = Concession{ID: id, Percent: 1 + d.IntN(100)}
+	}
 	for range d.IntN(3) {
 		concession.Dishes = append(concession.Dishes, oneOf(d, order.Dishes).ID)
 	}
@@ -166,7 +169,11 @@ func concedeDishByDish(t *testing.T, d dice, order Order) {
 		var given Cents
 		for n, concession := range concessions {
 			grant := settlement.Grants[n]
-			expect(t, grant, Grant{concession.ID, grant.Given, concession.Amount - grant.Given})
+			unused := concession.Amount - grant.Given
+			if concession.Percent > 0 {
+				unused = 0
+			}
+			expect(t, grant, Grant{concession.ID, grant.Given, unused})
 			given += grant.Given
 		}
 		expect(t, given, settlement.Bill.Conceded)

@@ -115,10 +115,13 @@ type Substitute struct {
 // for the listed Dishes, and for every flat fee whose category is in Fees. If it lists neither,
 // it's on all the dishes and no flat fee.
 type Concession struct {
-	ID     ID         `json:"id"`
-	Amount Cents      `json:"amount"`
-	Dishes []ID       `json:"dishes,omitempty"`
-	Fees   []Category `json:"fees,omitempty"`
+	ID     ID    `json:"id"`
+	Amount Cents `json:"amount"`
+	// Percent, from 1 to 100, gives that much of what's still owed on its lines when its turn comes.
+	// Amount then has to be zero. README.md says how it's rounded.
+	Percent int        `json:"percent,omitempty"`
+	Dishes  []ID       `json:"dishes,omitempty"`
+	Fees    []Category `json:"fees,omitempty"`
 	// Diners, if there are any, narrows it to their lines.
 	Diners []ID `json:"diners,omitempty"`
 }
@@ -153,7 +156,7 @@ type Grant struct {
 	// Given is what came off the bill. Like a credit, it counts what earlier settlements refunded,
 	// and it can fall if less turns out to have come.
 	Given Cents `json:"given"`
-	// Unused is the rest, which nobody on the concession's lines still owed.
+	// Unused is the rest, which nobody on the concession's lines still owed. It's zero for a percent.
 	Unused Cents `json:"unused"`
 }
 
