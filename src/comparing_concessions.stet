@@ -3,13 +3,14 @@
 import ./conceding { Debt }
 import ./concession { Concession, Grant }
 import ./comparing { is_no_better_for, is_no_dearer, receipts_compare }
-import ./dealing { less_is_left }
+import ./dealing { are_limits_for, less_is_left }
 import ./debts {
   are_granted, charged_for, debts_at, debts_of, is_granted, is_reduced, is_tallied, is_under,
-  owed_on,
+  owed_on, shares_due,
 }
 import ./delivery { Outcome, are_outcomes_of }
 import ./order { Order }
+import ./percentage { percent_keeps_its_limits, percent_leaves_less }
 import ./pricing { Cost }
 import ./statement { Statement }
 
@@ -26,6 +27,7 @@ pub spec fn give_no_less(more: [Concession], fewer: [Concession]) -> Bool {
 
 spec fn is_raised(now: Concession, was: Concession) -> Bool {
   now.amount >= was.amount
+    and now.percent >= was.percent
     and now.dishes == was.dishes
     and now.fees == was.fees
     and now.diners == was.diners
@@ -183,10 +185,10 @@ proof fn grants_compare(
   weights = debts.map(debt => charged_for(debt, earlier_before))
   prove debts.map(debt => charged_for(debt, later_before)) == weights
   prove is_tallied(earlier_before) and is_tallied(later_before)
-  less_is_left(
-    now.amount,
+  shares_compare(
+    now,
     debts.map(debt => owed_on(debt, later_before)),
-    was.amount,
+    was,
     debts.map(debt => owed_on(debt, earlier_before)),
     weights,
   )
@@ -197,6 +199,29 @@ proof fn grants_compare(
   }
 
   debts_are_lines(later, later_before, earlier, earlier_before)
+}
+
+proof fn shares_compare(
+  now: Concession,
+  lower: [Int],
+  was: Concession,
+  owed: [Int],
+  charged: [Int],
+) {
+  require is_raised(now, was), are_limits_for(lower, owed), are_limits_for(owed, charged)
+
+  spec later = shares_due(now, charged, lower)
+  spec earlier = shares_due(was, charged, owed)
+  claim every i in 0..charged.size { lower[i] - later[i] <= owed[i] - earlier[i] }
+
+  if now.percent == 0 {
+    less_is_left(now.amount, lower, was.amount, owed, charged)
+  } else if was.percent > 0 {
+    percent_leaves_less(now.percent, lower, was.percent, owed, charged)
+  } else {
+    // It was a concession of nothing.
+    percent_keeps_its_limits(now.percent, charged, lower)
+  }
 }
 
 proof fn debts_are_lines(

@@ -1,15 +1,15 @@
 // Takes concessions off what's owed, and credits them to those who paid for their lines.
 
 import ./concession { Concession, Grant }
-import ./dealing { are_limits_for, deal_within }
+import ./dealing { are_limits_for, deal_keeps_its_limits, deal_within }
 import ./debts {
   are_granted, charged_for, debts_at, debts_of, is_granted, is_in, is_reduced, is_tallied, owed_on,
-  receipt_is_reduced, receipt_is_tallied,
+  receipt_is_reduced, receipt_is_tallied, shares_due,
 }
 import ./funding { Line, Split }
 import ./money { Cents }
 import ./order { Category }
-import ./percentage { percent_off }
+import ./percentage { percent_keeps_its_limits, percent_of, percent_off }
 import ./statement { Receipt, Statement }
 
 pub type Payer = employer | card
@@ -67,6 +67,14 @@ fn concede(edit statement: Statement, concession: Concession) -> Grant {
 fn shares_of(concession: Concession, charged: [Cents], owed: [Cents]) -> List<Cents> {
   proved require are_limits_for(owed, charged)
 
+  claim result == shares_due(concession, charged, owed) and are_limits_for(result, owed)
+  claim if concession.percent == 0 { result.sum() == min(concession.amount, owed.sum()) }
+  claim if concession.percent > 0 and owed == charged {
+    result.sum() == percent_of(owed.sum(), concession.percent)
+  }
+
+  proof percent_keeps_its_limits(concession.percent, charged, owed)
+  proof deal_keeps_its_limits(min(concession.amount, owed.sum()), charged, owed)
   if concession.percent > 0 { return percent_off(concession.percent, charged, owed) }
   deal_within(min(concession.amount, owed.sum()), charged, owed)
 }

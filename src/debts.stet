@@ -6,6 +6,7 @@ import ./conceding { Debt }
 import ./concession { Concession, Grant }
 import ./dealing { dealt_within }
 import ./funding { Line, Split }
+import ./percentage { percent_of, percent_shares }
 import ./statement { Receipt, Statement }
 
 pub spec fn is_in(debt: Debt, statement: Statement) -> Bool {
@@ -144,8 +145,19 @@ spec fn line_is_reduced(after: Line, before: Line) -> Bool {
       == before.owed.employer + before.conceded.employer
 }
 
-// The concession gave its amount, or all that was owed on its lines if that's less. Its cents were
-// dealt by what was charged for those lines, and no other line had any.
+// What should come off each of a concession's debts.
+pub spec fn shares_due(concession: Concession, charged: [Int], owed: [Int]) -> [Int] {
+  claim result.size == charged.size
+
+  if concession.percent == 0 {
+    dealt_within(min(concession.amount, owed.sum()), charged, owed)
+  } else {
+    percent_shares(concession.percent, charged, owed)
+  }
+}
+
+// The concession gave its percent, or its amount, or all that was owed on its lines if that's less.
+// Each payer of those lines had what was due to them, and no other line had any.
 pub spec fn is_granted(
   after: Statement,
   grant: Grant,
@@ -156,10 +168,17 @@ pub spec fn is_granted(
 
   debts = debts_of(concession, before, before.receipts.size)
   owed = debts.map(debt => owed_on(debt, before))
-  shares = dealt_within(grant.given, debts.map(debt => charged_for(debt, before)), owed)
+  charged = debts.map(debt => charged_for(debt, before))
+  shares = shares_due(concession, charged, owed)
   grant.id == concession.id
-    and grant.given == min(concession.amount, owed.sum())
-    and grant.given + grant.unused == concession.amount
+    and grant.given == shares.sum()
+    and (if concession.percent == 0 {
+      grant.given == min(concession.amount, owed.sum())
+        and grant.given + grant.unused == concession.amount
+    } else {
+      grant.unused == 0
+        and if owed == charged { grant.given == percent_of(owed.sum(), concession.percent) }
+    })
     and after.bill.total == before.bill.total - grant.given
     and is_tallied(before)
     and is_tallied(after)
