@@ -5,8 +5,9 @@ import ./src/comparing_concessions {
   concessions_compare, costs_no_more, credits_compare, credits_no_less, deliveries_compare,
   give_no_less, is_no_better_for_all,
 }
+import ./src/conceding { Debt }
 import ./src/concession { Concession, are_concessions_for }
-import ./src/debts { grants_are_determined }
+import ./src/debts { all_off_clears, grants_are_determined, is_in, is_under, last_spares }
 import ./src/delivery { Delivered, Outcome, are_outcomes_of, are_reports_on, outcomes_of }
 import ./src/funding { no_money }
 import ./src/money { is_fair }
@@ -212,6 +213,69 @@ pub proof fn conceding_more_raises_no_line(
       second.statement, second.grants, after, more, first.statement, first.grants, before, fewer,
     )
     credits_compare(second.statement, first.statement)
+  }
+}
+
+// A concession of 100 percent, anywhere in the list, leaves nothing owed on its lines.
+pub proof fn all_off_leaves_nothing_owed(
+  order: Order,
+  delivered: [Delivered],
+  charges: [Charge],
+  concessions: [Concession],
+  at: Size,
+  seat: Size,
+  line: Size,
+) {
+  require at < concessions.size, concessions[at].percent == 100
+
+  claim if settle(order, delivered, charges, concessions) returns settled
+      and settled.statement.receipts.get(seat) is some(receipt)
+      and receipt.lines.get(line) is some(mine)
+      and concessions[at].is_for(receipt.diner)
+      and concessions[at].is_on(mine.item) {
+    mine.owed == no_money
+  }
+
+  if settle(order, delivered, charges, concessions) returns settled
+      and is_under(Debt { seat, line, payer: :card }, concessions[at], settled.statement) {
+    before = statement_for(order, outcomes_of(order.dishes, delivered))
+    card = Debt { seat, line, payer: :card }
+    employer = Debt { seat, line, payer: :employer }
+    all_off_clears(settled.statement, settled.grants, before, concessions, at, card)
+    all_off_clears(settled.statement, settled.grants, before, concessions, at, employer)
+  }
+}
+
+// One more concession, whether a percent or an amount, changes no line that it isn't on.
+pub proof fn other_lines_are_untouched(
+  order: Order,
+  delivered: [Delivered],
+  charges: [Charge],
+  concessions: [Concession],
+  seat: Size,
+  line: Size,
+) {
+  require not concessions.is_empty()
+
+  spec last = concessions.size - 1
+  claim if settle(order, delivered, charges, concessions) returns settled
+      and settle(order, delivered, charges, concessions[..last]) returns without
+      and settled.statement.receipts.get(seat) is some(receipt)
+      and receipt.lines.get(line) is some(mine)
+      and not (concessions[last].is_for(receipt.diner) and concessions[last].is_on(mine.item)) {
+    mine == without.statement.receipts[seat].lines[line]
+  }
+
+  card = Debt { seat, line, payer: :card }
+  if settle(order, delivered, charges, concessions) returns settled
+      and settle(order, delivered, charges, concessions[..last]) returns without
+      and is_in(card, settled.statement)
+      and not is_under(card, concessions[last], settled.statement) {
+    before = statement_for(order, outcomes_of(order.dishes, delivered))
+    last_spares(
+      settled.statement, settled.grants, without.statement, without.grants, before, concessions,
+      seat, line,
+    )
   }
 }
 

@@ -6,7 +6,7 @@ import ./conceding { Debt }
 import ./concession { Concession, Grant }
 import ./dealing { dealt_within }
 import ./funding { Line, Split }
-import ./percentage { percent_of, percent_shares }
+import ./percentage { percent_keeps_its_limits, percent_of, percent_shares }
 import ./statement { Receipt, Statement }
 
 pub spec fn is_in(debt: Debt, statement: Statement) -> Bool {

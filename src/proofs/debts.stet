@@ -56,3 +56,81 @@ proof fn grant_is_determined(
     prove receipt.lines == other.receipts[seat].lines
   }
 }
+
+// Nothing is owed on the lines of a concession of 100 percent, whatever came before it or after.
+pub proof fn all_off_clears(
+  after: Statement,
+  grants: [Grant],
+  before: Statement,
+  concessions: [Concession],
+  at: Int,
+  debt: Debt,
+) {
+  require are_granted(after, grants, before, concessions), 0 <= at < concessions.size
+  require concessions[at].percent == 100, is_under(debt, concessions[at], after)
+
+  claim owed_on(debt, after) == 0
+
+  last = concessions.size - 1
+  prove every midway: Statement {
+    if are_granted(midway, grants[..last], before, concessions[..last])
+        and is_granted(after, grants[last], midway, concessions[last]) {
+      owed_on(debt, after) == 0
+    }
+  } by {
+    prove is_reduced(after, midway)
+    prove is_under(debt, concessions[at], midway)
+    if at < last {
+      all_off_clears(midway, grants[..last], before, concessions[..last], at, debt)
+    } else {
+      debts = debts_of(concessions[at], midway, midway.receipts.size)
+      prove is_tallied(midway)
+      percent_keeps_its_limits(
+        100,
+        debts.map(other => charged_for(other, midway)),
+        debts.map(other => owed_on(other, midway)),
+      )
+    }
+  }
+}
+
+// The last concession leaves a line that it isn't on just as the others left it.
+pub proof fn last_spares(
+  after: Statement,
+  grants: [Grant],
+  without: Statement,
+  other_grants: [Grant],
+  before: Statement,
+  concessions: [Concession],
+  seat: Size,
+  line: Size,
+) {
+  spec last = concessions.size - 1
+  spec card = Debt { seat, line, payer: :card }
+
+  require last >= 0, are_granted(after, grants, before, concessions)
+  require are_granted(without, other_grants, before, concessions[..last])
+  require is_in(card, after), not is_under(card, concessions[last], after)
+
+  claim is_in(card, without)
+    and after.receipts[seat].lines[line] == without.receipts[seat].lines[line]
+
+  prove every midway: Statement {
+    if are_granted(midway, grants[..last], before, concessions[..last]) { midway == without }
+  } by {
+    grants_are_determined(
+      midway,
+      grants[..last],
+      without,
+      other_grants,
+      before,
+      concessions[..last],
+    )
+  }
+
+  prove is_granted(after, grants[last], without, concessions[last])
+  prove is_reduced(after, without) and is_tallied(after) and is_tallied(without)
+  employer = Debt { seat, line, payer: :employer }
+  prove owed_on(card, after) == owed_on(card, without)
+  prove owed_on(employer, after) == owed_on(employer, without)
+}
