@@ -194,9 +194,7 @@ proof fn grants_compare(
   )
 
   prove every debt in debts { owed_on(debt, later) <= owed_on(debt, earlier) }
-  prove every debt: Debt { owed_on(debt, later) <= owed_on(debt, earlier) } by {
-    cases is_under(debt, was, earlier_before)
-  }
+  prove every debt: Debt { owed_on(debt, later) <= owed_on(debt, earlier) }
 
   debts_are_lines(later, later_before, earlier, earlier_before)
 }

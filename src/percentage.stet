@@ -63,6 +63,8 @@ pub proof fn percent_leaves_less(
 
   less_raises_no_share(percent_of(charged.sum(), percent), percent_of(charged.sum(), more), charged)
   prove if lower == charged { owed == charged }
+
+  // Owing a cent less lowers the percent of it by no more than that cent.
   prove every i in 0..charged.size {
     lower[i] - percent_of(lower[i], more) <= owed[i] - percent_of(owed[i], percent)
   }
