@@ -1,9 +1,9 @@
 # Notes
 
 ## Open question
-**May a percent make me pay more because your dish was missing?** Its ticket takes the percent of all
-that's still owed, and divides that by what each payer was charged. Once something has come off its
-lines, that breaks rules 2, 6 and 12, which the ticket doesn't name. So those rules are kept, as
+**May a percent make me pay more because your dish was missing?** Its ticket takes the percent of
+all that's still owed, and divides that by what each payer was charged. Once something has come off
+its lines, that breaks rules 2, 6 and 12, which the ticket doesn't name. So those rules are kept, as
 rule 15 says.
 - Ann has soup at 1000, and Bo two bowls at 500. With 20 percent off, each owes 800. If one of Bo's
   is missing, the ticket would give each 150, so Ann would owe 850. Here she keeps her 200, and Bo
@@ -12,9 +12,9 @@ rule 15 says.
   499. If Bo's is missing, the ticket's amount is 499, which takes a cent back. Here she keeps it.
 
 A settlement can't know which reports came before it or will follow. So wherever something has come
-off its lines, a percent is rounded for each payer of each line, and its total can be some cents
-from the ticket's. To have the ticket's amounts there, rules 2, 6 and 12 would have to leave out
-percents.
+off its lines, a percent is rounded for each payer of each line, and its total can be up to a cent
+from the ticket's for each of them, even if no other report is ever made. To have the ticket's
+amounts there, rules 2, 6 and 12 would have to leave out percents.
 
 ## Rules that must always hold
 1. What we and our employers pay adds up to the bill, to the cent, at checkout and after delivery,

@@ -108,6 +108,32 @@ concession is unused. An apology on all the dishes moves to those that came, so 
 missing dish can lower what you owe. It never raises it, but you may have an excess if their dish
 then turns up.
 
+### Percentages
+Give a `Percent` from 1 to 100 in place of an `Amount`. It has the same three lists, and takes its
+turn among the rest. It's a percent of what's still owed on its lines by then, with their discounts
+and tax, so it follows the reports, and gives nothing for food that has been refunded. None of it is
+ever `Unused`. With the same order, if everything came:
+
+```go
+settlement, err := meal.SettleWithConcessions(order, delivered, charges, []meal.Concession{
+	{ID: "cold", Percent: 50, Dishes: []meal.ID{"pizza"}},
+	{ID: "late", Percent: 20},
+})
+// Refunds: ann {Personal:180 Employer:540}, bo {Personal:480 Employer:0}
+// Grants:  {ID:cold Given:800 Unused:0}, {ID:late Given:400 Unused:0}
+```
+
+The second is 20 percent of the bowl's 1200 and of the 800 that's left of the pizza.
+
+- **If its lines are still owed in full,** the percent of their total is rounded down to the cent,
+  and divided like any other amount.
+- **If anything has come off them,** for a shortage, a substitute, a waiver or an earlier
+  concession, each payer gets the percent of what they still owe on each line, rounded down. They
+  get more if they'd otherwise owe more there than in the first case.
+
+That way your missing dish never shrinks my part, even by a cent. [NOTES.md](NOTES.md) shows how
+it would if the total were always divided like an amount.
+
 ## Seals
 A seal stands for the order at checkout. It's 1 to 64 printable ASCII characters, and is the same on
 all of an order's receipts. If any `Charge` has a seal that isn't that of the order that `Settle` is
@@ -159,6 +185,10 @@ waived for someone who got nothing at all.
   of a dish, that's about a quarter of a cent for each sharer: 3 cents among twelve, 25 cents among
   a hundred, and $12.50 among 5,000. A concession's cents are dealt the same way, among all the
   payers of all its lines.
+- **A percent's total can be off, once something has come off its lines.** It's then rounded for
+  each payer of each line, so it can be up to a cent from the percent of the total for each of them,
+  and is usually under. With 13 dishes a head, we measured up to 6 cents in all among twelve diners,
+  and about 2 cents a head among 5,000.
 - **Discounts that overlap only in part can be refused for the order that they're listed in.** $3
   off curry and cake, followed by free cake and tea, is `discount_too_large`, though it's accepted
   the other way around. So list a discount that makes its dishes free first.
@@ -168,7 +198,7 @@ A bad request gives a `*Refusal`, which `errors.As` finds. Its `Reason` is one o
 
 | Reason | When |
 |-|-|
-| `invalid_value` | An amount is negative, a count is too low, or an id or a category isn't valid |
+| `invalid_value` | An amount is negative, a count is too low, an id or a category isn't valid, a percent isn't from 0 to 100, or a concession has both an amount and a percent |
 | `no_dishes`, `unshared_dish` | The order has no dish, or a dish has no diner |
 | `repeated_diner`, `repeated_dish` | An id is listed twice among the diners, the dishes, a dish's shares, the reports or the charges |
 | `repeated_concession` | Two concessions have the same id |
@@ -204,10 +234,13 @@ These hold for every call of `checkout` or `settle` in src/ that's answered, wit
 - An employer is charged the allowance's limit or the cost of the items that it covers, whichever
   is less, and nothing for other items. On each dish, before concessions, it owes its proportion,
   rounded down, of what the share would cost without the substitutes that it doesn't cover.
-- Each concession, in its turn, gives exactly its amount, or all that's still owed on its lines if
-  that's less, and reports the rest as unused. It gives only to the payers of those lines, and to
-  none more than they still owe there. Each gets what dealing the cents one at a time by their
-  charges would give, ties included.
+- Each concession, in its turn, gives only to the payers of its lines, and to none more than they
+  still owe there.
+- One by amount gives exactly that, or all that's still owed on its lines if that's less, and
+  reports the rest as unused. Each payer gets what dealing the cents one at a time by their charges
+  would give, ties included.
+- A percent gives each payer exactly what [Percentages](#percentages) says, and has nothing unused.
+  One of 100 leaves nothing owed on its lines, wherever it is in the list.
 - Concessions change nothing but what's owed, credited and conceded, and the bill's total. What the
   lines, the receipts and the bill show as conceded adds up to what the concessions gave.
 - A card's refund is its own credit less what it has already had back, and never takes it past what
@@ -222,9 +255,12 @@ These compare two calls for the same order, and are in [proved.stet](proved.stet
 - Without concessions, if a later report says that no more came of your dishes, neither of you loses
   any credit. "No more" means no more things, worth no more, with or without the substitutes that
   aren't covered.
-- If concessions are added anywhere in the list or raised, and no more came of anyone's dishes,
-  no payer owes more on any line, or loses any credit. The earlier concessions have to keep their
-  sequence and their lists.
+- If concessions are added anywhere in the list, or their amounts or percents are raised, and no
+  more came of anyone's dishes, no payer owes more on any line, or loses any credit. The earlier
+  concessions have to keep their sequence and their lists, and none may change from an amount to a
+  percent, or back.
+- A concession that's added at the end of the list changes no line that it isn't on. One that's
+  added earlier can change what the later ones give elsewhere.
 - Once the refunds are recorded, settling the same report and concessions again refunds nothing, and
   adds no excess.
 - An order that `checkout` accepted isn't refused by `settle`, given the charges from checkout,
@@ -253,6 +289,7 @@ follows every cent and, without concessions, with one that never rounds.
 - the proportions of two or more discounts, and that they're accepted whenever the prices have room,
   if any two are apart or one is inside the other
 - that each refusal gives the right reason
+- how near a percent's total is to the percent of what's owed, once something has come off its lines
 - which changes to an order change its seal, and that the others change no refund
 - that a seal is printable, and is the same as those that were stored
 - who gets the odd cents at checkout, and that equal shares of a short dish stay within a cent
@@ -271,4 +308,4 @@ number of discounts and dish fees. With a tax of its own on each dish, 1,500 dis
 
 Each concession takes time by the number of lines, and hardly by its amount. Settling for 5,000
 diners takes 1 s. A concession on all of their dishes adds about 50 ms, and one on a single dish
-under 1 ms.
+under 1 ms. A percent takes about as long as an amount.
