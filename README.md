@@ -187,8 +187,8 @@ waived for someone who got nothing at all.
   payers of all its lines.
 - **A percent's total can be off, once something has come off its lines.** It's then rounded for
   each payer of each line, so it can be up to a cent from the percent of the total for each of them,
-  and is usually under. With 13 dishes a head, we measured up to 6 cents in all among twelve diners,
-  and about 2 cents a head among 5,000.
+  and is usually under. If everyone has three dishes at $9.99, a second 10 percent off is 28 cents
+  short in all among twelve diners, and $121.50 short among 5,000.
 - **Discounts that overlap only in part can be refused for the order that they're listed in.** $3
   off curry and cake, followed by free cake and tea, is `discount_too_large`, though it's accepted
   the other way around. So list a discount that makes its dishes free first.
@@ -211,73 +211,91 @@ A bad request gives a `*Refusal`, which `errors.As` finds. Its `Reason` is one o
 | `order_changed` | Nothing else is wrong, but a charge's seal isn't this order's. The subject is the first such diner in the order |
 
 ## What's proved
-These hold for every call of `checkout` or `settle` in src/ that's answered, with any concessions.
+These hold for every call of `checkout` or `settle` in src/ that's answered.
+
+**Totals and receipts**
 - Personal and employer charges add up to the order's total. What they owe in the end adds up to the
-  final bill. Both are exact.
-- A receipt has one line for each dish that its diner shares and, if there are any, one for each
-  flat fee. It has no others. A dish's line shows the delivery's report on that very dish.
-- At checkout, each share of a dish, a flat fee or an allowance is within a cent of its proportion.
-- Whatever came, your part of a fee marked `ByPrice` is within a cent of your proportion of what the
-  receipts say that the dishes cost at checkout, if they cost anything. Your employer pays no part
-  of a flat fee, marked or not, unless it covers that category.
-- A dish's fees come to its proportion of each dish fee that's on it, rounded up or down. It has a
-  discount only if one is on it, and each discount's dishes have at least that much off. If there's
-  only one discount, each dish's part is within a cent of its proportion.
-- No diner or employer owes more than they were charged, on any line. Before concessions, a dish
-  that came in full costs each of them exactly what it did at checkout, and so do the flat fees of
-  anyone who got something.
-- A dish for which nothing came is credited in full to those who paid for it.
-- A short or substituted dish costs its proportion for what came, less under two cents of rounding.
-  Each sharer keeps their fraction of that, to within half a cent, plus that fraction of half a cent
-  for each sharer. Before concessions, the diner's credit is their proportion of the fall in their
-  share, rounded down.
+  final bill. Both are exact, with any concessions.
+- No diner or employer owes more than they were charged, on any line.
+- Your receipt has a line for each dish that you share, which shows the report on that dish. If you
+  share any, it also has one for each flat fee. It has no others.
+
+**What's charged at checkout**
+- Each share of a dish, a flat fee or an allowance is within a cent of its proportion. For a fee
+  marked `ByPrice`, that goes by what the receipts say the dishes cost, if they cost anything.
+- A dish carries its proportion of each dish fee that's on it, rounded up or down.
+- A dish is discounted only if a discount is on it, and each discount's dishes together have at
+  least that much off. If there's only one, each dish's part is within a cent of its proportion.
 - An employer is charged the allowance's limit or the cost of the items that it covers, whichever
-  is less, and nothing for other items. On each dish, before concessions, it owes its proportion,
-  rounded down, of what the share would cost without the substitutes that it doesn't cover.
-- Each concession, in its turn, gives only to the payers of its lines, and to none more than they
-  still owe there.
+  is less. It pays nothing for a dish or a flat fee whose category it doesn't cover.
+
+**What's owed after delivery, before any concession**
+- A dish that came in full costs each payer exactly what it did at checkout. One for which nothing
+  came is credited in full to those who paid for it.
+- Your flat fees stay as they were if anything of yours came, even something free. Otherwise they're
+  credited in full.
+- A short or substituted dish costs its proportion for what came, rounded down by under two cents.
+- Your share of that follows what you were charged for the dish, but not always to the cent (see
+  [Limits](#limits)). It's off by at most half a cent, plus half a cent for each sharer times your
+  fraction of the dish.
+- When your share falls, your card is credited its proportion of the fall, rounded down. Your
+  employer owes its proportion of what the share would cost without the substitutes that it doesn't
+  cover, also rounded down.
+
+**Concessions**
+- Each, in its turn, gives only to the payers of its lines, and to none more than they still owe
+  there.
 - One by amount gives exactly that, or all that's still owed on its lines if that's less, and
   reports the rest as unused. Each payer gets what dealing the cents one at a time by their charges
   would give, ties included.
-- A percent gives each payer exactly what [Percentages](#percentages) says, and has nothing unused.
-  One of 100 leaves nothing owed on its lines, wherever it is in the list.
-- Concessions change nothing but what's owed, credited and conceded, and the bill's total. What the
-  lines, the receipts and the bill show as conceded adds up to what the concessions gave.
-- A card's refund is its own credit less what it has already had back, and never takes it past what
-  it paid. The same goes for the employer, so if the order is the one that was charged, allowance
-  money can't become cash. `excess` is exactly how far a payer's earlier refunds went beyond their
-  credit.
-- Every receipt has the order's seal, and no charge that's settled has any other.
+- A percent gives each payer what the two cases under [Percentages](#percentages) say, and has
+  nothing unused. Its total is proved to be that percent, rounded down, if its lines are still owed
+  in full. One of 100 always leaves nothing owed on its lines.
+- They change nothing on a receipt but what's owed, credited and conceded. What the lines, the
+  receipts and the bill show as conceded adds up to what the concessions gave.
 
-These compare two calls for the same order, and are in [proved.stet](proved.stet).
-- Without concessions, what becomes of dishes that you don't share doesn't change what you or your
-  employer owe.
-- Without concessions, if a later report says that no more came of your dishes, neither of you loses
-  any credit. "No more" means no more things, worth no more, with or without the substitutes that
-  aren't covered.
-- If concessions are added anywhere in the list, or their amounts or percents are raised, and no
-  more came of anyone's dishes, no payer owes more on any line, or loses any credit. The earlier
-  concessions have to keep their sequence and their lists, and none may change from an amount to a
-  percent, or back.
+**Refunds and seals**
+- A card's refund is its own credit less what it has already had back, and never takes it past what
+  it paid. The same goes for the employer, so allowance money can't become cash, as long as the
+  order is the one that was charged.
+- `excess` is exactly how far a payer's earlier refunds went beyond their credit.
+- Every receipt has the order's seal. One seal from checkout, on anyone's charge, is enough for
+  `settle` to refuse every order whose seal differs. That a changed order has a different seal is
+  only tested, and rests on SHA-256.
+
+**From one settlement of an order to the next** (in [proved.stet](proved.stet))
+
+Here "less came" means that no dish has more units or is worth more than before, whether or not you
+count the substitutes that a sharer's allowance doesn't cover.
+- If less came of anyone's dishes, no payer owes more on any line, or loses any credit. So nobody
+  pays more because someone else's dish was missing, with concessions or without.
+- The same holds if concessions are added anywhere in the list, or their amounts or percents are
+  raised. Those already there have to keep their sequence and their lists, and none may change from
+  an amount to a percent, or back.
+- Without concessions, only your own dishes matter. What becomes of the others doesn't change what
+  you or your employer owe, and if less came of yours, neither of you loses any credit.
 - A concession that's added at the end of the list changes no line that it isn't on. One that's
   added earlier can change what the later ones give elsewhere.
 - Once the refunds are recorded, settling the same report and concessions again refunds nothing, and
   adds no excess.
-- An order that `checkout` accepted isn't refused by `settle`, given the charges from checkout,
-  with their seals or without, one report on each dish, of no more than was ordered, and any
-  concessions that have different ids and list only the order's dishes and diners.
 
-One seal from checkout, on anyone's charge, is enough for `settle` to refuse every order whose seal
-differs. That a changed order has a different seal is only tested, and rests on SHA-256.
-
-`checkout` refuses an order just when it has no dishes, its ids or shares don't fit together, it's
-too large, or its discounts and dish fees can't be spread. They can be if each fee is zero or has a
-dish with a price, and each discount's dishes could bear both it and every other discount that lists
-one of them. The whole order has to bear them all. Discounts that fit more tightly are only tested.
+**What's accepted**
+- `checkout` refuses an order that has no dishes, has ids or shares that don't fit together, or is
+  too large.
+- It accepts any other order if all three of these are true. Discounts that fit more tightly are
+  only tested.
+  - Each dish fee is zero, or is on some dish that has a price.
+  - Each discount's dishes cost enough for it and for every other discount that lists one of them.
+  - All the dishes together cost enough for all the discounts.
+- `settle` doesn't refuse an order that `checkout` accepted, given all of these:
+  - the charges from checkout, with their seals or without
+  - one report on each dish, of no more than was ordered
+  - concessions, if any, that have different ids and list only the order's dishes and diners
 
 **Where the proofs stop.** They start from the decoded request, and end before the reply is encoded.
-They don't say that a call finishes without a panic. They take the order that `settle` is given for
-the one that was charged. The substitutes that a line shows in Go are filled in by the Go package.
+They don't say that a call finishes without a panic. They assume that `settle` is given the order
+that was charged, and every refund that was sent. The substitutes that a line shows in Go are filled
+in by the Go package.
 
 **Checked on every call:** the ranges of the inputs, that each payer's total charge and each
 seal match the order, and that no sum overflows. If a check inside the library ever fails, the call
