@@ -212,6 +212,17 @@ fn spread_fee(dishes: [Dish], prices: [Cents], net: [Cents], fee: Adjustment) ->
     }
   }
 
+  // A fee that's within the full prices never magnifies the odd cents that the discounts left.
+  claim if succeeds and fee.amount <= price_under(fee, dishes, prices) {
+    every i, one in dishes {
+      every j, other in dishes {
+        if fee.is_on(one) and fee.is_on(other) and prices[i] == prices[j] {
+          result[i] - result[j] <= max(net[i] - net[j], 0) + 1
+        }
+      }
+    }
+  }
+
   var weights = weights_for(fee, dishes, net)
   if weights.sum() == 0 { weights = weights_for(fee, dishes, prices) }
   if fee.amount > 0 and weights.sum() == 0 {
