@@ -41,6 +41,9 @@ amounts there, rules 2, 6 and 12 would have to leave out percents.
     them, rounded down, and is divided like any other.
 15. Otherwise each payer gets that percent of what they still owe on each of its lines, rounded
     down. They get more only if they'd be left owing more there than under rule 14.
+16. If we ordered alike, under the same discounts and fees, and no fee exceeds its dishes' full
+    prices, our totals differ by at most a few cents for each dish, discount and fee, however little
+    the discounts leave.
 
 ## Other rules
 - The caller works out the amount of each tax, fee and discount. A discount's minimum spend isn't
@@ -63,12 +66,17 @@ amounts there, rules 2, 6 and 12 would have to leave out percents.
   twice counts once.
 - Discounts that overlap only in part aren't made to fit by moving one out of proportion, so they
   can be refused for the order that they're listed in.
-- A dish fee is divided by discounted prices, or by full prices if the discounts left nothing.
+- Each fee is compared with what the discounts leave by itself, and not together with the others.
+  One that's exactly what they leave goes by discounted prices.
+- What a share would cost without the discounts is its portions' part of the dish's full price and
+  of the dish fees that it really carries. That can be a cent or two from the price and fees on its
+  line.
 - Odd cents go to the shares that rounding down cost the most, and in a tie to the one listed first.
 - What's left of a short or substituted dish is the exception. Its cents are dealt one at a time, in
   proportion to what each sharer was charged (the Sainte-Laguë method), so that a later report never
   raises anyone's share. README.md says how far off that can leave a large share.
 - Each discount and fee is rounded by itself, so like dishes can differ by about a cent for each.
+  Those cents add up over a diner's dishes, and a `ByPrice` fee follows them.
 - A share's total is divided first, so equal shares can show prices that are a cent or two apart.
 - When a dish is short, its cost is rounded down, and the employer gets the odd cent of the credit.
 - An employer pays what it would have if the substitutes that it doesn't cover hadn't come at all.

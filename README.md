@@ -165,11 +165,14 @@ waived for someone who got nothing at all.
 
 ## How it divides
 - **Discounts and dish fees,** such as tax, are spread over their dishes by price. They're refunded
-  or lost along with a missing dish, and never move to another.
+  or lost along with a missing dish, and never move to another. A dish fee goes by discounted
+  prices, or by full prices if it's more than its dishes' discounted prices together.
 - **A dish** is divided by portions, and those who share it share any shortage.
 - **Flat fees** are divided equally among those who ordered. One that's marked `ByPrice` goes by
   what each diner's shares of dishes cost at checkout, with their discounts and dish fees, before
-  any allowance or flat fee. If all the dishes cost nothing, it's divided equally too.
+  any allowance or flat fee. If it's more than all the dishes cost, it goes by what those shares
+  would cost without the discounts, dish fees included. It's divided equally only if no dish has a
+  price.
 - **An allowance** is spread by cost over the diner's items that it covers, with their dish fees.
   That fixes who paid for each item, and its refund follows the same proportion.
 - **A substitute** costs its own price or the ordered one, whichever is less.
@@ -179,6 +182,15 @@ waived for someone who got nothing at all.
 [NOTES.md](NOTES.md) has the finer rules.
 
 ## Limits
+- **One diner's coupon can move their tax and tip to the others.** A fee that's no more than what
+  the discounts leave goes by what they leave, even if you worked it out on the full prices. If a
+  coupon makes Ann's $30 steak free, Bo pays all of a $2 tax and a $4 tip, with his $2 soda. With a
+  tip of $4.08, Ann pays $3.60 of it.
+- **An order that an earlier version checked out can be refused.** Those versions divided a fee by
+  what the discounts left, however little that was, and a `ByPrice` fee equally if it was nothing.
+  If today's rule changes anyone's charge, the settlement is refused as `charges_differ`. No seal
+  has changed. So if every payer's total is the same, the order is settled by today's lines, which
+  may not be the ones on its receipts from checkout.
 - **A large share of a short dish can be off by more than a cent.** The cents are dealt so that a
   later report never raises anyone's share, and equal shares stay within a cent of each other. But
   someone with far more portions than the rest can be off their exact share, either way. For half
@@ -222,8 +234,12 @@ These hold for every call of `checkout` or `settle` in src/ that's answered.
 
 **What's charged at checkout**
 - Each share of a dish, a flat fee or an allowance is within a cent of its proportion. For a fee
-  marked `ByPrice`, that goes by what the receipts say the dishes cost, if they cost anything.
-- A dish carries its proportion of each dish fee that's on it, rounded up or down.
+  marked `ByPrice`, that goes by what the receipts say the dishes cost or, if the fee is more than
+  that, by what the shares would cost without the discounts, unless that's nothing too.
+- A dish carries its proportion of each dish fee that's on it, rounded up or down. That's by
+  discounted prices, or by full ones if the fee is more than the discounted ones together.
+- If a dish fee is within its dishes' full prices, two of them with the same price carry parts of it
+  that differ by at most a cent more than their discounts do.
 - A dish is discounted only if a discount is on it, and each discount's dishes together have at
   least that much off. If there's only one, each dish's part is within a cent of its proportion.
 - An employer is charged the allowance's limit or the cost of the items that it covers, whichever
@@ -306,6 +322,8 @@ three dish fees, three flat fees and four concessions. The lunches are compared 
 follows every cent and, without concessions, with one that never rounds.
 - the proportions of two or more discounts, and that they're accepted whenever the prices have room,
   if any two are apart or one is inside the other
+- that those who order alike are charged alike in all, to within rounding, however little the
+  discounts leave. This is tried on parties of up to twelve.
 - that each refusal gives the right reason
 - how near a percent's total is to the percent of what's owed, once something has come off its lines
 - which changes to an order change its seal, and that the others change no refund

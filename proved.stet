@@ -17,7 +17,7 @@ import ./src/seal { seal_of }
 import ./src/settlement { Charge, Refund, have_no_seal_but, match_receipts, settle }
 import ./src/spending { spending_is_on_the_receipts, spent_on_dishes }
 import ./src/statement { checkout, statement_for }
-import ./src/trays { fees_end_the_tray }
+import ./src/trays { fees_end_the_tray, undiscounted_of }
 
 // The same charges, with each refund added to what its diner has had back.
 spec fn are_recorded(recorded: [Charge], charges: [Charge], refunds: [Refund]) -> Bool {
@@ -320,8 +320,9 @@ pub proof fn others_dishes_cost_me_nothing(
   }
 }
 
-// Read from the receipts alone, and whatever came: my employer pays none of a flat fee that it
-// doesn't cover, and my part of one that goes by price is within a cent of my proportion.
+// Whatever came, my employer pays none of a flat fee that it doesn't cover, and my part of one that
+// goes by price is within a cent of my proportion. That's of what the receipts say the dishes cost
+// or, if the fee is more than that, of what they would cost without the discounts.
 pub proof fn flat_fees_are_fair(order: Order, outcomes: [Outcome], seat: Int, at: Int) {
   require order.fits_together(), are_outcomes_of(outcomes, order.dishes)
   require 0 <= seat < order.diners.size, 0 <= at < order.flat_fees.size
@@ -332,11 +333,15 @@ pub proof fn flat_fees_are_fair(order: Order, outcomes: [Outcome], seat: Int, at
     mine = final.receipts[seat]
     line = mine.lines[mine.lines.size - order.flat_fees.size + at]
     spent = final.receipts.sum(receipt => spent_on_dishes(receipt))
+    undiscounted = undiscounted_of(order, dish_costs(order))
     (order.diners[seat].allowance.covers.has(fee.category) or line.charged.employer == 0)
       and line.owed.personal <= line.charged.personal
       and line.owed.employer <= line.charged.employer
-      and if fee.by_price and spent > 0 {
+      and (if fee.by_price and fee.amount <= spent and spent > 0 {
         is_fair(line.charged.total(), fee.amount, spent_on_dishes(mine), spent)
+      })
+      and if fee.by_price and fee.amount > spent and undiscounted.sum() > 0 {
+        is_fair(line.charged.total(), fee.amount, undiscounted[seat], undiscounted.sum())
       }
   }
 

@@ -34,6 +34,7 @@ type Order struct {
 	Discounts []Adjustment `json:"discounts,omitempty"`
 	// DishFees follow the price of the food, as sales tax does. An allowance that covers a dish
 	// also covers these fees on it, whatever they're for, so a tip or a service fee is a FlatFee.
+	// Each goes by its dishes' discounted prices, or their full ones if it's more than those.
 	DishFees []Adjustment `json:"dish_fees,omitempty"`
 	FlatFees []FlatFee    `json:"flat_fees,omitempty"`
 }
@@ -91,7 +92,8 @@ type FlatFee struct {
 	Category Category `json:"category"`
 	Amount   Cents    `json:"amount"`
 	// ByPrice divides it by what each diner's dishes cost at checkout, with their discounts and
-	// dish fees, as suits a percentage tip. Otherwise, or if they cost nothing, it's divided equally.
+	// dish fees, as suits a percentage tip. If it's more than all the dishes cost, the discounts are
+	// left out. Without ByPrice, or if no dish has a price, it's divided equally.
 	ByPrice bool `json:"by_price,omitempty"`
 }
 

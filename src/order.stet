@@ -59,7 +59,7 @@ pub spec fn Adjustment.is_on(self, dish: Dish) -> Bool {
 }
 
 // A fee that stays as it is when a dish is missing. It's divided equally or, if it's `by_price`, by
-// what each diner's dishes cost at checkout.
+// what each diner's dishes cost at checkout, without their discounts if it's more than they cost.
 pub data FlatFee { name: Text, category: FeeCategory, amount: Cents, by_price: Bool = false }
 
 // What the whole order costs if everything arrives.

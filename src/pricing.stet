@@ -195,7 +195,8 @@ fn spread_fees(dishes: [Dish], prices: [Cents], net: [Cents], fees: [Adjustment]
   totals
 }
 
-// A fee is divided by its dishes' discounted prices, or their full ones if nothing's left.
+// A fee is divided by its dishes' discounted prices. One that's more than those wasn't worked out
+// on them, so it goes by their full prices.
 fn spread_fee(dishes: [Dish], prices: [Cents], net: [Cents], fee: Adjustment) -> List<Cents> {
   require prices.size == dishes.size, net.size == dishes.size
   proved require every i, price in prices { net[i] <= price }
@@ -224,7 +225,7 @@ fn spread_fee(dishes: [Dish], prices: [Cents], net: [Cents], fee: Adjustment) ->
   }
 
   var weights = weights_for(fee, dishes, net)
-  if weights.sum() == 0 { weights = weights_for(fee, dishes, prices) }
+  if fee.amount > weights.sum() { weights = weights_for(fee, dishes, prices) }
   if fee.amount > 0 and weights.sum() == 0 {
     fail Refusal { reason: :fee_on_free_dishes, subject: fee.name }
   }

@@ -11,7 +11,7 @@ import ./order { Allowance, Category, Diner, Dish, FlatFee, Order, Share, are_di
 import ./pricing { Cost, are_costs_of, dish_costs, total_falls_with_price }
 import ./trays {
   are_dishes_of, are_fees_of, as_weight, dishes_of, heads_of, is_fee_share, is_share, is_tray_of,
-  spending_of, tray_costs_its_shares,
+  spending_of, tray_costs_its_shares, undiscounted_of,
 }
 
 // One diner's part of a dish or of a flat fee.
@@ -24,6 +24,8 @@ pub type Item {
   pub readonly delivered: Cost,
   // What the delivered total would be without the substitutes that the allowance doesn't cover.
   pub readonly coverable: Cents = 0,
+  // What a share of a dish would cost at checkout without its discounts, but with the same fees.
+  pub readonly undiscounted: Cents = 0,
 }
   claim @coverable <= @delivered.total <= @ordered.total
   claim if @dish is some(dish) {
@@ -33,7 +35,7 @@ pub type Item {
     @delivered.total == @ordered.total
   }
 
-pub Item is Json { skip coverable }
+pub Item is Json { skip coverable, undiscounted }
 
 // How many things came for the whole dish. Nothing comes for a flat fee.
 pub spec fn Item.units(self) -> Int {
@@ -131,7 +133,14 @@ pub fn share_out(order: Order, outcomes: [Outcome]) -> Shares {
     tray_costs_its_shares(trays[seat], order.diners[seat], order.dishes, costs, outcomes)
   }
 
+  prove every seat, full in undiscounted_at(trays) {
+    full == undiscounted_of(order, costs)[seat]
+  } by {
+    tray_costs_its_shares(trays[seat], order.diners[seat], order.dishes, costs, outcomes)
+  }
+
   prove spending_at(trays) == spending_of(order, costs)
+  prove undiscounted_at(trays) == undiscounted_of(order, costs)
   share_flat_fees(edit trays, order.flat_fees)
   prove every seat, tray in trays { is_tray_of(tray, seat, order, costs, outcomes) } by {
     prove served[seat].size == dishes_of(order.diners[seat], order.dishes, order.dishes.size).size
@@ -168,6 +177,7 @@ fn share_dish(
   reduced = cost.reduced_to(outcome.price())
   portions: List<Weight> = dish.shares.map(share => share.portions)
   ordered_totals = divide(cost.total, portions)
+  undiscounted = divide(cost.price + cost.fees, portions)
 
   // Dividing the smaller cost by portions again could round someone's share up past what they paid.
   totals = totals_at(coverable_prices + [reduced.price], cost, ordered_totals)
@@ -196,6 +206,7 @@ fn share_dish(
     ordered: ordered[i],
     delivered: delivered[i],
     coverable: coverable[i],
+    undiscounted: undiscounted[i],
   })
 
   (reduced, items)
@@ -268,24 +279,35 @@ fn share_flat_fees(edit trays: List<List<Item>>, fees: [FlatFee]) {
   claim ordered_total(trays) == ordered_total(old trays) + fees.sum(fee => fee.amount)
   claim delivered_total(trays) == delivered_total(old trays) + fees.sum(fee => fee.amount)
   claim every seat, tray in trays {
-    has_fees_added(tray, (old trays)[seat], seat, fees, heads_at(old trays), spending_at(old trays))
+    has_fees_added(
+      tray,
+      (old trays)[seat],
+      seat,
+      fees,
+      heads_at(old trays),
+      spending_at(old trays),
+      undiscounted_at(old trays),
+    )
   }
 
   heads: List<Weight> = trays.map(tray => if tray.is_empty() { 0 } else { 1 })
   if heads.sum() == 0 { panic("the order's check found a dish with a diner") }
   spending: List<Weight> = trays.map(tray => tray.sum(item => item.ordered.total))
-  has_prices = spending.sum() > 0
+  undiscounted: List<Weight> = trays.map(tray => tray.sum(item => item.undiscounted))
   prove heads == heads_at(trays) and spending == spending_at(trays)
+  prove undiscounted == undiscounted_at(trays)
   for at, fee in fees {
     invariant every seat, tray in trays {
-      has_fees_added(tray, (old trays)[seat], seat, fees[..at], heads, spending)
+      has_fees_added(tray, (old trays)[seat], seat, fees[..at], heads, spending, undiscounted)
     }
 
+    // A fee that's more than the dishes cost wasn't worked out on what their discounts left.
+    prices = if fee.amount > spending.sum() { undiscounted } else { spending }
     share_flat_fee(
       edit trays,
       fee,
       heads,
-      if fee.by_price and has_prices { spending } else { heads },
+      if fee.by_price and prices.sum() > 0 { prices } else { heads },
     )
   }
 }

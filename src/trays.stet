@@ -29,6 +29,7 @@ pub spec fn is_tray_of(
       order.flat_fees,
       heads_of(order),
       spending_of(order, costs),
+      undiscounted_of(order, costs),
     )
 }
 
@@ -65,19 +66,35 @@ pub spec fn spending_of(order: Order, costs: [Cost]) -> [Weight] {
   order.diners.map(diner => as_weight(spent_by(diner, order.dishes, costs)))
 }
 
+// What they would cost without the discounts, but with the same dish fees.
+pub spec fn undiscounted_of(order: Order, costs: [Cost]) -> [Weight] {
+  claim result.size == order.diners.size and every full in result { 0 <= full <= Int.max_value() }
+
+  order.diners.map(diner => as_weight(undiscounted_for(diner, order.dishes, costs)))
+}
+
 // A proof's sums have no limit, and `divide` takes only 64 bits. No accepted order comes to more.
 pub spec fn as_weight(amount: Int) -> Weight { min(max(amount, 0), Int.max_value()) }
 
 spec fn spent_by(diner: Diner, dishes: [Dish], costs: [Cost]) -> Int {
   if costs.size != dishes.size { return 0 }
-  dishes_of(diner, dishes, dishes.size).sum(at => cost_to(diner, dishes[at], costs[at]))
+  dishes_of(diner, dishes, dishes.size).sum(at => share_of(diner, dishes[at], costs[at].total))
 }
 
-spec fn cost_to(diner: Diner, dish: Dish, cost: Cost) -> Int {
+spec fn undiscounted_for(diner: Diner, dishes: [Dish], costs: [Cost]) -> Int {
+  if costs.size != dishes.size { return 0 }
+  dishes_of(diner, dishes, dishes.size)
+    .sum(at => share_of(diner, dishes[at], without_discount(costs[at])))
+}
+
+spec fn without_discount(cost: Cost) -> Cents { as_weight(cost.price + cost.fees) }
+
+// The diner's part of an amount that's divided by the dish's portions.
+spec fn share_of(diner: Diner, dish: Dish, amount: Cents) -> Int {
   at = dish.shares.find_where(share => share.diner == diner.id) else return 0
   portions = dish.shares.map(share => share.portions)
-  if portions.sum() > 0 and divide(cost.total, portions) returns _ {
-    divide(cost.total, portions)[at]
+  if portions.sum() > 0 and divide(amount, portions) returns _ {
+    divide(amount, portions)[at]
   } else {
     0
   }
@@ -130,6 +147,7 @@ pub spec fn is_share(
     and item.dish is some(shown)
     and shown.value == outcome
     and is_part(item.ordered.total, at, cost.total, portions)
+    and is_part(item.undiscounted, at, without_discount(cost), portions)
     and divide(cost.total, portions) returns _
     and item.delivered.total
       == dealt(cost.total_at(outcome.worth()), divide(cost.total, portions))[at]
@@ -142,16 +160,25 @@ pub spec fn are_fees_of(
   fees: [FlatFee],
   heads: [Weight],
   spending: [Weight],
+  undiscounted: [Weight],
 ) -> Bool {
   if heads.get(seat) != 1 { return items.is_empty() }
   items.size == fees.size and every i, fee in fees {
-    is_fee_share(
-      items[i],
-      seat,
-      fee,
-      if fee.by_price and spending.sum() > 0 { spending } else { heads },
-    )
+    is_fee_share(items[i], seat, fee, weights_of(fee, heads, spending, undiscounted))
   }
+}
+
+// What a flat fee is divided by.
+spec fn weights_of(
+  fee: FlatFee,
+  heads: [Weight],
+  spending: [Weight],
+  undiscounted: [Weight],
+) -> [Weight] {
+  if not fee.by_price { return heads }
+  if fee.amount <= spending.sum() and spending.sum() > 0 { return spending }
+  if fee.amount > spending.sum() and undiscounted.sum() > 0 { return undiscounted }
+  heads
 }
 
 pub spec fn is_fee_share(item: Item, seat: Int, fee: FlatFee, weights: [Weight]) -> Bool {
@@ -205,15 +232,17 @@ pub proof fn tray_costs_its_shares(
   require are_dishes_of(items, diner, dishes, dishes.size, costs, outcomes)
 
   claim items.sum(item => item.ordered.total) == spent_by(diner, dishes, costs)
+  claim items.sum(item => item.undiscounted) == undiscounted_for(diner, dishes, costs)
 
   prove every i, at in dishes_of(diner, dishes, dishes.size) {
-    items[i].ordered.total == cost_to(diner, dishes[at], costs[at])
+    items[i].ordered.total == share_of(diner, dishes[at], costs[at].total)
+      and items[i].undiscounted == share_of(diner, dishes[at], without_discount(costs[at]))
   } by {
     share_is_its_cost(items[i], diner, dishes[at], costs[at], outcomes[at])
   }
 }
 
-// A diner's weight in a fee by price is the cost of the dishes on their tray, and of nothing else.
+// What a diner spends is the cost of the dishes on their tray, and of nothing else.
 pub proof fn spending_is_on_the_tray(
   items: [Item],
   seat: Int,
@@ -252,11 +281,15 @@ pub proof fn fees_end_the_tray(
 
   spec fee = order.flat_fees[at]
   spec spending = spending_of(order, costs)
+  spec undiscounted = undiscounted_of(order, costs)
   claim items.size >= order.flat_fees.size and {
     item = items[items.size - order.flat_fees.size + at]
     item.category == fee.category
-      and if fee.by_price and spending.sum() > 0 {
+      and (if fee.by_price and fee.amount <= spending.sum() and spending.sum() > 0 {
         is_fair(item.ordered.total, fee.amount, spending[seat], spending.sum())
+      })
+      and if fee.by_price and fee.amount > spending.sum() and undiscounted.sum() > 0 {
+        is_fair(item.ordered.total, fee.amount, undiscounted[seat], undiscounted.sum())
       }
   }
 }
@@ -264,7 +297,8 @@ pub proof fn fees_end_the_tray(
 proof fn share_is_its_cost(item: Item, diner: Diner, dish: Dish, cost: Cost, outcome: Outcome) {
   require is_diners_share(item, diner, dish, cost, outcome)
 
-  claim item.dish is not none and item.ordered.total == cost_to(diner, dish, cost)
+  claim item.dish is not none and item.ordered.total == share_of(diner, dish, cost.total)
+  claim item.undiscounted == share_of(diner, dish, without_discount(cost))
 }
 
 // A tray's coverable amounts were worked out for its own diner's allowance.

@@ -184,29 +184,30 @@ fn Lunch.is_on(self, scope: Scope, plate: Int) -> Bool {
   scope.lists(plate) or List.filled_by(@plates.size, i => scope.lists(i)).all(listed => not listed)
 }
 
-// What each cent of a plate's price costs, after its discounts and with its taxes.
-fn Lunch.rate(self, plate: Int) -> F64 {
-  kept = List.filled_by(@plates.size, i => {
-    var left = 1.0
-    for offer in @offers {
-      if @is_on(offer.scope, i) { left *= 1.0 - F64(offer.quarters) / 4.0 }
-    }
+// What the discounts leave of each cent of a plate's price.
+fn Lunch.kept(self, plate: Int) -> F64 {
+  var left = 1.0
+  for offer in @offers {
+    if @is_on(offer.scope, plate) { left *= 1.0 - F64(offer.quarters) / 4.0 }
+  }
 
-    left
-  })
+  left
+}
 
-  var rate = kept[plate]
+// The taxes on each cent of a plate's price.
+fn Lunch.tax_rate(self, plate: Int) -> F64 {
+  var rate = 0.0
   for tax in @taxes {
     if not @is_on(tax.scope, plate) { continue }
     var full = 0.0, net = 0.0
     for i, taxed in @plates {
       price = if @is_on(tax.scope, i) { F64(taxed.price * taxed.fates.size) } else { 0.0 }
       full += price
-      net += price * kept[i]
+      net += price * @kept(i)
     }
 
-    if net > 0.0 {
-      rate += F64(tax.amount) * kept[plate] / net
+    if net > 0.0 and F64(tax.amount) <= net {
+      rate += F64(tax.amount) * @kept(plate) / net
     } else if full > 0.0 {
       rate += F64(tax.amount) / full
     }
@@ -215,16 +216,30 @@ fn Lunch.rate(self, plate: Int) -> F64 {
   rate
 }
 
-// What a diner's shares of dishes cost at checkout.
-fn Lunch.spent_by(self, seat: Int) -> F64 {
+// What a diner's shares of dishes cost at checkout, with their taxes.
+fn Lunch.spent_by(self, seat: Int, is_discounted: Bool) -> F64 {
   var spent = 0.0
   for i, plate in @plates {
     portions = [0, 1, 2].sum(other => plate.portions_of(other))
     price = plate.price * plate.fates.size
-    spent += @rate(i) * F64(price * plate.portions_of(seat)) / F64(portions)
+    rate = @tax_rate(i) + if is_discounted { @kept(i) } else { 1.0 }
+    spent += rate * F64(price * plate.portions_of(seat)) / F64(portions)
   }
 
   spent
+}
+
+// A diner's fraction of a flat fee.
+fn Lunch.fraction_of(self, fee: Fee, seat: Int) -> F64 {
+  if not fee.by_price or @plates.all(plate => plate.price == 0) {
+    return 1.0 / F64([0, 1, 2].count(other => @plates.any(plate => plate.portions_of(other) > 0)))
+  }
+
+  // The margin is for the floats, where the fee is exactly what the dishes cost.
+  cost = @spent_by(0, true) + @spent_by(1, true) + @spent_by(2, true)
+  is_discounted = cost > 0.0 and F64(fee.amount) < cost + 0.000001
+  spent = [0, 1, 2].map(other => @spent_by(other, is_discounted))
+  spent[seat] / (spent[0] + spent[1] + spent[2])
 }
 
 // What a diner and their employer pay in the end, in exact proportions.
@@ -233,20 +248,17 @@ fn Lunch.model(self, seat: Int) -> (F64, F64) {
   mine = @plates.filter(plate => plate.portions_of(seat) > 0)
   if mine.all(plate => plate.fates.all(fate => fate is :missing)) { return (0.0, 0.0) }
 
-  heads = [0, 1, 2].count(other => @plates.any(plate => plate.portions_of(other) > 0))
-  spent = @spent_by(0) + @spent_by(1) + @spent_by(2)
-
   // Each part is its category, its cost at checkout, its cost now, and whether what came is
   // covered.
   var parts: List<(Category, F64, F64, Bool)> = []
   for fee in @fees {
-    fraction = if fee.by_price and spent > 0.0 { @spent_by(seat) / spent } else { 1.0 / F64(heads) }
+    fraction = @fraction_of(fee, seat)
     parts.push((fee.category, F64(fee.amount) * fraction, F64(fee.amount) * fraction, true))
   }
 
   for i, plate in @plates {
     portions = [0, 1, 2].sum(other => plate.portions_of(other))
-    share = @rate(i) * F64(plate.portions_of(seat)) / F64(portions)
+    share = (@kept(i) + @tax_rate(i)) * F64(plate.portions_of(seat)) / F64(portions)
     for fate in plate.fates {
       (now, is_covered) = match fate {
         :came => (Int(plate.price), true)

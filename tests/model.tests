@@ -87,10 +87,10 @@ fn fees_of(order: Order) -> List<Int> {
   var fees = order.dishes.map(_ => 0)
   for fee in order.dish_fees {
     net = only_on(fee, order.dishes, net_prices(order.dishes, order.discounts))
-    weights = if net.sum() > 0 {
-      net
-    } else {
+    weights = if fee.amount > net.sum() {
       only_on(fee, order.dishes, full_prices(order.dishes))
+    } else {
+      net
     }
 
     for i, part in divided(fee.amount, weights) { fees[i] += part }
@@ -223,6 +223,7 @@ pub fn books_for(order: Order, delivery: [Delivered], concessions: [Concession])
   fees = fees_of(order)
 
   var trays = order.diners.map(_ => List<Part>())
+  var without_discounts = order.diners.map(_ => 0)
   var bill = Bill { price: 0, discount: 0, fees: 0, waived: 0, total: 0 }
   for i, dish in order.dishes {
     delivered = delivery.first_where(line => line.dish == dish.id) else panic("no report")
@@ -238,6 +239,7 @@ pub fn books_for(order: Order, delivery: [Delivered], concessions: [Concession])
     for seat, diner in order.diners {
       at = dish.shares.find_where(share => share.diner == diner.id) else continue
       covered = shrunk(cost, price_of(dish, delivered, diner.allowance.covers))
+      without_discounts[seat] += divided(prices[i] + fees[i], portions)[at]
       trays[seat].push(Part {
         name: dish.name,
         category: dish.category,
@@ -252,7 +254,15 @@ pub fn books_for(order: Order, delivery: [Delivered], concessions: [Concession])
   spent = trays.map(tray => tray.sum(part => Int(part.ordered.total)))
   for FlatFee { name, category, amount, by_price } in order.flat_fees {
     bill.fees += amount
-    for seat, part in divided(amount, if by_price and spent.sum() > 0 { spent } else { heads }) {
+    weights = if not by_price or prices.sum() == 0 {
+      heads
+    } else if amount > spent.sum() {
+      without_discounts
+    } else {
+      spent
+    }
+
+    for seat, part in divided(amount, weights) {
       if heads[seat] == 0 { continue }
       cost = cost_of(0, 0, part)
       trays[seat].push(Part { name, category, ordered: cost, delivered: cost, report: none })

@@ -2,8 +2,9 @@
 
 import /src/money { Cents }
 import /src/order { Adjustment, Diner, Dish, FlatFee, Id, Order }
+import /src/refusal { Refusal }
 import /src/samples { came, charges_for, dish, split }
-import /src/settlement { settle }
+import /src/settlement { Charge, settle }
 import /src/statement { checkout }
 
 import ./model { full_prices, net_prices, only_on }
@@ -92,6 +93,18 @@ test "a dish fee is set against what's left of its own dishes, and not of the or
   order.dishes.push(dish("wine", 5000, ["bo"], :alcohol))
   order.dish_fees[0].dishes = ["steak", "soda"]
   expect cards_charged(order) == [300, 5220]
+}
+
+test "charges that put the tax and the tip on the soda are refused, under the same seal" {
+  order = with_steak_coupon(3000, tax: 320, tip: 640)
+  seal = "3dde5515cae45c8be535dfa23976a5a689363ffbedc8e61842dc20fd2ef6c73a"
+  expect checkout(order).receipts[0].seal == seal
+
+  charges = [Charge { diner: "bo", charged: split(1160, 0), seal }]
+  expect settle(order, [came("steak"), came("soda")], charges) fails Refusal {
+    reason: :charges_differ,
+    subject: "ann",
+  }
 }
 
 type Heads = Int where 2 <= it <= 12

@@ -52,7 +52,7 @@ spec fn basis_of(
   prices: [Int],
   net: [Int],
 ) -> (Int, Int) {
-  is_on_net = price_under(fee, dishes, net) > 0
+  is_on_net = fee.amount <= price_under(fee, dishes, net)
   weights = prices_under(fee, dishes, if is_on_net { net } else { prices })
   (weights.get(at) else 0, max(weights.sum(), 1))
 }

@@ -46,6 +46,12 @@ spec fn spending_at(trays: [List<Item>]) -> [Weight] {
   trays.map(tray => as_weight(tray.sum(item => item.ordered.total)))
 }
 
+spec fn undiscounted_at(trays: [List<Item>]) -> [Weight] {
+  claim result.size == trays.size and every full in result { 0 <= full <= Int.max_value() }
+
+  trays.map(tray => as_weight(tray.sum(item => item.undiscounted)))
+}
+
 spec fn has_fees_added(
   after: [Item],
   before: [Item],
@@ -53,8 +59,10 @@ spec fn has_fees_added(
   fees: [FlatFee],
   heads: [Weight],
   spending: [Weight],
+  undiscounted: [Weight],
 ) -> Bool {
-  before.is_prefix_of(after) and are_fees_of(after[before.size..], seat, fees, heads, spending)
+  before.is_prefix_of(after)
+    and are_fees_of(after[before.size..], seat, fees, heads, spending, undiscounted)
 }
 
 spec fn has_fee_added(
