@@ -350,3 +350,31 @@ pub proof fn flat_fees_are_fair(order: Order, outcomes: [Outcome], seat: Int, at
     fees_end_the_tray(final.receipts[seat].items(), seat, at, order, dish_costs(order), outcomes)
   }
 }
+
+// The diner ordered something that has a price, and nothing came for any such dish of theirs.
+spec fn got_no_priced_dish(diner: Diner, dishes: [Dish], delivered: [Delivered]) -> Bool {
+  dishes.any(dish => dish.is_for(diner) and dish.unit_price > 0) and every dish in dishes {
+    every report in delivered {
+      if dish.is_for(diner) and dish.unit_price > 0 and report.dish == dish.id {
+        report.quantity == 0 and report.substitutes.is_empty()
+      }
+    }
+  }
+}
+
+// If nothing came of the priced dishes that I ordered, my employer and I owe nothing, whatever free
+// things arrived.
+pub proof fn no_meal_costs_nothing(
+  order: Order,
+  delivered: [Delivered],
+  charges: [Charge],
+  concessions: [Concession],
+  seat: Int,
+) {
+  require 0 <= seat < order.diners.size
+  require got_no_priced_dish(order.diners[seat], order.dishes, delivered)
+
+  claim if settle(order, delivered, charges, concessions) returns settled {
+    settled.statement.receipts[seat].owed == no_money
+  }
+}

@@ -504,6 +504,25 @@ test "if everything comes nothing is refunded, and if nothing comes everything i
   }
 }
 
+test "if none of my priced dishes came, I owe nothing, whatever free things did" (
+  lunch: Lunch,
+  are_free: [Bool; 5],
+  gestures: Gestures,
+) {
+  seat = each(0..3)
+  var hungry = copy lunch, has_priced_dish = false
+  for i, edit plate in hungry.plates {
+    if are_free[i] { plate.price = 0 }
+    if plate.price == 0 or plate.portions_of(seat) == 0 { continue }
+    plate.fates = plate.fates.map(_ => Fate.missing)
+    has_priced_dish = true
+  }
+
+  if has_priced_dish {
+    expect hungry.settled(1, gestures).statement.receipts[seat].owed == no_money
+  }
+}
+
 test "a lunch that costs nearly 2^63 cents doesn't overflow" (lunch: Lunch, drawn: Gestures) {
   gestures = drawn[..each(0, drawn.size)]
   gross = lunch.plates.sum(plate => plate.price * plate.fates.size)
