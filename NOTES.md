@@ -44,6 +44,8 @@ amounts there, rules 2, 6 and 12 would have to leave out percents.
 16. If we ordered alike, under the same discounts and fees, and no fee exceeds its dishes' full
     prices, our totals differ by at most a few cents for each dish, discount and fee, however little
     the discounts leave.
+17. If nothing came of the priced dishes that I ordered, my employer and I owe nothing, whatever
+    free things arrived. If I ordered only free things, I pay my flat fees if any of them came.
 
 ## Other rules
 - The caller works out the amount of each tax, fee and discount. A discount's minimum spend isn't
@@ -56,6 +58,8 @@ amounts there, rules 2, 6 and 12 would have to leave out percents.
   of one that it doesn't cover is refunded and waived.
 - Someone who got nothing pays no flat fee, and their part doesn't move to the others. Whether the
   courier still gets the whole tip is up to the caller.
+- A dish is priced if its unit price is above 0, even if my share of it rounds to nothing. A
+  substitute for a dish that's priced at 0 counts only as that dish would.
 - The charges have to be the ones from `Checkout`. If one diner's are a cent off, the whole
   settlement is refused.
 - One wrong seal refuses the whole settlement, even on a charge of zero. A malformed seal is just a

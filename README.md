@@ -161,7 +161,9 @@ later call, unless you know that the order is unchanged, since it's the seal of 
 | A percentage tip or service fee | `FlatFees`, marked `ByPrice` | if it covers the fee's category | it stays |
 
 Don't enter a tip as a dish fee, or an employer that covers only food will pay it. Any flat fee is
-waived for someone who got nothing at all.
+waived for someone who got nothing. If they have a share of any dish that's priced above 0, only
+such dishes count, so free napkins don't. One that a discount made free counts, and so does any
+substitute for one, whatever it costs. If all of their dishes are priced at 0, any of those counts.
 
 ## How it divides
 - **Discounts and dish fees,** such as tax, are spread over their dishes by price. They're refunded
@@ -248,8 +250,10 @@ These hold for every call of `checkout` or `settle` in src/ that's answered.
 **What's owed after delivery, before any concession**
 - A dish that came in full costs each payer exactly what it did at checkout. One for which nothing
   came is credited in full to those who paid for it.
-- Your flat fees stay as they were if anything of yours came, even something free. Otherwise they're
-  credited in full.
+- Your flat fees stay as they were if anything came for a dish of yours that's priced above 0 or, if
+  you have no such dish, for any of yours. Otherwise they're credited in full.
+- If you ordered priced dishes and nothing came for any of them, you and your employer owe nothing,
+  whatever free things arrived. That also holds with concessions.
 - A short or substituted dish costs its proportion for what came, rounded down by under two cents.
 - Your share of that follows what you were charged for the dish, but not always to the cent (see
   [Limits](#limits)). It's off by at most half a cent, plus half a cent for each sharer times your

@@ -18,6 +18,7 @@ import ./src/settlement { Charge, Refund, have_no_seal_but, match_receipts, sett
 import ./src/spending { spending_is_on_the_receipts, spent_on_dishes }
 import ./src/statement { checkout, statement_for }
 import ./src/trays { fees_end_the_tray, undiscounted_of }
+import ./src/unserved { nothing_stays_nothing, unserved_owes_nothing }
 
 // The same charges, with each refund added to what its diner has had back.
 spec fn are_recorded(recorded: [Charge], charges: [Charge], refunds: [Refund]) -> Bool {
@@ -376,5 +377,12 @@ pub proof fn no_meal_costs_nothing(
 
   claim if settle(order, delivered, charges, concessions) returns settled {
     settled.statement.receipts[seat].owed == no_money
+  }
+
+  if settle(order, delivered, charges, concessions) returns settled {
+    outcomes = outcomes_of(order.dishes, delivered)
+    before = statement_for(order, outcomes)
+    unserved_owes_nothing(before.receipts[seat], seat, order, dish_costs(order), outcomes)
+    nothing_stays_nothing(settled.statement.receipts[seat], before.receipts[seat])
   }
 }

@@ -3,7 +3,7 @@
 
 import ./dealing { dealt, less_raises_no_share }
 import ./delivery { Outcome, are_outcomes_of }
-import ./funding { Line, eligible_costs, is_spread }
+import ./funding { Line, eligible_costs, got_something, is_spread }
 import ./money { divide }
 import ./order { Allowance, Diner, Dish, Order }
 import ./pricing { Cost, total_falls_with_price }
@@ -79,6 +79,7 @@ pub proof fn receipts_compare(
 spec fn are_alike(later: Item, earlier: Item, is_less: Bool) -> Bool {
   later.category == earlier.category
     and later.ordered.total == earlier.ordered.total
+    and later.unit_price() == earlier.unit_price()
     and are_for_the_same(later, earlier)
     and if is_less {
       later.units() <= earlier.units()
@@ -133,6 +134,7 @@ proof fn shares_compare(
   require is_diners_share(later, diner, dish, cost, later_outcome)
   require is_diners_share(earlier, diner, dish, cost, earlier_outcome)
   require later_outcome.id == earlier_outcome.id
+  require later_outcome.unit_price == earlier_outcome.unit_price
 
   spec is_less = is_no_better(later_outcome, earlier_outcome, diner.allowance)
   claim are_alike(later, earlier, is_less)
@@ -175,8 +177,8 @@ proof fn totals_compare(later: Receipt, earlier: Receipt, diner: Diner, is_less:
   spreads_agree(later.lines, earlier.lines, diner.allowance)
   prove every i, line in later.lines { line.charged == earlier.lines[i].charged }
   if is_less {
-    is_served = later.lines.any(line => line.item.units() > 0)
-    was_served = earlier.lines.any(line => line.item.units() > 0)
+    is_served = got_something(later.items())
+    was_served = got_something(earlier.items())
     prove every i, line in later.lines {
       line.owed.personal <= earlier.lines[i].owed.personal
         and line.owed.employer <= earlier.lines[i].owed.employer

@@ -80,6 +80,15 @@ pub spec fn Line.respects(self, allowance: Allowance) -> Bool {
     }
 }
 
+// Something came for one of the diner's priced dishes or, if they have none, for a free one.
+pub spec fn got_something(items: [Item]) -> Bool {
+  if items.any(item => item.unit_price() > 0) {
+    items.any(item => item.unit_price() > 0 and item.units() > 0)
+  } else {
+    items.any(item => item.units() > 0)
+  }
+}
+
 // The credit is for what didn't come, and goes to those who paid for that.
 pub spec fn Line.is_fairly_credited(self, allowance: Allowance, is_served: Bool) -> Bool {
   dish = @item.dish else return if is_served { @owed == @charged } else { @credit == @charged }
@@ -123,9 +132,7 @@ pub fn fund(items: [Item], allowance: Allowance) -> List<Line> {
 
   claim result.size == items.size and every i, item in items { result[i].item == item }
   claim every line in result { line.is_balanced() and line.respects(allowance) }
-  claim every line in result {
-    line.is_fairly_credited(allowance, items.any(item => item.units() > 0))
-  }
+  claim every line in result { line.is_fairly_credited(allowance, got_something(items)) }
 
   claim is_spread(result, allowance)
   claim result.sum(line => line.charged.employer)
@@ -136,7 +143,10 @@ pub fn fund(items: [Item], allowance: Allowance) -> List<Line> {
   })
 
   covered = divide(min(allowance.limit, eligible.sum()), eligible)
-  is_served = items.any(item => item.is_food_that_came())
+
+  // Free napkins are no meal, except to someone who ordered only free things.
+  is_all_free = not items.any(item => item.is_priced_dish())
+  is_served = items.any(item => item.is_food_that_came() and (is_all_free or item.is_priced_dish()))
   lines = List.filled_by(items.size, i => line_for(items[i], covered[i], allowance, is_served))
   prove eligible_costs(lines, allowance) == eligible
   lines

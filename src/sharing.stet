@@ -42,12 +42,24 @@ pub spec fn Item.units(self) -> Int {
   if @dish is some(dish) { dish.units() } else { 0 }
 }
 
+// What one unit of the dish costs on the menu. A flat fee has no such price.
+pub spec fn Item.unit_price(self) -> Int {
+  if @dish is some(dish) { dish.unit_price } else { 0 }
+}
+
 // All that came is coverable if the allowance covers every substitute, and nothing is if only
 // substitutes that it doesn't cover came.
 pub spec fn Item.suits(self, allowance: Allowance) -> Bool {
   dish = @dish else return true
   (if dish.worth_within(allowance.covers) == dish.worth() { @coverable == @delivered.total })
     and (if dish.worth_within(allowance.covers) == 0 { @coverable == 0 })
+}
+
+// This goes by the dish's price on the menu, whatever the discounts or the share leave of it.
+pub fn Item.is_priced_dish(self) -> Bool {
+  claim result == (@unit_price() > 0)
+
+  @dish is some(dish) and dish.unit_price > 0
 }
 
 pub fn Item.is_food_that_came(self) -> Bool {

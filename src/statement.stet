@@ -1,7 +1,7 @@
 // Everyone's receipts, and the bill that they add up to.
 
 import ./delivery { Outcome, are_outcomes_of }
-import ./funding { Line, Split, eligible_cost, fund, is_spread, no_money }
+import ./funding { Line, Split, eligible_cost, fund, got_something, is_spread, no_money }
 import ./money { Cents }
 import ./order { Diner, Id, Order }
 import ./pricing { Cost, dish_costs }
@@ -56,7 +56,7 @@ pub spec fn Statement.is_fair_to(self, diners: [Diner]) -> Bool {
 
 pub spec fn Receipt.is_fair_to(self, diner: Diner) -> Bool {
   allowance = diner.allowance
-  is_served = @lines.any(line => line.item.units() > 0)
+  is_served = got_something(@items())
   eligible = @lines.sum(line => eligible_cost(line.item, allowance))
   @diner == diner.id
     and @totals_its_lines()

@@ -246,7 +246,9 @@ fn Lunch.fraction_of(self, fee: Fee, seat: Int) -> F64 {
 fn Lunch.model(self, seat: Int) -> (F64, F64) {
   budget = @budgets[seat]
   mine = @plates.filter(plate => plate.portions_of(seat) > 0)
-  if mine.all(plate => plate.fates.all(fate => fate is :missing)) { return (0.0, 0.0) }
+  priced = mine.filter(plate => plate.price > 0)
+  counted = if priced.is_empty() { mine } else { priced }
+  if counted.all(plate => plate.fates.all(fate => fate is :missing)) { return (0.0, 0.0) }
 
   // Each part is its category, its cost at checkout, its cost now, and whether what came is
   // covered.

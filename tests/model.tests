@@ -24,9 +24,9 @@ pub data Books { receipts: List<List<Entry>>, bill: Bill, grants: List<Grant> }
 // A diner's part of a dish, or of a flat fee if there's no report.
 data Part { name: Text, category: Category, ordered: Cost, delivered: Cost, report: Report? }
 
-// What came of a dish, and what the diner's share of it would cost without the substitutes that
-// their allowance doesn't cover.
-data Report { delivered: Delivered, coverable: Int }
+// A dish's price and what came of it, and what the diner's share of it would cost without the
+// substitutes that their allowance doesn't cover.
+data Report { unit_price: Int, delivered: Delivered, coverable: Int }
 
 // Rounds each share down, and gives each odd cent to the first share that's furthest short.
 pub fn divided(amount: Int, weights: [Int]) -> List<Int> {
@@ -139,7 +139,10 @@ fn entries(parts: [Part], allowance: Allowance) -> List<Entry> {
   })
 
   paid = divided(min(allowance.limit, eligible.sum()), eligible)
-  got_something = parts.any(part => part.report is some(report) and report.units() > 0)
+  reports = parts.filter_map(part => part.report)
+  priced = reports.filter(report => report.unit_price > 0)
+  counted = if priced.is_empty() { reports } else { priced }
+  got_something = counted.any(report => report.units() > 0)
   List.filled_by(parts.size, i => {
     Part { name, ordered, delivered, report, .. } = parts[i]
     charged = Split { personal: ordered.total - paid[i], employer: paid[i] }
@@ -245,7 +248,11 @@ pub fn books_for(order: Order, delivery: [Delivered], concessions: [Concession])
         category: dish.category,
         ordered: itemized(cost, before, portions, at),
         delivered: itemized(final, after, portions, at),
-        report: Report { delivered, coverable: cent_by_cent(covered.total, before, before)[at] },
+        report: Report {
+          unit_price: dish.unit_price,
+          delivered,
+          coverable: cent_by_cent(covered.total, before, before)[at],
+        },
       })
     }
   }
