@@ -1,6 +1,7 @@
 package mealshares
 
 import (
+	"io/fs"
 	"os"
 	"os/exec"
 	"path/filepath"
@@ -52,4 +53,15 @@ func vendoredService(t *testing.T) string {
 func TestAServiceBuildsFromItsVendoredCopyAlone(t *testing.T) {
 	expect(t, goIn(t, vendoredService(t), "run", "-mod=vendor", "."),
 		"ann {Personal:300 Employer:900}\nbo {Personal:0 Employer:0}\n")
+}
+
+// A file that this machine's build can do without may be needed on another, or with other flags.
+func TestVendoringKeepsEveryFileOfTheLibrary(t *testing.T) {
+	vendored := filepath.Join(vendoredService(t), "vendor", "mealshares")
+	must(t, filepath.WalkDir("lib", func(path string, _ fs.DirEntry, err error) error {
+		if _, err := os.Stat(filepath.Join(vendored, path)); err != nil {
+			t.Errorf("%s isn't vendored", path)
+		}
+		return err
+	}))
 }
