@@ -16,6 +16,16 @@ To use it from your own module:
 
     go mod edit -require mealshares@v0.0.0 -replace mealshares=PATH/TO/go
 
+To vendor it, build the library first, as above, and then run this in your module:
+
+    go mod vendor
+    go build
+
+The vendored copy has the built library, in vendor/mealshares/lib, so your module then needs only Go
+and a C compiler, and neither Stet nor this folder. Keep the `replace` line in your go.mod, and see
+that no ignore rule drops lib/ or its `.a` file from your repository. That file is for the system
+and processor that it was built for. Vendor again whenever you rebuild it.
+
 ## Use it
 Call `Checkout` when the order is placed, and store the order, what you charged, and each receipt's
 `Seal`. Call `Settle` after delivery, with that same order, including the allowances as they were
@@ -338,7 +348,8 @@ follows every cent and, without concessions, with one that never rounds.
   as it was
 
 The JSON between Go and the library, and the Go package itself, are tested by examples, by random
-lunches for twelve, with concurrent callers and with 5,000 diners.
+lunches for twelve, with concurrent callers and with 5,000 diners. The first example above is built
+and run from a vendored copy.
 
 ## Speed
 Settling for twelve takes about 3 ms. Time and memory grow with the size of the receipts. Time

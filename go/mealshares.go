@@ -9,7 +9,7 @@ import "C"
 
 import (
 	"bytes"
-	_ "embed"
+	"embed"
 	"encoding/json"
 	"errors"
 	"fmt"
@@ -19,10 +19,11 @@ import (
 	"unsafe"
 )
 
-// Go's build cache ignores an archive in LDFLAGS, but notices when an embedded file changes.
+// Go doesn't follow cgo's paths into lib/, but it does keep track of embedded files. So this has
+// `go mod vendor` copy them, and the build cache notice when they change. The linker leaves them out.
 //
-//go:embed lib/libmealshares.a
-var _ string
+//go:embed lib
+var _ embed.FS
 
 // Refusal is the error for a request that's at fault. Any other error is the library's own.
 type Refusal struct {
