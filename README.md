@@ -197,7 +197,8 @@ substitute for one, whatever it costs. If all of their dishes are priced at 0, a
 - **One diner's coupon can move their tax and tip to the others.** A fee that's no more than what
   the discounts leave goes by what they leave, even if you worked it out on the full prices. If a
   coupon makes Ann's $30 steak free, Bo pays all of a $2 tax and a $4 tip, with his $2 soda. With a
-  tip of $4.08, Ann pays $3.60 of it.
+  tip of $4.08, Ann pays $3.60 of it. So a larger coupon can cost its owner more, if it leaves less
+  than a fee.
 - **An order that an earlier version checked out can be refused.** Those versions divided a fee by
   what the discounts left, however little that was, and a `ByPrice` fee equally if it was nothing.
   If today's rule changes anyone's charge, the settlement is refused as `charges_differ`. No seal
@@ -216,6 +217,11 @@ substitute for one, whatever it costs. If all of their dishes are priced at 0, a
 - **Discounts that overlap only in part can be refused for the order that they're listed in.** $3
   off curry and cake, followed by free cake and tea, is `discount_too_large`, though it's accepted
   the other way around. So list a discount that makes its dishes free first.
+- **A larger coupon can make its owner pay more, if it's listed after a wider discount.** Ann and Bo
+  each have a dish at $10, with $10 off a list of both, and then $5 off Ann's. She pays nothing.
+  $5.01 off hers doesn't fit in that sequence, so it's taken first, and she pays $1.66. To avoid
+  this, list the discounts on the fewest dishes first, and they're always taken as listed. She then
+  pays $1.67 and $1.66. A discount on the whole order can just list no dishes, which puts it last.
 
 ## Refusals
 A bad request gives a `*Refusal`, which `errors.As` finds. Its `Reason` is one of these.

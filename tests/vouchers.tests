@@ -107,6 +107,26 @@ test "charges that put the tax and the tip on the soda are refused, under the sa
   }
 }
 
+test "a larger coupon can cost its owner more, unless it's listed before the wider discount" {
+  (coupon, is_listed_first, charged) = each(
+    (500, false, [0, 500]),
+    (501, false, [166, 333]),
+    (500, true, [167, 333]),
+    (501, true, [166, 333]),
+  )
+
+  var order = order_of(ids(2), twelve_dishes(1000)[..2], off: 1000, tax: 0, tip: 0)
+  order.discounts[0].dishes = ids(2)
+  order.discounts.push(Adjustment { name: "coupon", amount: coupon, dishes: ids(1) })
+  if is_listed_first { order.discounts.reverse() }
+  expect cards_charged(order) == charged
+}
+
+test "a larger coupon can cost its owner more by leaving less than the fees" {
+  expect cards_charged(with_steak_coupon(2800, tax: 320, tip: 640)) == [680, 680]
+  expect cards_charged(with_steak_coupon(3000, tax: 320, tip: 640)) == [900, 260]
+}
+
 type Heads = Int where 2 <= it <= 12
 type Price = Int where 1 <= it <= 3000
 type Percent = Int where 0 <= it <= 100
