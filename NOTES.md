@@ -83,7 +83,9 @@ amounts there, rules 2, 6 and 12 would have to leave out percents.
   Those cents add up over a diner's dishes, and a `ByPrice` fee follows them.
 - A share's total is divided first, so equal shares can show prices that are a cent or two apart.
 - When a dish is short, its cost is rounded down, and the employer gets the odd cent of the credit.
-- An employer pays what it would have if the substitutes that it doesn't cover hadn't come at all.
+- On a dish's line, an employer pays what it would have if the substitutes that it doesn't cover
+  hadn't come at all. That isn't so of flat fees. Such a substitute counts as having got something,
+  so the employer still pays its part of those.
 - A covered substitute for an uncovered dish doesn't draw on the allowance.
 - A diner with no dishes gets an empty receipt, and can be left out of the charges. Everyone else
   has a line for each flat fee, even if their part is zero.

@@ -92,6 +92,14 @@ test "the employer's part of a substitute that it doesn't cover is waived" {
   expect statement.bill == Bill { price: 2000, discount: 0, fees: 0, waived: 600, total: 1400 }
 }
 
+test "an employer still pays for delivery if only a substitute that it doesn't cover came" {
+  var order = work_lunch([dish("bowl", 1200, ["ann"])], 2000, [:food, :delivery])
+  order.flat_fees = [FlatFee { name: "delivery", category: :delivery, amount: 400 }]
+  receipt = after(order, [came("bowl", 0, [substitute(1200, :dessert)])]).receipts[0]
+  expect receipt.credit == split(0, 1200)
+  expect receipt.owed == split(0, 400)
+}
+
 test "those who share a substitute are each covered by their own allowance" {
   var order = work_lunch([dish("rolls", 300, ["ann", "bo", "cy"], quantity: 3)], 1500, [:food])
   order.diners[1].allowance.covers.push(:drink)
