@@ -1,30 +1,16 @@
 # Notes
 
-## Open question
-**May a percent make me pay more because your dish was missing?** Its ticket takes the percent of
-all that's still owed, and divides that by what each payer was charged. Once something has come off
-its lines, that breaks rules 2, 6 and 12, which the ticket doesn't name. So those rules are kept, as
-rule 15 says.
-- Ann has soup at 1000, and Bo two bowls at 500. With 20 percent off, each owes 800. If one of Bo's
-  is missing, the ticket would give each 150, so Ann would owe 850. Here she keeps her 200, and Bo
-  gets 100. It's the same if support first gives Bo 500.
-- Dividing it another way isn't enough. Each has a dish at 999, and half off gives Ann 500 and Bo
-  499. If Bo's is missing, the ticket's amount is 499, which takes a cent back. Here she keeps it.
-
-A settlement can't know which reports came before it or will follow. So wherever something has come
-off its lines, a percent is rounded for each payer of each line, and its total can be up to a cent
-from the ticket's for each of them, even if no other report is ever made. To have the ticket's
-amounts there, rules 2, 6 and 12 would have to leave out percents.
-
 ## Rules that must always hold
 1. What we and our employers pay adds up to the bill, to the cent, at checkout and after delivery,
    with any concessions.
-2. I never pay more because someone else's dish was missing. Nor does my employer.
+2. I never pay more because someone else's dish was missing. Nor does my employer. That holds with
+   any concessions, including percents.
 3. A refund goes back to whoever paid for that item, in the proportion that they paid. A concession
    passes over a payer who has nothing left to pay on it.
 4. Allowance money never turns into personal cash: my card gets back at most what it paid.
 5. My employer pays no more than my allowance, and only for what it covers.
-6. Nothing is refunded twice, and a later report that less came takes no refund back.
+6. Nothing is refunded twice, and a later report that less came takes no refund back, even one that
+   came from a percent.
 7. My employer pays no part of a flat fee, marked `ByPrice` or not, unless it covers that category.
 8. My part of a fee marked `ByPrice` is within a cent of my proportion, and never rises because a
    dish was missing.
@@ -34,7 +20,7 @@ amounts there, rules 2, 6 and 12 would have to leave out percents.
 11. A concession gives back exactly its amount, or all that's still owed on its lines if that's
     less, and only to those who paid for those lines. Rules 14 and 15 give a percent's amount.
 12. Adding a concession, raising one, or reporting that less came never raises what I or my employer
-    owe on any line.
+    owe on any line. That includes percents.
 13. A concession of 100 percent leaves nothing owed on its lines, and no percent changes a line that
     it isn't on. None of a percent is ever unused.
 14. If its lines are still owed in full when its turn comes, a percent's amount is that percent of

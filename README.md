@@ -141,8 +141,9 @@ The second is 20 percent of the bowl's 1200 and of the 800 that's left of the pi
   concession, each payer gets the percent of what they still owe on each line, rounded down. They
   get more if they'd otherwise owe more there than in the first case.
 
-That way your missing dish never shrinks my part, even by a cent. [NOTES.md](NOTES.md) shows how
-it would if the total were always divided like an amount.
+That way your missing dish never shrinks my part, even by a cent. Say that Ann has soup at 1000, and
+Bo two bowls at 500. With 20 percent off, each owes 800. If one of Bo's is missing, Ann keeps her
+200 and Bo gets 100. Dividing the 300 like an amount would give each 150, and she'd owe 850.
 
 ## Seals
 A seal stands for the order at checkout. It's 1 to 64 printable ASCII characters, and is the same on
