@@ -163,7 +163,10 @@ pub fn settle(
     }
   }
 
+  spec checked = statement.receipts
+  prove match_receipts(charges, order.diners, checked)
   grants = concede_all(edit statement, concessions)
+  prove every i, receipt in statement.receipts { receipt.charged == checked[i].charged }
   refunds = List.filled_by(in_order.size, i => refund_for(statement.receipts[i], in_order[i]))
   Settlement { statement, refunds, grants }
 }
