@@ -186,7 +186,10 @@ proof fn totals_compare(later: Receipt, earlier: Receipt, diner: Diner, is_less:
       lines_compare(line, is_served, earlier.lines[i], was_served, diner.allowance)
     }
 
+    // What holds on each line holds of the card's total,
     sums_compare(later.lines, earlier.lines, line => line.owed.personal)
+
+    // and of the employer's.
     sums_compare(later.lines, earlier.lines, line => line.owed.employer)
   }
 }

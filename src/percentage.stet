@@ -62,7 +62,6 @@ pub proof fn percent_leaves_less(
   claim every i in 0..charged.size { lower[i] - later[i] <= owed[i] - earlier[i] }
 
   less_raises_no_share(percent_of(charged.sum(), percent), percent_of(charged.sum(), more), charged)
-  prove if lower == charged { owed == charged }
 
   // Owing a cent less lowers the percent of it by no more than that cent.
   prove every i in 0..charged.size {

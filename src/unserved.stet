@@ -37,7 +37,8 @@ pub proof fn unserved_owes_nothing(
 
   prove every item in items[mine.size..] { item.dish is none }
   prove items.any(item => item.unit_price() > 0)
-  prove every item in items { item.unit_price() == 0 or item.units() == 0 }
+
+  // The tray has a priced dish, and nothing came for any, so its flat fees are waived.
   prove not got_something(items)
   prove every i, line in receipt.lines { line.owed == no_money } by {
     prove line.item == items[i]
@@ -60,8 +61,6 @@ pub proof fn nothing_stays_nothing(after: Receipt, before: Receipt) {
   require every line in before.lines { line.owed == no_money }
 
   claim after.owed == no_money
-
-  prove every line in after.lines { line.owed == no_money }
 }
 
 spec fn shows(item: Item, outcome: Outcome) -> Bool {
