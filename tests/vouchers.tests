@@ -3,7 +3,7 @@
 import /src/money { Cents }
 import /src/order { Adjustment, Diner, Dish, FlatFee, Id, Order }
 import /src/refusal { Refusal }
-import /src/samples { came, charges_for, dish, split }
+import /src/samples { came, charges_for, dish, split, work_lunch }
 import /src/settlement { Charge, settle }
 import /src/statement { checkout }
 
@@ -105,6 +105,20 @@ test "charges that put the tax and the tip on the soda are refused, under the sa
     reason: :charges_differ,
     subject: "ann",
   }
+}
+
+// The open question in NOTES.md.
+test "charges whose totals are right are settled by today's lines" {
+  dishes = [dish("bowl", 3000, ["ann"]), dish("wine", 1000, ["ann"], :alcohol)]
+  var order = work_lunch(dishes, 300, [:food])
+  order.discounts = [
+    Adjustment { name: "bowl day", amount: 2900, dishes: ["bowl"] },
+    Adjustment { name: "wine day", amount: 900, dishes: ["wine"] },
+  ]
+  order.dish_fees = [Adjustment { name: "tax", amount: 400 }]
+  charges = [Charge { diner: "ann", charged: split(300, 300) }]
+  expect settle(order, [came("bowl", 0), came("wine")], charges).refunds[0].amount
+    == split(100, 300)
 }
 
 test "a larger coupon can cost its owner more, unless it's listed before the wider discount" {
