@@ -20,7 +20,8 @@ import (
 )
 
 // Go doesn't follow cgo's paths into lib/, but it does keep track of embedded files. So this has
-// `go mod vendor` copy them, and the build cache notice when they change. The linker leaves them out.
+// `go mod vendor` copy them, and the build cache notice when they change. The linker leaves them
+// out of the program.
 //
 //go:embed lib
 var _ embed.FS
