@@ -1,17 +1,5 @@
 # Notes
 
-## Open question
-**Should an order from an earlier version be refused if its lines change, but no payer's total
-does?** Such an order is settled by today's lines, since its seal and its charges are the same as a
-new order's, and nothing else tells the two apart. That can break rules 3 and 9 for it. It takes a
-fee that's more than the discounts leave.
-- Ann has 300 for food, a bowl at 3000 with 2900 off, wine at 1000 with 900 off, and a dish fee of
-  400. Her card and her employer are each charged 300, in either version. Her old receipt has her
-  employer paying all of the bowl's 300. Today the bowl costs 400, so if it's missing, her employer
-  gets its 300 back, and her card gets 100 too. Rules 1 and 4 still hold.
-
-To refuse it, a charge would have to say which version checked it out.
-
 ## Rules that must always hold
 1. What we and our employers pay adds up to the bill, to the cent, at checkout and after delivery,
    with any concessions.
@@ -27,7 +15,8 @@ To refuse it, a charge would have to say which version checked it out.
 8. My part of a fee marked `ByPrice` is within a cent of my proportion, and never rises because a
    dish was missing.
 9. With the seals from checkout, my refund goes to whoever really paid for the item, or the
-   settlement is refused.
+   settlement is refused. This and rule 3 go by today's lines, which can differ from the receipts of
+   an earlier version (see README.md's limits).
 10. A stored seal stays good, in another process and in later versions of the library.
 11. A concession gives back exactly its amount, or all that's still owed on its lines if that's
     less, and only to those who paid for those lines. Rules 14 and 15 give a percent's amount.

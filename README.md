@@ -204,7 +204,11 @@ substitute for one, whatever it costs. If all of their dishes are priced at 0, a
   what the discounts left, however little that was, and a `ByPrice` fee equally if it was nothing.
   If today's rule changes anyone's charge, the settlement is refused as `charges_differ`. No seal
   has changed. So if every payer's total is the same, the order is settled by today's lines, which
-  may not be the ones on its receipts from checkout. [NOTES.md](NOTES.md) has an example.
+  may not be the ones on its receipts from checkout. Say that Ann has $3 for food, a $30 bowl with
+  $29 off, $10 of wine with $9 off, and a dish fee of $4. Her card and her employer are each charged
+  $3, in either version. Her old receipt has her employer paying all of the bowl's $3. Today the
+  bowl costs $4, so if it's missing, her employer gets its $3 back, and her card gets $1 too. The
+  shares still add up to the bill, and no card gets back more than it paid.
 - **A large share of a short dish can be off by more than a cent.** The cents are dealt so that a
   later report never raises anyone's share, and equal shares stay within a cent of each other. But
   someone with far more portions than the rest can be off their exact share, either way. For half

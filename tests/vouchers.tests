@@ -107,7 +107,7 @@ test "charges that put the tax and the tip on the soda are refused, under the sa
   }
 }
 
-// The open question in NOTES.md.
+// The example in README.md's limits.
 test "charges whose totals are right are settled by today's lines" {
   dishes = [dish("bowl", 3000, ["ann"]), dish("wine", 1000, ["ann"], :alcohol)]
   var order = work_lunch(dishes, 300, [:food])
