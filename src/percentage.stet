@@ -11,7 +11,7 @@ pub type Percent = Int where 0 <= it <= 100
 
 pub spec fn percent_of(amount: Int, percent: Int) -> Int { amount * percent / 100 }
 
-// Rules 14 and 15 in NOTES.md.
+// Rule 10 in NOTES.md.
 pub spec fn percent_shares(percent: Int, charged: [Int], owed: [Int]) -> [Int] {
   claim result.size == charged.size
 

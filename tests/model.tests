@@ -167,7 +167,7 @@ fn is_under(concession: Concession, diner: Id, part: Part) -> Bool {
   }
 }
 
-// Rules 14 and 15 in NOTES.md.
+// Rule 10 in NOTES.md.
 fn cents_of_percent(percent: Int, charged: [Int], owed: [Int]) -> List<Int> {
   if owed.sum() == charged.sum() {
     return cent_by_cent(owed.sum() * percent / 100, charged, owed)
