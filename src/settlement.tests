@@ -1,4 +1,4 @@
-import ./order { Adjustment }
+import ./order { Adjustment, Allowance, FlatFee }
 import ./samples { came, charges_for, dish, split, substitute, work_lunch }
 
 fn team_lunch() -> Order {
@@ -46,6 +46,22 @@ test "the employer owes no more once an uncovered substitute turns out not to ha
 test "too much refunded to one payer is reported, and isn't taken from the other" {
   expect settle(team_lunch(), no_bowl(), team_charges(split(500, 0))).refunds[0]
     == Refund { diner: "ann", amount: split(0, 900), excess: split(200, 0) }
+}
+
+test "if a refunded meal turns up, all that was refunded is excess, and nothing is waived" {
+  order = Order {
+    diners: [Diner { id: "ann", allowance: Allowance { limit: 1500, covers: [:food] } }],
+    dishes: [dish("bowl", 2000, ["ann"])],
+    flat_fees: [FlatFee { name: "delivery", category: :delivery, amount: 400 }],
+  }
+
+  var charges = charges_for(order)
+  charges[0].refunded = settle(order, [came("bowl", 0)], charges).refunds[0].amount
+  expect charges[0].refunded == split(900, 1500)
+
+  Settlement { refunds, statement, .. } = settle(order, [came("bowl")], charges)
+  expect refunds == [Refund { diner: "ann", amount: no_money, excess: split(900, 1500) }]
+  expect statement.bill.total == 2400 and statement.bill.waived == 0
 }
 
 test "an allowance that would have paid a different amount at checkout is refused" {

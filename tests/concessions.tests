@@ -4,13 +4,14 @@ import /src/concession { Concession, Grant }
 import /src/delivery { Arrived, Delivered }
 import /src/funding { Split, no_money }
 import /src/money { Cents }
-import /src/order { Diner, Id, Order }
+import /src/order { Adjustment, Diner, FlatFee, Id, Order }
 import /src/percentage { Percent }
 import /src/refusal { Refusal }
 import /src/samples {
   bowl_and_pizza, came, charges_for, dish, lunch, split, substitute, work_lunch,
 }
 import /src/settlement { Settlement, settle }
+import /src/statement { Bill }
 
 // Settles the bowl and the pizza. Ann and Bo have had these amounts back already.
 fn settled(
@@ -156,6 +157,19 @@ test "a concession of nothing, or on no line, isn't refused" {
   expect on_no_line.statement == settled([]).statement
 }
 
+test "a concession for a diner with no dishes is accepted, and is all unused" {
+  var order = Order { diners: [Diner { id: "ann" }, Diner { id: "bo" }] }
+  order.dishes = [dish("soup", 1000, ["ann"])]
+  order.flat_fees = [FlatFee { name: "delivery", category: :delivery, amount: 400 }]
+  for_bo = Concession { ..on("soup", 500), fees: [:delivery], diners: ["bo"] }
+  settlement = settle(order, [came("soup")], charges_for(order), [for_bo])
+  expect settlement.grants == [Grant { id: "cold", given: 0, unused: 500 }]
+  expect amounts(settlement) == [no_money, no_money] and settlement.statement.bill.total == 1400
+
+  receipts = settlement.statement.receipts
+  expect receipts[1].lines.is_empty() and receipts[1].seal == receipts[0].seal
+}
+
 test "a bad concession is reported before a wrong seal" {
   var charges = charges_for(bowl_and_pizza())
   charges[0].seal = "x"
@@ -214,6 +228,22 @@ test "a percent is of what's still owed when its turn comes" {
   percent_first = settled([percent_on(["pizza"], 50), on("pizza", 400)])
   expect percent_first.grants.map(grant => grant.given) == [800, 400]
   expect amounts(percent_first) == [split(150, 450), split(600, 0)]
+}
+
+test "a percent off a short dish is of what came, with its discount and its tax" {
+  order = Order {
+    diners: [Diner { id: "ann" }, Diner { id: "bo" }],
+    dishes: [dish("rolls", 500, ["ann", "bo"], quantity: 4)],
+    discounts: [Adjustment { name: "welcome", amount: 400 }],
+    dish_fees: [Adjustment { name: "tax", amount: 160 }],
+  }
+
+  expect charges_for(order).map(charge => charge.charged) == [split(880, 0), split(880, 0)]
+
+  settlement = settle(order, [came("rolls", 3)], charges_for(order), [percent_on([], 10)])
+  expect amounts(settlement) == [split(286, 0), split(286, 0)] and settlement.grants == gave(132)
+  expect settlement.statement.bill
+    == Bill { price: 1500, discount: 300, fees: 120, waived: 0, conceded: 132, total: 1188 }
 }
 
 test "a percent off a substituted dish is of what the substitute costs" {

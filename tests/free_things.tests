@@ -1,5 +1,6 @@
 // Which things count as having got something, and so keep a diner's flat fees.
 
+import /src/concession { Concession, Grant }
 import /src/delivery { Delivered }
 import /src/funding { no_money }
 import /src/order { Adjustment, Allowance, FlatFee, Order }
@@ -43,6 +44,16 @@ test "the delivery goes back to whoever paid it, even after the dish was refunde
   charges[1].refunded = if is_covered { split(0, 1000) } else { split(1000, 0) }
   expect settle(order, no_soup(), charges).refunds[1].amount
     == if is_covered { split(0, 200) } else { split(200, 0) }
+}
+
+test "a concession on delivery passes over the diner who got only napkins" {
+  late = Concession { id: "late", amount: 300, fees: [:delivery] }
+  Settlement { refunds, statement, grants } =
+    settle(with_napkins(), no_soup(), charges_for(with_napkins()), [late])
+  expect refunds.map(refund => refund.amount) == [split(200, 0), split(1200, 0), no_money]
+  expect grants == [Grant { id: "late", given: 200, unused: 100 }]
+  expect statement.bill.total == 1000
+  expect statement.bill.waived == 200 and statement.bill.conceded == 200
 }
 
 test "a substitute for something free doesn't count, whatever it's worth" {

@@ -1,10 +1,10 @@
 // Who pays the tax and the tip when the discounts leave little or nothing.
 
 import /src/money { Cents }
-import /src/order { Adjustment, Diner, Dish, FlatFee, Id, Order }
+import /src/order { Adjustment, Allowance, Diner, Dish, FlatFee, Id, Order }
 import /src/refusal { Refusal }
 import /src/samples { came, charges_for, dish, split, work_lunch }
-import /src/settlement { Charge, settle }
+import /src/settlement { Charge, Settlement, settle }
 import /src/statement { checkout }
 
 import ./model { full_prices, net_prices, only_on }
@@ -58,6 +58,12 @@ test "a tip goes by what the shares would cost, and not by the prices on their l
   expect cards_charged(order) == [1001, 1000, 1000]
 }
 
+test "a tip that's more than a shared dish costs goes by its portions" {
+  var order = order_of(ids(2), [dish("tray", 3000, ids(2))], off: 2999, tax: 0, tip: 900)
+  order.dishes[0].shares[0].portions = 2
+  expect cards_charged(order) == [601, 300]
+}
+
 fn steak_and_soda(off: Cents, tax: Cents, tip: Cents) -> Order {
   order_of(["ann", "bo"], [dish("steak", 3000, ["ann"]), dish("soda", 200, ["bo"])], off, tax, tip)
 }
@@ -70,6 +76,17 @@ fn with_steak_coupon(off: Cents, tax: Cents, tip: Cents) -> Order {
 
 test "a free steak keeps a tax and a tip that are more than the soda costs" {
   expect cards_charged(with_steak_coupon(3000, tax: 320, tip: 640)) == [900, 260]
+}
+
+test "an employer pays the tax on a free steak, and gets it back if the steak is missing" {
+  var order = with_steak_coupon(3000, tax: 320, tip: 640)
+  order.diners[0].allowance = Allowance { limit: 1000, covers: [:food] }
+  charges = charges_for(order)
+  expect charges.map(charge => charge.charged) == [split(600, 300), split(260, 0)]
+
+  Settlement { refunds, statement, .. } = settle(order, [came("steak", 0), came("soda")], charges)
+  expect refunds.map(refund => refund.amount) == [split(600, 300), split(0, 0)]
+  expect statement.bill.total == 260 and statement.bill.waived == 600
 }
 
 test "a tip on an order that's free goes by its full prices" {
