@@ -17,7 +17,7 @@ import ./src/seal { seal_of }
 import ./src/settlement { Charge, Refund, have_no_seal_but, match_receipts, settle }
 import ./src/spending { spending_is_on_the_receipts, spent_on_dishes }
 import ./src/statement { checkout, statement_for }
-import ./src/trays { fees_end_the_tray, undiscounted_of }
+import ./src/trays { fees_end_the_tray, spending_of }
 import ./src/unserved { nothing_stays_nothing, unserved_owes_nothing }
 
 // The same charges, with each refund added to what its diner has had back.
@@ -334,7 +334,7 @@ pub proof fn flat_fees_are_fair(order: Order, outcomes: [Outcome], seat: Int, at
     mine = final.receipts[seat]
     line = mine.lines[mine.lines.size - order.flat_fees.size + at]
     spent = final.receipts.sum(receipt => spent_on_dishes(receipt))
-    undiscounted = undiscounted_of(order, dish_costs(order))
+    undiscounted = spending_of(order, dish_costs(order), :undiscounted)
     (order.diners[seat].allowance.covers.has(fee.category) or line.charged.employer == 0)
       and line.owed.personal <= line.charged.personal
       and line.owed.employer <= line.charged.employer

@@ -6,12 +6,13 @@ import json { Json }
 
 import ./dealing { deal, deal_adds_up, dealt, less_raises_no_share }
 import ./delivery { Outcome, are_outcomes_of }
+import ./fee_weights { FeeWeights }
 import ./money { Cents, Weight, divide }
 import ./order { Allowance, Category, Diner, Dish, FlatFee, Order, Share, are_distinct, positions }
 import ./pricing { Cost, are_costs_of, dish_costs, total_falls_with_price }
 import ./trays {
-  are_dishes_of, are_fees_of, as_weight, dishes_of, heads_of, is_fee_share, is_share, is_tray_of,
-  spending_of, tray_costs_its_shares, undiscounted_of,
+  Basis, are_dishes_of, are_fees_of, as_weight, dishes_of, fee_weights_of, is_fee_share, is_share,
+  is_tray_of, spending_of, tray_costs_its_shares,
 }
 
 // One diner's part of a dish or of a flat fee.
@@ -24,7 +25,7 @@ pub type Item {
   pub readonly delivered: Cost,
   // What the delivered total would be without the substitutes that the allowance doesn't cover.
   pub readonly coverable: Cents = 0,
-  // What a share of a dish would cost at checkout without its discounts, but with the same fees.
+  // What the ordered total would be without the discounts. A flat fee has none to leave out.
   pub readonly undiscounted: Cents = 0,
 }
   claim @coverable <= @delivered.total <= @ordered.total
@@ -32,7 +33,7 @@ pub type Item {
     (if dish.is_complete() { @delivered.total == @ordered.total })
       and (if dish.worth() == 0 { @delivered.total == 0 })
   } else {
-    @delivered.total == @ordered.total
+    @delivered.total == @ordered.total and @undiscounted == @ordered.total
   }
 
 pub Item is Json { skip coverable, undiscounted }
@@ -140,19 +141,7 @@ pub fn share_out(order: Order, outcomes: [Outcome]) -> Shares {
   }
 
   spec served = trays
-  prove heads_at(trays) == heads_of(order)
-  prove every seat, spent in spending_at(trays) { spent == spending_of(order, costs)[seat] } by {
-    tray_costs_its_shares(trays[seat], order.diners[seat], order.dishes, costs, outcomes)
-  }
-
-  prove every seat, full in undiscounted_at(trays) {
-    full == undiscounted_of(order, costs)[seat]
-  } by {
-    tray_costs_its_shares(trays[seat], order.diners[seat], order.dishes, costs, outcomes)
-  }
-
-  prove spending_at(trays) == spending_of(order, costs)
-  prove undiscounted_at(trays) == undiscounted_of(order, costs)
+  proof trays_weigh_as_ordered(trays, order, costs, outcomes)
   share_flat_fees(edit trays, order.flat_fees)
   prove every seat, tray in trays { is_tray_of(tray, seat, order, costs, outcomes) } by {
     prove served[seat].size == dishes_of(order.diners[seat], order.dishes, order.dishes.size).size
@@ -291,36 +280,23 @@ fn share_flat_fees(edit trays: List<List<Item>>, fees: [FlatFee]) {
   claim ordered_total(trays) == ordered_total(old trays) + fees.sum(fee => fee.amount)
   claim delivered_total(trays) == delivered_total(old trays) + fees.sum(fee => fee.amount)
   claim every seat, tray in trays {
-    has_fees_added(
-      tray,
-      (old trays)[seat],
-      seat,
-      fees,
-      heads_at(old trays),
-      spending_at(old trays),
-      undiscounted_at(old trays),
-    )
+    has_fees_added(tray, (old trays)[seat], seat, fees, fee_weights_at(old trays))
   }
 
-  heads: List<Weight> = trays.map(tray => if tray.is_empty() { 0 } else { 1 })
-  if heads.sum() == 0 { panic("the order's check found a dish with a diner") }
-  spending: List<Weight> = trays.map(tray => tray.sum(item => item.ordered.total))
-  undiscounted: List<Weight> = trays.map(tray => tray.sum(item => item.undiscounted))
-  prove heads == heads_at(trays) and spending == spending_at(trays)
-  prove undiscounted == undiscounted_at(trays)
+  weights = FeeWeights {
+    heads: trays.map(tray => if tray.is_empty() { 0 } else { 1 }),
+    spending: trays.map(tray => tray.sum(item => item.ordered.total)),
+    undiscounted: trays.map(tray => tray.sum(item => item.undiscounted)),
+  }
+
+  if weights.heads.sum() == 0 { panic("the order's check found a dish with a diner") }
+  prove weights == fee_weights_at(trays)
   for at, fee in fees {
     invariant every seat, tray in trays {
-      has_fees_added(tray, (old trays)[seat], seat, fees[..at], heads, spending, undiscounted)
+      has_fees_added(tray, (old trays)[seat], seat, fees[..at], weights)
     }
 
-    // A fee that's more than the dishes cost wasn't worked out on what their discounts left.
-    prices = if fee.amount > spending.sum() { undiscounted } else { spending }
-    share_flat_fee(
-      edit trays,
-      fee,
-      heads,
-      if fee.by_price and prices.sum() > 0 { prices } else { heads },
-    )
+    share_flat_fee(edit trays, fee, weights.heads, weights.for_fee(fee))
   }
 }
 
@@ -354,6 +330,7 @@ fn share_flat_fee(edit trays: List<List<Item>>, fee: FlatFee, heads: [Weight], w
       ordered: Cost(0, 0, part),
       delivered: Cost(0, 0, part),
       coverable: part,
+      undiscounted: part,
     })
   }
 }

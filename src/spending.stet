@@ -23,13 +23,14 @@ pub proof fn spending_is_on_the_receipts(
 
   spec receipts = statement.receipts
   claim every seat, receipt in receipts {
-    spent_on_dishes(receipt) == spending_of(order, costs)[seat]
+    spent_on_dishes(receipt) == spending_of(order, costs, :discounted)[seat]
   }
 
-  claim receipts.sum(receipt => spent_on_dishes(receipt)) == spending_of(order, costs).sum()
+  claim receipts.sum(receipt => spent_on_dishes(receipt))
+    == spending_of(order, costs, :discounted).sum()
 
   prove every seat, receipt in receipts {
-    spent_on_dishes(receipt) == spending_of(order, costs)[seat]
+    spent_on_dishes(receipt) == spending_of(order, costs, :discounted)[seat]
   } by {
     dishes_are_part_of_the_charge(receipt, order.diners[seat])
     spending_is_on_the_tray(receipt.items(), seat, order, costs, outcomes)

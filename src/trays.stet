@@ -5,6 +5,7 @@
 
 import ./dealing { dealt, is_near, shares_are_near }
 import ./delivery { Outcome }
+import ./fee_weights { FeeWeights }
 import ./money { Cents, Weight, divide, is_fair }
 import ./order { Diner, Dish, FlatFee, Order }
 import ./pricing { Cost, are_costs_of, total_falls_with_price }
@@ -23,14 +24,7 @@ pub spec fn is_tray_of(
   count = dishes_of(diner, order.dishes, order.dishes.size).size
   count <= items.size
     and are_dishes_of(items[..count], diner, order.dishes, order.dishes.size, costs, outcomes)
-    and are_fees_of(
-      items[count..],
-      seat,
-      order.flat_fees,
-      heads_of(order),
-      spending_of(order, costs),
-      undiscounted_of(order, costs),
-    )
+    and are_fees_of(items[count..], seat, order.flat_fees, fee_weights_of(order, costs))
 }
 
 // The places of those of the first `count` dishes that the diner has a share of.
@@ -52,42 +46,48 @@ pub spec fn dishes_of(diner: Diner, dishes: [Dish], count: Int) -> [Int] {
   }
 }
 
+// Whether a cost at checkout is taken with its discounts or without. It has its dish fees either
+// way.
+pub spec type Basis = discounted | undiscounted
+
+spec fn Basis.of_dish(self, cost: Cost) -> Cents {
+  if self is :discounted { cost.total } else { as_weight(cost.price + cost.fees) }
+}
+
+pub spec fn Basis.of_item(self, item: Item) -> Cents {
+  if self is :discounted { item.ordered.total } else { item.undiscounted }
+}
+
+pub spec fn fee_weights_of(order: Order, costs: [Cost]) -> FeeWeights {
+  FeeWeights {
+    heads: heads_of(order),
+    spending: spending_of(order, costs, :discounted),
+    undiscounted: spending_of(order, costs, :undiscounted),
+  }
+}
+
 // One for each diner who has a share of some dish, and zero for the rest.
-pub spec fn heads_of(order: Order) -> [Weight] {
+spec fn heads_of(order: Order) -> [Weight] {
   claim result.size == order.diners.size and every head in result { head <= 1 }
 
   order.diners.map(diner => min(dishes_of(diner, order.dishes, order.dishes.size).size, 1))
 }
 
-// What each diner's shares of dishes cost at checkout, with their discounts and dish fees.
-pub spec fn spending_of(order: Order, costs: [Cost]) -> [Weight] {
+// What each diner's shares of dishes cost at checkout.
+pub spec fn spending_of(order: Order, costs: [Cost], basis: Basis) -> [Weight] {
   claim result.size == order.diners.size and every spent in result { 0 <= spent <= Int.max_value() }
 
-  order.diners.map(diner => as_weight(spent_by(diner, order.dishes, costs)))
-}
-
-// What they would cost without the discounts, but with the same dish fees.
-pub spec fn undiscounted_of(order: Order, costs: [Cost]) -> [Weight] {
-  claim result.size == order.diners.size and every full in result { 0 <= full <= Int.max_value() }
-
-  order.diners.map(diner => as_weight(undiscounted_for(diner, order.dishes, costs)))
+  order.diners.map(diner => as_weight(spent_by(diner, order.dishes, costs, basis)))
 }
 
 // A proof's sums have no limit, and `divide` takes only 64 bits. No accepted order comes to more.
 pub spec fn as_weight(amount: Int) -> Weight { min(max(amount, 0), Int.max_value()) }
 
-spec fn spent_by(diner: Diner, dishes: [Dish], costs: [Cost]) -> Int {
-  if costs.size != dishes.size { return 0 }
-  dishes_of(diner, dishes, dishes.size).sum(at => share_of(diner, dishes[at], costs[at].total))
-}
-
-spec fn undiscounted_for(diner: Diner, dishes: [Dish], costs: [Cost]) -> Int {
+spec fn spent_by(diner: Diner, dishes: [Dish], costs: [Cost], basis: Basis) -> Int {
   if costs.size != dishes.size { return 0 }
   dishes_of(diner, dishes, dishes.size)
-    .sum(at => share_of(diner, dishes[at], without_discount(costs[at])))
+    .sum(at => share_of(diner, dishes[at], basis.of_dish(costs[at])))
 }
-
-spec fn without_discount(cost: Cost) -> Cents { as_weight(cost.price + cost.fees) }
 
 // The diner's part of an amount that's divided by the dish's portions.
 spec fn share_of(diner: Diner, dish: Dish, amount: Cents) -> Int {
@@ -147,34 +147,22 @@ pub spec fn is_share(
     and item.dish is some(shown)
     and shown.value == outcome
     and is_part(item.ordered.total, at, cost.total, portions)
-    and is_part(item.undiscounted, at, without_discount(cost), portions)
+    and is_part(item.undiscounted, at, Basis.undiscounted.of_dish(cost), portions)
     and divide(cost.total, portions) returns _
     and item.delivered.total
       == dealt(cost.total_at(outcome.worth()), divide(cost.total, portions))[at]
     and item.coverable == dealt(cost.total_at(coverable_price), divide(cost.total, portions))[at]
 }
 
-pub spec fn are_fees_of(
-  items: [Item],
-  seat: Int,
-  fees: [FlatFee],
-  heads: [Weight],
-  spending: [Weight],
-  undiscounted: [Weight],
-) -> Bool {
-  if heads.get(seat) != 1 { return items.is_empty() }
-  items.size == fees.size and every i, fee in fees {
-    is_fee_share(items[i], seat, fee, weights_of(fee, heads, spending, undiscounted))
-  }
+pub spec fn are_fees_of(items: [Item], seat: Int, fees: [FlatFee], weights: FeeWeights) -> Bool {
+  if weights.heads.get(seat) != 1 { return items.is_empty() }
+  items.size == fees.size
+    and every i, fee in fees { is_fee_share(items[i], seat, fee, weights_of(fee, weights)) }
 }
 
 // What a flat fee is divided by.
-spec fn weights_of(
-  fee: FlatFee,
-  heads: [Weight],
-  spending: [Weight],
-  undiscounted: [Weight],
-) -> [Weight] {
+spec fn weights_of(fee: FlatFee, weights: FeeWeights) -> [Weight] {
+  FeeWeights { heads, spending, undiscounted } = weights
   if not fee.by_price { return heads }
   if fee.amount <= spending.sum() and spending.sum() > 0 { return spending }
   if fee.amount > spending.sum() and undiscounted.sum() > 0 { return undiscounted }
@@ -228,15 +216,14 @@ pub proof fn tray_costs_its_shares(
   dishes: [Dish],
   costs: [Cost],
   outcomes: [Outcome],
+  basis: Basis,
 ) {
   require are_dishes_of(items, diner, dishes, dishes.size, costs, outcomes)
 
-  claim items.sum(item => item.ordered.total) == spent_by(diner, dishes, costs)
-  claim items.sum(item => item.undiscounted) == undiscounted_for(diner, dishes, costs)
+  claim items.sum(item => basis.of_item(item)) == spent_by(diner, dishes, costs, basis)
 
   prove every i, at in dishes_of(diner, dishes, dishes.size) {
-    items[i].ordered.total == share_of(diner, dishes[at], costs[at].total)
-      and items[i].undiscounted == share_of(diner, dishes[at], without_discount(costs[at]))
+    basis.of_item(items[i]) == share_of(diner, dishes[at], basis.of_dish(costs[at]))
   } by {
     share_is_its_cost(items[i], diner, dishes[at], costs[at], outcomes[at])
   }
@@ -252,12 +239,12 @@ pub proof fn spending_is_on_the_tray(
 ) {
   require 0 <= seat < order.diners.size, is_tray_of(items, seat, order, costs, outcomes)
 
-  claim spending_of(order, costs)[seat]
+  claim spending_of(order, costs, :discounted)[seat]
     == as_weight(items.sum(item => if item.dish is none { 0 } else { item.ordered.total }))
 
   diner = order.diners[seat]
   mine = dishes_of(diner, order.dishes, order.dishes.size)
-  tray_costs_its_shares(items[..mine.size], diner, order.dishes, costs, outcomes)
+  tray_costs_its_shares(items[..mine.size], diner, order.dishes, costs, outcomes, :discounted)
   prove every i, at in mine { items[i].dish is not none } by {
     share_is_its_cost(items[i], diner, order.dishes[at], costs[at], outcomes[at])
   }
@@ -280,8 +267,8 @@ pub proof fn fees_end_the_tray(
   require order.dishes.any(dish => dish.is_for(order.diners[seat]))
 
   spec fee = order.flat_fees[at]
-  spec spending = spending_of(order, costs)
-  spec undiscounted = undiscounted_of(order, costs)
+  spec spending = spending_of(order, costs, :discounted)
+  spec undiscounted = spending_of(order, costs, :undiscounted)
   claim items.size >= order.flat_fees.size and {
     item = items[items.size - order.flat_fees.size + at]
     item.category == fee.category
@@ -297,8 +284,10 @@ pub proof fn fees_end_the_tray(
 proof fn share_is_its_cost(item: Item, diner: Diner, dish: Dish, cost: Cost, outcome: Outcome) {
   require is_diners_share(item, diner, dish, cost, outcome)
 
-  claim item.dish is not none and item.ordered.total == share_of(diner, dish, cost.total)
-  claim item.undiscounted == share_of(diner, dish, without_discount(cost))
+  claim item.dish is not none
+  claim every basis: Basis {
+    basis.of_item(item) == share_of(diner, dish, basis.of_dish(cost))
+  }
 }
 
 // A tray's coverable amounts were worked out for its own diner's allowance.

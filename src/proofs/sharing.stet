@@ -40,16 +40,44 @@ spec fn heads_at(trays: [List<Item>]) -> [Weight] {
   trays.map(tray => min(tray.size, 1))
 }
 
-spec fn spending_at(trays: [List<Item>]) -> [Weight] {
+spec fn spending_at(trays: [List<Item>], basis: Basis) -> [Weight] {
   claim result.size == trays.size and every spent in result { 0 <= spent <= Int.max_value() }
 
-  trays.map(tray => as_weight(tray.sum(item => item.ordered.total)))
+  trays.map(tray => as_weight(tray.sum(item => basis.of_item(item))))
 }
 
-spec fn undiscounted_at(trays: [List<Item>]) -> [Weight] {
-  claim result.size == trays.size and every full in result { 0 <= full <= Int.max_value() }
+// The weights of trays that hold no fees yet.
+spec fn fee_weights_at(trays: [List<Item>]) -> FeeWeights {
+  FeeWeights {
+    heads: heads_at(trays),
+    spending: spending_at(trays, :discounted),
+    undiscounted: spending_at(trays, :undiscounted),
+  }
+}
 
-  trays.map(tray => as_weight(tray.sum(item => item.undiscounted)))
+// Whatever came, the trays give the weights that the order does.
+proof fn trays_weigh_as_ordered(
+  trays: [List<Item>],
+  order: Order,
+  costs: [Cost],
+  outcomes: [Outcome],
+) {
+  require trays.size == order.diners.size,
+    every seat, diner in order.diners {
+      are_dishes_of(trays[seat], diner, order.dishes, order.dishes.size, costs, outcomes)
+    }
+
+  claim fee_weights_at(trays) == fee_weights_of(order, costs)
+
+  prove every basis: Basis {
+    spending_at(trays, basis) == spending_of(order, costs, basis)
+  } by {
+    prove every seat, spent in spending_at(trays, basis) {
+      spent == spending_of(order, costs, basis)[seat]
+    } by {
+      tray_costs_its_shares(trays[seat], order.diners[seat], order.dishes, costs, outcomes, basis)
+    }
+  }
 }
 
 spec fn has_fees_added(
@@ -57,12 +85,9 @@ spec fn has_fees_added(
   before: [Item],
   seat: Int,
   fees: [FlatFee],
-  heads: [Weight],
-  spending: [Weight],
-  undiscounted: [Weight],
+  weights: FeeWeights,
 ) -> Bool {
-  before.is_prefix_of(after)
-    and are_fees_of(after[before.size..], seat, fees, heads, spending, undiscounted)
+  before.is_prefix_of(after) and are_fees_of(after[before.size..], seat, fees, weights)
 }
 
 spec fn has_fee_added(
