@@ -1,24 +1,27 @@
 // Rules about more than one call. Each is proved of the real `checkout` and `settle`.
 
-import ./src/comparing { is_no_better_for, receipts_compare }
-import ./src/comparing_concessions {
-  concessions_compare, costs_no_more, credits_compare, credits_no_less, deliveries_compare,
-  give_no_less, is_no_better_for_all,
-}
 import ./src/conceding { Debt }
 import ./src/concession { Concession, are_concessions_for }
-import ./src/debts { all_off_clears, grants_are_determined, is_in, is_under, last_spares }
 import ./src/delivery { Delivered, Outcome, are_outcomes_of, are_reports_on, outcomes_of }
 import ./src/funding { no_money }
 import ./src/money { is_fair }
 import ./src/order { Diner, Dish, Order }
 import ./src/pricing { dish_costs }
+import ./src/proofs/comparing { is_no_better_for, receipts_compare }
+import ./src/proofs/comparing_concessions {
+  concessions_compare, costs_no_more, credits_compare, credits_no_less, deliveries_compare,
+  give_no_less, is_no_better_for_all,
+}
+import ./src/proofs/debts { is_in, is_under }
+import ./src/proofs/fair_flat_fees {
+  fees_end_the_tray, spending_is_on_the_receipts, spent_on_dishes,
+}
+import ./src/proofs/granting { all_off_clears, grants_are_determined, last_spares }
+import ./src/proofs/no_meal_no_charge { nothing_stays_nothing, unserved_owes_nothing }
+import ./src/proofs/trays { spending_of }
 import ./src/seal { seal_of }
 import ./src/settlement { Charge, Refund, have_no_seal_but, match_receipts, settle }
-import ./src/spending { spending_is_on_the_receipts, spent_on_dishes }
 import ./src/statement { checkout, statement_for }
-import ./src/trays { fees_end_the_tray, spending_of }
-import ./src/unserved { nothing_stays_nothing, unserved_owes_nothing }
 
 // The same charges, with each refund added to what its diner has had back.
 spec fn are_recorded(recorded: [Charge], charges: [Charge], refunds: [Refund]) -> Bool {

@@ -2,14 +2,14 @@
 
 import ./concession { Concession, Grant }
 import ./dealing { are_limits_for, deal_keeps_its_limits, deal_within }
-import ./debts {
-  are_granted, charged_for, debts_at, debts_of, is_granted, is_in, is_reduced, is_tallied, owed_on,
-  receipt_is_reduced, receipt_is_tallied, shares_due,
-}
 import ./funding { Line, Split }
 import ./money { Cents }
 import ./order { Category }
 import ./percentage { percent_keeps_its_limits, percent_of, percent_off }
+import ./proofs/debts {
+  are_granted, charged_for, debts_at, debts_of, is_granted, is_in, is_reduced, is_tallied, owed_on,
+  receipt_is_reduced, receipt_is_tallied, shares_due,
+}
 import ./statement { Receipt, Statement }
 
 pub type Payer = employer | card

@@ -2,8 +2,8 @@
 
 import ./money { Cents, Weight, divide, scale }
 import ./order { Allowance }
+import ./proofs/trays { is_part }
 import ./sharing { Item }
-import ./trays { is_part }
 
 // An amount, by who pays it or gets it back.
 pub data Split { personal: Cents, employer: Cents }

@@ -2,11 +2,11 @@
 
 import ./conceding { concede_all }
 import ./concession { Concession, Grant, are_concessions_for, check_concessions }
-import ./debts { are_granted, is_reduced, is_tallied }
 import ./delivery { Delivered, are_outcomes_of, are_reports_on, outcomes_of }
 import ./funding { Split, no_money }
 import ./order { Diner, Id, Order, are_distinct, check_known, positions }
 import ./pricing { dish_costs }
+import ./proofs/debts { are_granted, is_reduced, is_tallied }
 import ./refusal { Refusal }
 import ./seal { seal_of }
 import ./statement { Receipt, Statement, statement_for }

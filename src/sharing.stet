@@ -10,7 +10,7 @@ import ./fee_weights { FeeWeights }
 import ./money { Cents, Weight, divide }
 import ./order { Allowance, Category, Diner, Dish, FlatFee, Order, Share, are_distinct, positions }
 import ./pricing { Cost, are_costs_of, dish_costs, total_falls_with_price }
-import ./trays {
+import ./proofs/trays {
   Basis, are_dishes_of, are_fees_of, as_weight, dishes_of, fee_weights_of, is_fee_share, is_share,
   is_tray_of, spending_of, tray_costs_its_shares,
 }

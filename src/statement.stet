@@ -5,9 +5,9 @@ import ./funding { Line, Split, eligible_cost, fund, got_something, is_spread, n
 import ./money { Cents }
 import ./order { Diner, Id, Order }
 import ./pricing { Cost, dish_costs }
+import ./proofs/trays { is_tray_of, tray_suits_allowance }
 import ./seal { seal_of }
 import ./sharing { Item, delivered_total, ordered_total, share_out }
-import ./trays { is_tray_of, tray_suits_allowance }
 
 // There's a receipt for each of the order's diners, in the same order.
 pub data Statement { receipts: List<Receipt>, bill: Bill }

@@ -1,15 +1,15 @@
-// What has to be on each diner's tray, worked out from the order. Only claims use this.
+// What has to be on each diner's tray, worked out from the order.
 //
 // It names what `divide` returns, to say that the odd cents at checkout depend on nothing but the
 // order. `is_fair` says, apart from that, how large a share is.
 
-import ./dealing { dealt, is_near, shares_are_near }
-import ./delivery { Outcome }
-import ./fee_weights { FeeWeights }
-import ./money { Cents, Weight, divide, is_fair }
-import ./order { Diner, Dish, FlatFee, Order }
-import ./pricing { Cost, are_costs_of, total_falls_with_price }
-import ./sharing { Item }
+import ../dealing { dealt, is_near, shares_are_near }
+import ../delivery { Outcome }
+import ../fee_weights { FeeWeights }
+import ../money { Cents, Weight, divide, is_fair }
+import ../order { Diner, Dish, FlatFee, Order }
+import ../pricing { Cost, are_costs_of, total_falls_with_price }
+import ../sharing { Item }
 
 // The diner's share of each of their dishes, in the order's order, and then of each flat fee.
 // Someone with no dishes has nothing. There's a cost and an outcome for each of the order's dishes.
@@ -229,59 +229,7 @@ pub proof fn tray_costs_its_shares(
   }
 }
 
-// What a diner spends is the cost of the dishes on their tray, and of nothing else.
-pub proof fn spending_is_on_the_tray(
-  items: [Item],
-  seat: Int,
-  order: Order,
-  costs: [Cost],
-  outcomes: [Outcome],
-) {
-  require 0 <= seat < order.diners.size, is_tray_of(items, seat, order, costs, outcomes)
-
-  claim spending_of(order, costs, :discounted)[seat]
-    == as_weight(items.sum(item => if item.dish is none { 0 } else { item.ordered.total }))
-
-  diner = order.diners[seat]
-  mine = dishes_of(diner, order.dishes, order.dishes.size)
-  tray_costs_its_shares(items[..mine.size], diner, order.dishes, costs, outcomes, :discounted)
-  prove every i, at in mine { items[i].dish is not none } by {
-    share_is_its_cost(items[i], diner, order.dishes[at], costs[at], outcomes[at])
-  }
-
-  prove every item in items[mine.size..] { item.dish is none }
-  prove items[mine.size..].sum(item => if item.dish is none { 0 } else { item.ordered.total }) == 0
-}
-
-// Someone with a dish has an item for each flat fee, at the end of their tray.
-pub proof fn fees_end_the_tray(
-  items: [Item],
-  seat: Int,
-  at: Int,
-  order: Order,
-  costs: [Cost],
-  outcomes: [Outcome],
-) {
-  require 0 <= seat < order.diners.size, 0 <= at < order.flat_fees.size
-  require is_tray_of(items, seat, order, costs, outcomes)
-  require order.dishes.any(dish => dish.is_for(order.diners[seat]))
-
-  spec fee = order.flat_fees[at]
-  spec spending = spending_of(order, costs, :discounted)
-  spec undiscounted = spending_of(order, costs, :undiscounted)
-  claim items.size >= order.flat_fees.size and {
-    item = items[items.size - order.flat_fees.size + at]
-    item.category == fee.category
-      and (if fee.by_price and fee.amount <= spending.sum() and spending.sum() > 0 {
-        is_fair(item.ordered.total, fee.amount, spending[seat], spending.sum())
-      })
-      and if fee.by_price and fee.amount > spending.sum() and undiscounted.sum() > 0 {
-        is_fair(item.ordered.total, fee.amount, undiscounted[seat], undiscounted.sum())
-      }
-  }
-}
-
-proof fn share_is_its_cost(item: Item, diner: Diner, dish: Dish, cost: Cost, outcome: Outcome) {
+pub proof fn share_is_its_cost(item: Item, diner: Diner, dish: Dish, cost: Cost, outcome: Outcome) {
   require is_diners_share(item, diner, dish, cost, outcome)
 
   claim item.dish is not none

@@ -1,13 +1,13 @@
-// The receipt of a diner who got none of their priced dishes. Only a proof in proved.stet uses
-// this.
+// Lemmas for `no_meal_costs_nothing` in proved.stet: a diner who got none of their priced dishes
+// owes nothing on any line.
 
+import ../delivery { Outcome, are_outcomes_of }
+import ../funding { Line, got_something, no_money }
+import ../order { Allowance, Diner, Dish, Order }
+import ../pricing { Cost }
+import ../sharing { Item }
+import ../statement { Receipt }
 import ./debts { receipt_is_reduced }
-import ./delivery { Outcome, are_outcomes_of }
-import ./funding { Line, got_something, no_money }
-import ./order { Allowance, Diner, Dish, Order }
-import ./pricing { Cost }
-import ./sharing { Item }
-import ./statement { Receipt }
 import ./trays { dishes_of, is_diners_share, is_tray_of }
 
 // Before any concession.

@@ -1,18 +1,18 @@
-// Compares two settlements of one order, with concessions. Only a proof in proved.stet uses this.
+// Compares two settlements of one order, with concessions.
 
-import ./conceding { Debt }
-import ./concession { Concession, Grant }
+import ../conceding { Debt }
+import ../concession { Concession, Grant }
+import ../dealing { are_limits_for, less_is_left }
+import ../delivery { Outcome, are_outcomes_of }
+import ../order { Order }
+import ../percentage { percent_keeps_its_limits, percent_leaves_less }
+import ../pricing { Cost }
+import ../statement { Statement }
 import ./comparing { is_no_better_for, is_no_dearer, receipts_compare }
-import ./dealing { are_limits_for, less_is_left }
 import ./debts {
   are_granted, charged_for, debts_at, debts_of, is_granted, is_reduced, is_tallied, is_under,
   owed_on, shares_due,
 }
-import ./delivery { Outcome, are_outcomes_of }
-import ./order { Order }
-import ./percentage { percent_keeps_its_limits, percent_leaves_less }
-import ./pricing { Cost }
-import ./statement { Statement }
 
 // `more` has each of `fewer`, in the same sequence and for at least as much. It may have others,
 // anywhere among them.

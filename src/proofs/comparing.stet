@@ -1,14 +1,13 @@
-// Compares a diner's receipts for two deliveries of one order. Only the proofs in proved.stet use
-// this.
+// Compares a diner's receipts for two deliveries of one order.
 
-import ./dealing { dealt, less_raises_no_share }
-import ./delivery { Outcome, are_outcomes_of }
-import ./funding { Line, eligible_costs, got_something, is_spread }
-import ./money { divide }
-import ./order { Allowance, Diner, Dish, Order }
-import ./pricing { Cost, total_falls_with_price }
-import ./sharing { Item }
-import ./statement { Receipt, Statement }
+import ../dealing { dealt, less_raises_no_share }
+import ../delivery { Outcome, are_outcomes_of }
+import ../funding { Line, eligible_costs, got_something, is_spread }
+import ../money { divide }
+import ../order { Allowance, Diner, Dish, Order }
+import ../pricing { Cost, total_falls_with_price }
+import ../sharing { Item }
+import ../statement { Receipt, Statement }
 import ./trays { dishes_of, is_diners_share, is_tray_of }
 
 // No more came of any dish that the diner has a share of.
