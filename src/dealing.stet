@@ -261,6 +261,6 @@ pub proof fn shares_are_near(amount: Int, weights: [Int], at: Int) {
   dealt_is_in_turn(amount, weights, weights)
 
   // Its last cent came before everyone's next, and its next comes after everyone's last.
-  sums_compare(weights, shares, 2 * shares[at] - 1, -weights[at], 2 * weights[at])
-  sums_compare(shares, weights, 2 * weights[at], -weights[at], 2 * shares[at] + 1)
+  inequalities_add_up(weights, shares, 2 * shares[at] - 1, -weights[at], 2 * weights[at])
+  inequalities_add_up(shares, weights, 2 * weights[at], -weights[at], 2 * shares[at] + 1)
 }

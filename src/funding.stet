@@ -146,7 +146,7 @@ pub fn fund(items: [Item], allowance: Allowance) -> List<Line> {
 
   // Free napkins are no meal, except to someone who ordered only free things.
   is_all_free = not items.any(item => item.is_priced_dish())
-  is_served = items.any(item => item.is_food_that_came() and (is_all_free or item.is_priced_dish()))
+  is_served = items.any(item => item.is_dish_that_came() and (is_all_free or item.is_priced_dish()))
   lines = List.filled_by(items.size, i => line_for(items[i], covered[i], allowance, is_served))
   prove eligible_costs(lines, allowance) == eligible
   lines

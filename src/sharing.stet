@@ -63,7 +63,7 @@ pub fn Item.is_priced_dish(self) -> Bool {
   @dish is some(dish) and dish.unit_price > 0
 }
 
-pub fn Item.is_food_that_came(self) -> Bool {
+pub fn Item.is_dish_that_came(self) -> Bool {
   claim result == (@units() > 0)
 
   @dish is some(dish) and not dish.is_missing()

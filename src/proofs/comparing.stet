@@ -109,7 +109,7 @@ proof fn trays_compare(
 
   mine = dishes_of(diner, order.dishes, order.dishes.size)
   prove every i, at in mine { are_alike(later[i], earlier[i], is_less) } by {
-    shares_compare(
+    shares_are_alike(
       later[i],
       later_outcomes[at],
       earlier[i],
@@ -121,7 +121,7 @@ proof fn trays_compare(
   }
 }
 
-proof fn shares_compare(
+proof fn shares_are_alike(
   later: Item,
   later_outcome: Outcome,
   earlier: Item,
@@ -186,10 +186,10 @@ proof fn totals_compare(later: Receipt, earlier: Receipt, diner: Diner, is_less:
     }
 
     // What holds on each line holds of the card's total,
-    sums_compare(later.lines, earlier.lines, line => line.owed.personal)
+    column_is_no_higher(later.lines, earlier.lines, line => line.owed.personal)
 
     // and of the employer's.
-    sums_compare(later.lines, earlier.lines, line => line.owed.employer)
+    column_is_no_higher(later.lines, earlier.lines, line => line.owed.employer)
   }
 }
 
@@ -222,7 +222,7 @@ proof fn lines_compare(
     and later.owed.employer <= earlier.owed.employer
 }
 
-proof fn sums_compare(later: [Line], earlier: [Line], column: fn(Line) -> Int) {
+proof fn column_is_no_higher(later: [Line], earlier: [Line], column: fn(Line) -> Int) {
   require later.size == earlier.size, every i, line in later { column(line) <= column(earlier[i]) }
 
   claim later.sum(column) <= earlier.sum(column)

@@ -185,7 +185,7 @@ proof fn grants_compare(
   weights = debts.map(debt => charged_for(debt, earlier_before))
   prove debts.map(debt => charged_for(debt, later_before)) == weights
   prove is_tallied(earlier_before) and is_tallied(later_before)
-  shares_compare(
+  raising_leaves_less(
     now,
     debts.map(debt => owed_on(debt, later_before)),
     was,
@@ -199,7 +199,7 @@ proof fn grants_compare(
   debts_are_lines(later, later_before, earlier, earlier_before)
 }
 
-proof fn shares_compare(
+proof fn raising_leaves_less(
   now: Concession,
   lower: [Int],
   was: Concession,

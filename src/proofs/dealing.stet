@@ -147,7 +147,7 @@ proof fn rounding_is_in_turn(shares: [Int], weights: [Int], limits: [Int], level
   claim shares.sum() <= if level == 0 { 0 } else { level + shares.size }
 
   whole = weights.sum()
-  sums_compare(shares, weights, 2 * whole, -whole, 2 * level)
+  inequalities_add_up(shares, weights, 2 * whole, -whole, 2 * level)
 }
 
 proof fn next_level_is_near(shares: [Int], next: [Int], weights: [Int], limits: [Int], level: Int) {
@@ -160,10 +160,10 @@ proof fn next_level_is_near(shares: [Int], next: [Int], weights: [Int], limits: 
 }
 
 // Adds up an inequality that holds of each pair of items.
-proof fn sums_compare(xs: [Int], ys: [Int], x_rate: Int, extra: Int, y_rate: Int) {
+proof fn inequalities_add_up(xs: [Int], ys: [Int], x_rate: Int, extra: Int, y_rate: Int) {
   require xs.size == ys.size, every i in 0..xs.size { xs[i] * x_rate + extra <= ys[i] * y_rate }
 
   claim xs.sum() * x_rate + xs.size * extra <= ys.sum() * y_rate
 
-  if xs.size > 0 { sums_compare(xs[1..], ys[1..], x_rate, extra, y_rate) }
+  if xs.size > 0 { inequalities_add_up(xs[1..], ys[1..], x_rate, extra, y_rate) }
 }

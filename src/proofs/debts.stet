@@ -99,11 +99,11 @@ pub spec fn is_tallied(statement: Statement) -> Bool {
 
 pub spec fn receipt_is_tallied(receipt: Receipt) -> Bool {
   receipt.totals_its_lines()
-    and make(receipt.owed, receipt.credit, receipt.charged)
-    and every line in receipt.lines { make(line.owed, line.credit, line.charged) }
+    and add_up_to(receipt.owed, receipt.credit, receipt.charged)
+    and every line in receipt.lines { add_up_to(line.owed, line.credit, line.charged) }
 }
 
-spec fn make(a: Split, b: Split, sum: Split) -> Bool {
+spec fn add_up_to(a: Split, b: Split, sum: Split) -> Bool {
   a.personal + b.personal == sum.personal and a.employer + b.employer == sum.employer
 }
 
