@@ -3,7 +3,6 @@
 import ./src/conceding { Debt }
 import ./src/concession { Concession, are_concessions_for }
 import ./src/delivery { Delivered, Outcome, are_outcomes_of, are_reports_on, outcomes_of }
-import ./src/funding { no_money }
 import ./src/money { is_fair }
 import ./src/order { Diner, Dish, Order }
 import ./src/pricing { dish_costs }
@@ -21,6 +20,7 @@ import ./src/proofs/no_meal_no_charge { nothing_stays_nothing, unserved_owes_not
 import ./src/proofs/trays { spending_of }
 import ./src/seal { seal_of }
 import ./src/settlement { Charge, Refund, have_no_seal_but, match_receipts, settle }
+import ./src/splits { no_money }
 import ./src/statement { checkout, statement_for }
 
 // The same charges, with each refund added to what its diner has had back.

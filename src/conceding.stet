@@ -2,7 +2,7 @@
 
 import ./concession { Concession, Grant }
 import ./dealing { are_limits_for, deal_keeps_its_limits, deal_within }
-import ./funding { Line, Split }
+import ./funding { Line }
 import ./money { Cents }
 import ./order { Category }
 import ./percentage { percent_keeps_its_limits, percent_of, percent_off }
@@ -10,9 +10,8 @@ import ./proofs/debts {
   are_granted, charged_for, debts_at, debts_of, is_granted, is_in, is_reduced, is_tallied, owed_on,
   receipt_is_reduced, receipt_is_tallied, shares_due,
 }
+import ./splits { Payer, Split }
 import ./statement { Receipt, Statement }
-
-pub type Payer = employer | card
 
 // Where to find one payer's part of one line in a statement.
 pub data Debt { seat: Size, line: Size, payer: Payer }
@@ -38,8 +37,8 @@ fn concede(edit statement: Statement, concession: Concession) -> Grant {
   claim statement.bill.conceded == old statement.bill.conceded + result.given
 
   debts = debts_under(concession, statement)
-  charged: List<Cents> = debts.map(debt => part_of(line_of(debt, statement).charged, debt.payer))
-  owed: List<Cents> = debts.map(debt => part_of(line_of(debt, statement).owed, debt.payer))
+  charged: List<Cents> = debts.map(debt => line_of(debt, statement).charged.part_of(debt.payer))
+  owed: List<Cents> = debts.map(debt => line_of(debt, statement).owed.part_of(debt.payer))
   shares = shares_of(concession, charged, owed)
   given = shares.sum()
 
@@ -124,7 +123,7 @@ fn forgive(edit statement: Statement, debt: Debt, amount: Cents) {
       == owed_on(other, old statement) - if other == debt { amount } else { 0 }
   }
 
-  credit(edit statement.receipts[debt.seat], debt.line, all_to(debt.payer, amount))
+  credit(edit statement.receipts[debt.seat], debt.line, Split.all_to(debt.payer, amount))
   statement.bill.conceded += amount
   statement.bill.total -= amount
 }
@@ -147,37 +146,15 @@ fn credit(edit receipt: Receipt, at: Size, amount: Split) {
   }
 
   edit line = receipt.lines[at]
-  line.owed = minus(line.owed, amount)
-  line.credit = plus(line.credit, amount)
-  line.conceded = plus(line.conceded, amount)
+  line.owed = line.owed.minus(amount)
+  line.credit = line.credit.plus(amount)
+  line.conceded = line.conceded.plus(amount)
 
-  receipt.owed = minus(receipt.owed, amount)
-  receipt.credit = plus(receipt.credit, amount)
-  receipt.conceded = plus(receipt.conceded, amount)
+  receipt.owed = receipt.owed.minus(amount)
+  receipt.credit = receipt.credit.plus(amount)
+  receipt.conceded = receipt.conceded.plus(amount)
 }
 
 fn line_of(debt: Debt, statement: Statement) -> read Line {
   statement.receipts[debt.seat].lines[debt.line]
-}
-
-fn part_of(split: Split, payer: Payer) -> Cents {
-  match payer {
-    :employer => split.employer
-    :card => split.personal
-  }
-}
-
-fn all_to(payer: Payer, amount: Cents) -> Split {
-  match payer {
-    :employer => Split { personal: 0, employer: amount }
-    :card => Split { personal: amount, employer: 0 }
-  }
-}
-
-fn plus(a: Split, b: Split) -> Split {
-  Split { personal: a.personal + b.personal, employer: a.employer + b.employer }
-}
-
-fn minus(a: Split, b: Split) -> Split {
-  Split { personal: a.personal - b.personal, employer: a.employer - b.employer }
 }

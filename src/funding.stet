@@ -4,11 +4,7 @@ import ./money { Cents, Weight, divide, scale }
 import ./order { Allowance }
 import ./proofs/trays { is_part }
 import ./sharing { Item }
-
-// An amount, by who pays it or gets it back.
-pub data Split { personal: Cents, employer: Cents }
-
-pub const no_money = Split { personal: 0, employer: 0 }
+import ./splits { Split, no_money }
 
 pub data Line {
   item: Item,
@@ -53,8 +49,6 @@ pub Line is StandIn {
     Line { item, charged, owed, credit, conceded: conceded else no_money, waived }
   }
 }
-
-pub spec fn Split.total(self) -> Int { @personal + @employer }
 
 // Before any concession, every cent is accounted for, and none passes from one payer to the other.
 pub spec fn Line.is_balanced(self) -> Bool {
@@ -177,10 +171,7 @@ fn line_for(item: Item, covered: Cents, allowance: Allowance, is_served: Bool) -
     item,
     charged,
     owed,
-    credit: Split {
-      personal: charged.personal - owed.personal,
-      employer: charged.employer - owed.employer,
-    },
+    credit: charged.minus(owed),
     conceded: no_money,
     waived: item.delivered.total - owed.personal - owed.employer,
   }

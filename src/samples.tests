@@ -1,10 +1,10 @@
 // Short ways to write orders in tests. A dish's name is its id.
 
 import ./delivery { Arrived, Delivered, Substitute }
-import ./funding { Split }
 import ./money { Cents }
 import ./order { Allowance, Category, Count, Diner, Dish, DishCategory, FlatFee, Id, Order, Share }
 import ./settlement { Charge }
+import ./splits { Split }
 import ./statement { checkout }
 
 // A dish that the named diners share equally.

@@ -3,12 +3,12 @@
 import ./conceding { concede_all }
 import ./concession { Concession, Grant, are_concessions_for, check_concessions }
 import ./delivery { Delivered, are_outcomes_of, are_reports_on, outcomes_of }
-import ./funding { Split, no_money }
 import ./order { Diner, Id, Order, are_distinct, check_known, positions }
 import ./pricing { dish_costs }
 import ./proofs/debts { are_granted, is_reduced, is_tallied }
 import ./refusal { Refusal }
 import ./seal { seal_of }
+import ./splits { Split, no_money }
 import ./statement { Receipt, Statement, statement_for }
 
 // What a diner and their employer were charged at checkout, and have had back since. The seal is
@@ -197,15 +197,7 @@ fn charges_of(diners: [Diner], charges: [Charge]) -> List<Charge> {
 fn refund_for(receipt: Receipt, charge: Charge) -> Refund {
   Refund {
     diner: receipt.diner,
-    amount: beyond(receipt.credit, charge.refunded),
-    excess: beyond(charge.refunded, receipt.credit),
-  }
-}
-
-// How far each payer's amount is over its mark.
-fn beyond(amount: Split, mark: Split) -> Split {
-  Split {
-    personal: max(amount.personal - mark.personal, 0),
-    employer: max(amount.employer - mark.employer, 0),
+    amount: receipt.credit.beyond(charge.refunded),
+    excess: charge.refunded.beyond(receipt.credit),
   }
 }

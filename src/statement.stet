@@ -1,13 +1,14 @@
 // Everyone's receipts, and the bill that they add up to.
 
 import ./delivery { Outcome, are_outcomes_of }
-import ./funding { Line, Split, eligible_cost, fund, got_something, is_spread, no_money }
+import ./funding { Line, eligible_cost, fund, got_something, is_spread }
 import ./money { Cents }
 import ./order { Diner, Id, Order }
 import ./pricing { Cost, dish_costs }
 import ./proofs/trays { is_tray_of, tray_suits_allowance }
 import ./seal { seal_of }
 import ./sharing { Item, delivered_total, ordered_total, share_out }
+import ./splits { Split, no_money, total_of }
 
 // There's a receipt for each of the order's diners, in the same order.
 pub data Statement { receipts: List<Receipt>, bill: Bill }
@@ -169,12 +170,5 @@ fn receipt_for(diner: Diner, items: [Item], seal: Str) -> Receipt {
     waived: lines.sum(line => line.waived),
     lines,
     seal,
-  }
-}
-
-fn total_of(lines: [Line], column: pure fn(Line) -> Split) -> Split {
-  Split {
-    personal: lines.sum(line => column(line).personal),
-    employer: lines.sum(line => column(line).employer),
   }
 }

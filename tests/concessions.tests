@@ -2,7 +2,6 @@
 
 import /src/concession { Concession, Grant }
 import /src/delivery { Arrived, Delivered }
-import /src/funding { Split, no_money }
 import /src/money { Cents }
 import /src/order { Adjustment, Diner, FlatFee, Id, Order }
 import /src/percentage { Percent }
@@ -11,6 +10,7 @@ import /src/samples {
   bowl_and_pizza, came, charges_for, dish, lunch, split, substitute, work_lunch,
 }
 import /src/settlement { Settlement, settle }
+import /src/splits { Split, no_money }
 import /src/statement { Bill }
 
 // Settles the bowl and the pizza. Ann and Bo have had these amounts back already.

@@ -2,10 +2,10 @@
 
 import /src/concession { Concession, Grant }
 import /src/delivery { Delivered }
-import /src/funding { no_money }
 import /src/order { Adjustment, Allowance, FlatFee, Order }
 import /src/samples { came, charges_for, dish, lunch, split, substitute }
 import /src/settlement { Settlement, settle }
+import /src/splits { no_money }
 
 fn with_napkins() -> Order {
   var order = lunch([

@@ -3,7 +3,6 @@
 
 import /src/concession { Concession }
 import /src/delivery { Delivered, Substitute }
-import /src/funding { Split, no_money }
 import /src/money { Cents }
 import /src/order {
   Adjustment, Allowance, Category, Count, Diner, Dish, DishCategory, FeeCategory, FlatFee, Order,
@@ -13,6 +12,7 @@ import /src/percentage { Percent }
 import /src/samples { charges_for }
 import /src/seal { seal_of }
 import /src/settlement { Settlement, settle }
+import /src/splits { Split, no_money }
 import /src/statement { checkout }
 
 import ./changes { Change, changed }

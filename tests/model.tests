@@ -3,9 +3,9 @@
 
 import /src/concession { Concession, Grant }
 import /src/delivery { Delivered }
-import /src/funding { Split }
 import /src/order { Adjustment, Allowance, Category, Dish, FlatFee, Id, Order }
 import /src/pricing { Cost }
+import /src/splits { Split }
 import /src/statement { Bill }
 
 // What a line of a receipt should say.

@@ -3,8 +3,9 @@
 import ../conceding { Debt }
 import ../concession { Concession, Grant }
 import ../dealing { dealt_within }
-import ../funding { Line, Split }
+import ../funding { Line }
 import ../percentage { percent_of, percent_shares }
+import ../splits { Split }
 import ../statement { Receipt, Statement }
 
 pub spec fn is_in(debt: Debt, statement: Statement) -> Bool {

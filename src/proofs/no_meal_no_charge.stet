@@ -2,10 +2,11 @@
 // owes nothing on any line.
 
 import ../delivery { Outcome, are_outcomes_of }
-import ../funding { Line, got_something, no_money }
+import ../funding { Line, got_something }
 import ../order { Allowance, Diner, Dish, Order }
 import ../pricing { Cost }
 import ../sharing { Item }
+import ../splits { no_money }
 import ../statement { Receipt }
 import ./debts { receipt_is_reduced }
 import ./trays { dishes_of, is_diners_share, is_tray_of }
