@@ -13,6 +13,8 @@ import /src/settlement { Settlement, settle }
 import /src/splits { Split, no_money }
 import /src/statement { Bill }
 
+import ./lunches { Gesture, Gestures, Lunch }
+
 // Settles the bowl and the pizza. Ann and Bo have had these amounts back already.
 fn settled(
   concessions: [Concession],
@@ -295,4 +297,56 @@ test "Ann keeps her odd cent of a percent when Bo's dish is missing" {
   settlement =
     settle(order, [came("soup"), came("bowl", bowls)], charges_for(order), [percent_on([], 50)])
   expect amounts(settlement)[0] == split(500, 0)
+}
+
+fn expect_no_line_to_cost_more(later: Settlement, earlier: Settlement) {
+  for seat, receipt in later.statement.receipts {
+    for at, line in receipt.lines {
+      before = earlier.statement.receipts[seat].lines[at].owed
+      expect line.owed.personal <= before.personal and line.owed.employer <= before.employer
+    }
+  }
+}
+
+test "adding a concession anywhere in the list, or raising one, raises no line" (
+  lunch: Lunch,
+  gestures: Gestures,
+) {
+  settlement = lunch.settled(1, gestures)
+  for i, gesture in gestures {
+    expect_no_line_to_cost_more(settlement, lunch.settled(1, gestures[..i] + gestures[i + 1..]))
+
+    var lower = copy gestures
+    lower[i].amount = max(gesture.amount - 1, 0)
+    if edit lower[i].percent is some(percent) { percent = max(percent - 1, 0) }
+    expect_no_line_to_cost_more(settlement, lunch.settled(1, lower))
+  }
+}
+
+test "with concessions, finding one more unit missing raises no line" (
+  lunch: Lunch,
+  gestures: Gestures,
+) {
+  before = lunch.settled(1, gestures)
+  for i, plate in lunch.plates {
+    for unit in 0..plate.fates.size {
+      var worse = copy lunch
+      worse.plates[i].fates[unit] = :missing
+      expect_no_line_to_cost_more(worse.settled(1, gestures), before)
+    }
+  }
+}
+
+test "a percent gives its part of what's owed on its lines, to within a cent for each payer" (
+  lunch: Lunch,
+  gestures: Gestures,
+) {
+  for i, gesture in gestures {
+    percent = gesture.percent else continue
+    everything = Gesture { ..gesture, percent: 100 }
+    cleared = lunch.settled(1, gestures[..i] + [everything])
+    payers = 2 * cleared.statement.receipts.sum(receipt => receipt.lines.size)
+    given = lunch.settled(1, gestures).grants[i].given
+    expect (given - cleared.grants[i].given * percent / 100).abs() <= payers
+  }
 }

@@ -7,6 +7,8 @@ import /src/samples { came, charges_for, dish, lunch, split, substitute }
 import /src/settlement { Settlement, settle }
 import /src/splits { no_money }
 
+import ./lunches { Fate, Gestures, Lunch }
+
 fn with_napkins() -> Order {
   var order = lunch([
     dish("curry", 1000, ["ann"]),
@@ -88,4 +90,23 @@ test "free things count for someone who ordered nothing else" {
   expect settled(order, [came("curry"), came("napkins")]).statement.receipts[1].owed
     == split(200, 0)
   expect settled(order, [came("curry"), came("napkins", 0)]).statement.receipts[1].owed == no_money
+}
+
+test "if none of my priced dishes came, I owe nothing, whatever free things did" (
+  lunch: Lunch,
+  are_free: [Bool; 5],
+  gestures: Gestures,
+) {
+  seat = each(0..3)
+  var hungry = copy lunch, has_priced_dish = false
+  for i, edit plate in hungry.plates {
+    if are_free[i] { plate.price = 0 }
+    if plate.price == 0 or plate.portions_of(seat) == 0 { continue }
+    plate.fates = plate.fates.map(_ => Fate.missing)
+    has_priced_dish = true
+  }
+
+  if has_priced_dish {
+    expect hungry.settled(1, gestures).statement.receipts[seat].owed == no_money
+  }
 }

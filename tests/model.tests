@@ -290,28 +290,3 @@ pub fn books_for(order: Order, delivery: [Delivered], concessions: [Concession])
   bill.total -= bill.conceded
   Books { receipts, bill, grants }
 }
-
-// Whether two orders differ only in what a seal leaves out.
-pub fn are_the_same(one: Order, other: Order) -> Bool {
-  dishes = one.dishes + other.dishes
-  plainly(one, dishes) == plainly(other, dishes)
-}
-
-// The order with no names, and with what it covers or lists in a fixed sequence.
-fn plainly(order: Order, dishes: [Dish]) -> Order {
-  ids = dishes.map(dish => dish.id)
-  var plain = copy order
-  for edit diner in plain.diners {
-    diner.allowance.covers = Category.all.filter(category => diner.allowance.covers.has(category))
-  }
-
-  for edit dish in plain.dishes { dish.name = "" }
-  for edit fee in plain.flat_fees { fee.name = "" }
-  plain.discounts = order.discounts.map(discount => plain_adjustment(discount, ids))
-  plain.dish_fees = order.dish_fees.map(fee => plain_adjustment(fee, ids))
-  plain
-}
-
-fn plain_adjustment(adjustment: Adjustment, ids: [Id]) -> Adjustment {
-  Adjustment { ..adjustment, name: "", dishes: ids.filter(id => adjustment.dishes.has(id)) }
-}
