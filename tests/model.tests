@@ -3,7 +3,7 @@
 
 import /src/concession { Concession, Grant }
 import /src/delivery { Delivered }
-import /src/order { Adjustment, Allowance, Category, Dish, FlatFee, Id, Order }
+import /src/order { Adjustment, Allowance, Category, Diner, Dish, FlatFee, Id, Order }
 import /src/pricing { Cost }
 import /src/splits { Split }
 import /src/statement { Bill }
@@ -20,6 +20,17 @@ pub data Entry {
 
 // The lines of each diner's receipt, the bill, and what became of each concession.
 pub data Books { receipts: List<List<Entry>>, bill: Bill, grants: List<Grant> }
+
+// A whole dish, and what it and each of its shares cost, at checkout and for what came.
+data Serving {
+  dish: Dish,
+  delivered: Delivered,
+  cost: Cost,
+  final: Cost,
+  portions: List<Int>,
+  before: List<Int>,
+  after: List<Int>,
+}
 
 // A diner's part of a dish, or of a flat fee if there's no report.
 data Part { name: Text, category: Category, ordered: Cost, delivered: Cost, report: Report? }
@@ -129,6 +140,68 @@ fn price_of(dish: Dish, delivered: Delivered, categories: [Category]) -> Int {
   price
 }
 
+fn servings_of(order: Order, delivery: [Delivered]) -> List<Serving> {
+  prices = full_prices(order.dishes)
+  net = net_prices(order.dishes, order.discounts)
+  fees = fees_of(order)
+  List.filled_by(order.dishes.size, i => {
+    dish = order.dishes[i]
+    delivered = delivery.first_where(line => line.dish == dish.id) else panic("no report")
+    cost = cost_of(net[i], prices[i] - net[i], fees[i])
+    final = shrunk(cost, price_of(dish, delivered, Category.all))
+    portions = dish.shares.map(share => Int(share.portions))
+    before = divided(cost.total, portions)
+    after = cent_by_cent(final.total, before, before)
+    Serving { dish, delivered, cost, final, portions, before, after }
+  })
+}
+
+fn Serving.place_of(self, diner: Diner) -> Size? {
+  @dish.shares.find_where(share => share.diner == diner.id)
+}
+
+fn Serving.part_for(self, diner: Diner) -> Part? {
+  at = try @place_of(diner)
+  covered = shrunk(@cost, price_of(@dish, @delivered, diner.allowance.covers))
+  Part {
+    name: @dish.name,
+    category: @dish.category,
+    ordered: itemized(@cost, @before, @portions, at),
+    delivered: itemized(@final, @after, @portions, at),
+    report: Report {
+      unit_price: @dish.unit_price,
+      delivered: @delivered,
+      coverable: cent_by_cent(covered.total, @before, @before)[at],
+    },
+  }
+}
+
+fn Serving.without_discounts(self, diner: Diner) -> Int {
+  at = @place_of(diner) else return 0
+  divided(@cost.price + @cost.fees, @portions)[at]
+}
+
+// So far, the trays hold only dishes.
+fn add_flat_fees(edit trays: List<List<Part>>, order: Order, servings: [Serving]) {
+  heads = trays.map(tray => min(tray.size, 1))
+  spent = trays.map(tray => tray.sum(part => Int(part.ordered.total)))
+  for FlatFee { name, category, amount, by_price } in order.flat_fees {
+    weights = if not by_price or full_prices(order.dishes).sum() == 0 {
+      heads
+    } else if amount > spent.sum() {
+      order.diners.map(diner => servings.sum(serving => serving.without_discounts(diner)))
+    } else {
+      spent
+    }
+
+    for seat, part in divided(amount, weights) {
+      if heads[seat] == 0 { continue }
+      cost = cost_of(0, 0, part)
+      trays[seat].push(Part { name, category, ordered: cost, delivered: cost, report: none })
+    }
+  }
+}
+
 fn Report.units(self) -> Int {
   @delivered.quantity + @delivered.substitutes.sum(other => other.quantity)
 }
@@ -156,6 +229,15 @@ fn entries(parts: [Part], allowance: Allowance) -> List<Entry> {
 
     Entry { name, ordered, delivered, charged, owed, conceded: Split { personal: 0, employer: 0 } }
   })
+}
+
+// Before any concession. Whatever came, and isn't owed by anyone, was waived.
+fn bill_for(order: Order, servings: [Serving], receipts: [List<Entry>]) -> Bill {
+  price = servings.sum(serving => serving.final.price)
+  discount = servings.sum(serving => serving.final.discount)
+  fees = servings.sum(serving => serving.final.fees) + order.flat_fees.sum(fee => fee.amount)
+  total = receipts.sum(lines => lines.sum(line => line.owed.personal + line.owed.employer))
+  Bill { price, discount, fees, waived: price - discount + fees - total, total }
 }
 
 fn is_under(concession: Concession, diner: Id, part: Part) -> Bool {
@@ -221,65 +303,13 @@ fn give_back(
 
 // The order and the delivery have to be valid, with amounts that are small enough to multiply.
 pub fn books_for(order: Order, delivery: [Delivered], concessions: [Concession]) -> Books {
-  prices = full_prices(order.dishes)
-  net = net_prices(order.dishes, order.discounts)
-  fees = fees_of(order)
-
-  var trays = order.diners.map(_ => List<Part>())
-  var without_discounts = order.diners.map(_ => 0)
-  var bill = Bill { price: 0, discount: 0, fees: 0, waived: 0, total: 0 }
-  for i, dish in order.dishes {
-    delivered = delivery.first_where(line => line.dish == dish.id) else panic("no report")
-    cost = cost_of(net[i], prices[i] - net[i], fees[i])
-    final = shrunk(cost, price_of(dish, delivered, Category.all))
-    bill.price += final.price
-    bill.discount += final.discount
-    bill.fees += final.fees
-
-    portions = dish.shares.map(share => Int(share.portions))
-    before = divided(cost.total, portions)
-    after = cent_by_cent(final.total, before, before)
-    for seat, diner in order.diners {
-      at = dish.shares.find_where(share => share.diner == diner.id) else continue
-      covered = shrunk(cost, price_of(dish, delivered, diner.allowance.covers))
-      without_discounts[seat] += divided(prices[i] + fees[i], portions)[at]
-      trays[seat].push(Part {
-        name: dish.name,
-        category: dish.category,
-        ordered: itemized(cost, before, portions, at),
-        delivered: itemized(final, after, portions, at),
-        report: Report {
-          unit_price: dish.unit_price,
-          delivered,
-          coverable: cent_by_cent(covered.total, before, before)[at],
-        },
-      })
-    }
-  }
-
-  heads = trays.map(tray => min(tray.size, 1))
-  spent = trays.map(tray => tray.sum(part => Int(part.ordered.total)))
-  for FlatFee { name, category, amount, by_price } in order.flat_fees {
-    bill.fees += amount
-    weights = if not by_price or prices.sum() == 0 {
-      heads
-    } else if amount > spent.sum() {
-      without_discounts
-    } else {
-      spent
-    }
-
-    for seat, part in divided(amount, weights) {
-      if heads[seat] == 0 { continue }
-      cost = cost_of(0, 0, part)
-      trays[seat].push(Part { name, category, ordered: cost, delivered: cost, report: none })
-    }
-  }
+  servings = servings_of(order, delivery)
+  var trays = order.diners.map(diner => servings.filter_map(serving => serving.part_for(diner)))
+  add_flat_fees(edit trays, order, servings)
 
   var receipts =
     List.filled_by(trays.size, seat => entries(trays[seat], order.diners[seat].allowance))
-  bill.total = receipts.sum(lines => lines.sum(line => line.owed.personal + line.owed.employer))
-  bill.waived = bill.price - bill.discount + bill.fees - bill.total
+  var bill = bill_for(order, servings, receipts)
 
   var grants = List<Grant>()
   for concession in concessions {
