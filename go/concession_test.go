@@ -16,25 +16,6 @@ func bowlAndPizza() Order {
 	}
 }
 
-func inFull(order Order) (delivered []Delivered) {
-	for _, dish := range order.Dishes {
-		delivered = append(delivered, Delivered{Dish: dish.ID, Quantity: dish.Quantity})
-	}
-	return delivered
-}
-
-// record adds the refunds to the charges, and returns their total. None may have an excess.
-func record(t *testing.T, refunds []Refund, charges []Charge) (total Cents) {
-	t.Helper()
-	for n, refund := range refunds {
-		expect(t, refund.Excess, Split{})
-		charges[n].Refunded.Personal += refund.Amount.Personal
-		charges[n].Refunded.Employer += refund.Amount.Employer
-		total += refund.Amount.Personal + refund.Amount.Employer
-	}
-	return total
-}
-
 func TestConcessionsAreRefundedAndAreExcessIfLeftOutLater(t *testing.T) {
 	order := bowlAndPizza()
 	charges, _ := chargesFor(t, order)
@@ -42,9 +23,7 @@ func TestConcessionsAreRefundedAndAreExcessIfLeftOutLater(t *testing.T) {
 		{ID: "cold", Amount: 800, Dishes: []ID{"pizza"}},
 		{ID: "late", Amount: 1000, Fees: []Category{Delivery}, Diners: []ID{"bo"}},
 	})
-	if err != nil {
-		t.Fatal(err)
-	}
+	must(t, err)
 	expect(t, settlement.Grants, []Grant{{ID: "cold", Given: 800}, {ID: "late", Given: 200, Unused: 800}})
 	expect(t, settlement.Bill, Bill{Price: 2800, Fees: 1000, Conceded: 1000, Total: 2800})
 	expect(t, settlement.Receipts[0].Lines[1].Amounts,
@@ -54,9 +33,7 @@ func TestConcessionsAreRefundedAndAreExcessIfLeftOutLater(t *testing.T) {
 	expect(t, record(t, settlement.Refunds, charges), 1000)
 
 	settlement, err = Settle(order, inFull(order), charges)
-	if err != nil {
-		t.Fatal(err)
-	}
+	must(t, err)
 	expect(t, settlement.Grants, []Grant{})
 	expect(t, settlement.Refunds, []Refund{{Diner: "ann", Excess: Split{100, 300}}, {Diner: "bo", Excess: Split{600, 0}}})
 }
@@ -69,9 +46,7 @@ func TestAPercentIsOfWhatEarlierConcessionsLeft(t *testing.T) {
 		{ID: "burnt", Percent: 50, Dishes: []ID{"pizza"}},
 		{ID: "slow", Percent: 50, Fees: []Category{Service}},
 	})
-	if err != nil {
-		t.Fatal(err)
-	}
+	must(t, err)
 	expect(t, settlement.Grants, []Grant{{ID: "cold", Given: 400}, {ID: "burnt", Given: 600}, {ID: "slow"}})
 	expect(t, settlement.Bill, Bill{Price: 2800, Fees: 1000, Conceded: 1000, Total: 2800})
 	expect(t, settlement.Refunds, []Refund{{Diner: "ann", Amount: Split{125, 375}}, {Diner: "bo", Amount: Split{500, 0}}})

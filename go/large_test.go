@@ -41,29 +41,12 @@ func banquet(diners int) (Order, []Delivered) {
 	return order, delivered
 }
 
-func chargesFor(t testing.TB, order Order) (charges []Charge, total Cents) {
-	statement, err := Checkout(order)
-	if err != nil {
-		t.Fatal(err)
-	}
-	for _, receipt := range statement.Receipts {
-		charges = append(charges, Charge{Diner: receipt.Diner, Charged: receipt.Charged, Seal: receipt.Seal})
-		total += receipt.Charged.Personal + receipt.Charged.Employer
-	}
-	return charges, total
-}
-
 func TestFiveThousandDinersAddUpToTheCent(t *testing.T) {
 	order, delivered := banquet(5000)
 	charges, kept := chargesFor(t, order)
 	settlement, err := Settle(order, delivered, charges)
-	if err != nil {
-		t.Fatal(err)
-	}
-	for _, refund := range settlement.Refunds {
-		kept -= refund.Amount.Personal + refund.Amount.Employer
-	}
-	expect(t, kept, settlement.Bill.Total)
+	must(t, err)
+	expect(t, kept-record(t, settlement.Refunds, charges), settlement.Bill.Total)
 
 	var price Cents
 	for i, report := range delivered {
@@ -88,15 +71,8 @@ func TestLaterReportsOnADishForFiveThousandTakeNothingBack(t *testing.T) {
 		delivered[shared].Quantity = 300
 		delivered[shared].Substitutes = []Substitute{{"Juice", Drink, 221, drinks}}
 		settlement, err := Settle(order, delivered, charges)
-		if err != nil {
-			t.Fatal(err)
-		}
-		for n, refund := range settlement.Refunds {
-			expect(t, refund.Excess, Split{})
-			charges[n].Refunded.Personal += refund.Amount.Personal
-			charges[n].Refunded.Employer += refund.Amount.Employer
-			kept -= refund.Amount.Personal + refund.Amount.Employer
-		}
+		must(t, err)
+		kept -= record(t, settlement.Refunds, charges)
 		expect(t, kept, settlement.Bill.Total)
 	}
 }
@@ -119,9 +95,7 @@ func TestHugeConcessionsForFiveThousandAreGivenInFull(t *testing.T) {
 		concessions = append(concessions, Concession{ID: diner.ID, Amount: 2000, Diners: []ID{diner.ID}})
 	}
 	settlement, err := SettleWithConcessions(order, delivered, charges, concessions)
-	if err != nil {
-		t.Fatal(err)
-	}
+	must(t, err)
 	expect(t, settlement.Bill.Conceded, kept/3*2+500*2000)
 	expect(t, kept-record(t, settlement.Refunds, charges), settlement.Bill.Total)
 }
@@ -135,9 +109,7 @@ func TestPercentsForFiveThousandTakeNothingBackWhenDishesAreShort(t *testing.T) 
 	concessions := []Concession{{ID: "late", Percent: 17}, {ID: "cold", Percent: 33}}
 	for _, report := range [][]Delivered{inFull(order), delivered} {
 		settlement, err := SettleWithConcessions(order, report, charges, concessions)
-		if err != nil {
-			t.Fatal(err)
-		}
+		must(t, err)
 		kept -= record(t, settlement.Refunds, charges)
 		expect(t, kept, settlement.Bill.Total)
 	}
@@ -148,9 +120,7 @@ func replySize(t *testing.T, order Order, delivered []Delivered) int {
 	t.Helper()
 	charges, _ := chargesFor(t, order)
 	request, err := json.Marshal(map[string]any{"order": order, "delivered": delivered, "charges": charges})
-	if err != nil {
-		t.Fatal(err)
-	}
+	must(t, err)
 	reply, err := call(settle, request)
 	if err != nil || !bytes.HasPrefix(reply, []byte(`{"settlement":`)) {
 		t.Fatalf("got %.200s, %v", reply, err)
@@ -179,9 +149,7 @@ func TestAThousandSubstitutesInADishForFiveThousand(t *testing.T) {
 
 	charges, _ := chargesFor(t, order)
 	settlement, err := Settle(order, delivered, charges)
-	if err != nil {
-		t.Fatal(err)
-	}
+	must(t, err)
 	expect(t, settlement.Bill.Total, 5000*1200+1000*1000)
 	expect(t, settlement.Receipts[4999].Lines[0].Dish.Substitutes, delivered[0].Substitutes)
 }
@@ -226,8 +194,7 @@ func BenchmarkSettleTwelveDiners(b *testing.B) {
 	order, delivered := banquet(12)
 	charges, _ := chargesFor(b, order)
 	for b.Loop() {
-		if _, err := Settle(order, delivered, charges); err != nil {
-			b.Fatal(err)
-		}
+		_, err := Settle(order, delivered, charges)
+		must(b, err)
 	}
 }

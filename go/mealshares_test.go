@@ -1,9 +1,7 @@
 package mealshares
 
 import (
-	"errors"
 	"math"
-	"reflect"
 	"sync"
 	"testing"
 )
@@ -26,18 +24,9 @@ func lunch() Order {
 	}
 }
 
-func expect[T any](t *testing.T, got, want T) {
-	t.Helper()
-	if !reflect.DeepEqual(got, want) {
-		t.Errorf("got  %+v\nwant %+v", got, want)
-	}
-}
-
 func TestCheckout(t *testing.T) {
 	statement, err := Checkout(lunch())
-	if err != nil {
-		t.Fatal(err)
-	}
+	must(t, err)
 	expect(t, statement.Bill, Bill{Price: 3600, Discount: 600, Fees: 940, Total: 3940})
 	expect(t, statement.Receipts[0].Charged, Split{Personal: 960, Employer: 900})
 	expect(t, statement.Receipts[1].Charged, Split{Personal: 2080})
@@ -52,9 +41,7 @@ func TestATipByPriceIsNotPaidByAnEmployerThatCoversOnlyFood(t *testing.T) {
 		},
 		FlatFees: []FlatFee{{Name: "Tip", Category: Tip, Amount: 800, ByPrice: true}},
 	})
-	if err != nil {
-		t.Fatal(err)
-	}
+	must(t, err)
 	expect(t, statement.Receipts[0].Charged, Split{Personal: 600, Employer: 3000})
 	expect(t, statement.Receipts[1].Charged, Split{Personal: 1200})
 }
@@ -67,9 +54,7 @@ func TestSettle(t *testing.T) {
 			{Diner: "ann", Charged: Split{960, 900}, Refunded: Split{Personal: 200}},
 			{Diner: "bø", Charged: Split{Personal: 2080}},
 		})
-	if err != nil {
-		t.Fatal(err)
-	}
+	must(t, err)
 	expect(t, settlement.Receipts[0].Lines[0], Line{
 		Item{
 			Name:      "Pizza",
@@ -87,15 +72,6 @@ func TestSettle(t *testing.T) {
 		{Diner: "ann", Amount: Split{Employer: 441}, Excess: Split{Personal: 90}},
 		{Diner: "bø", Amount: Split{Personal: 880}},
 	})
-}
-
-func expectRefusal(t *testing.T, err error, reason, subject string) {
-	t.Helper()
-	var refusal *Refusal
-	if !errors.As(err, &refusal) {
-		t.Fatalf("got %v, want a refusal for %s", err, reason)
-	}
-	expect(t, [2]string{refusal.Reason, refusal.Subject}, [2]string{reason, subject})
 }
 
 func TestRefusals(t *testing.T) {

@@ -127,18 +127,13 @@ func settleDishByDish(t *testing.T, d dice, order Order) {
 	for at, dish := range order.Dishes {
 		delivered[at] = d.report(dish)
 		settlement, err := Settle(order, delivered, charges)
-		if err != nil {
-			t.Fatal(err)
-		}
+		must(t, err)
+		kept -= record(t, settlement.Refunds, charges)
 		for n, refund := range settlement.Refunds {
 			if !slices.ContainsFunc(dish.Shares, func(share Share) bool { return share.Diner == refund.Diner }) {
 				expect(t, refund.Amount, Split{})
 			}
-			expect(t, refund.Excess, Split{})
-			charge := &charges[n]
-			charge.Refunded.Personal += refund.Amount.Personal
-			charge.Refunded.Employer += refund.Amount.Employer
-			kept -= refund.Amount.Personal + refund.Amount.Employer
+			charge := charges[n]
 			expect(t, settlement.Receipts[n].Owed, Split{
 				Personal: charge.Charged.Personal - charge.Refunded.Personal,
 				Employer: charge.Charged.Employer - charge.Refunded.Employer,
@@ -159,9 +154,7 @@ func concedeDishByDish(t *testing.T, d dice, order Order) {
 		delivered[at] = d.report(dish)
 		concessions = slices.Insert(concessions, d.IntN(at+1), d.concession(dish.ID, order))
 		settlement, err := SettleWithConcessions(order, delivered, charges, concessions)
-		if err != nil {
-			t.Fatal(err)
-		}
+		must(t, err)
 		kept -= record(t, settlement.Refunds, charges)
 		expect(t, kept, settlement.Bill.Total)
 		expectLinesToMakeTheBill(t, settlement.Statement)

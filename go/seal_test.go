@@ -26,9 +26,7 @@ func TestAStoredSealSettlesTheSameOrder(t *testing.T) {
 	order := bowlAndWine()
 	order.Discounts = []Adjustment{} // An empty list is the same as none.
 	settlement, err := settleWithoutTheBowl(order, storedSeal)
-	if err != nil {
-		t.Fatal(err)
-	}
+	must(t, err)
 	expect(t, settlement.Refunds[0].Amount, Split{Employer: 1000})
 	expect(t, settlement.Receipts[0].Seal, storedSeal)
 }
@@ -40,9 +38,7 @@ func TestAChangedOrderIsRefusedOnlyIfThereIsASeal(t *testing.T) {
 	expectRefusal(t, err, "order_changed", "ann")
 
 	settlement, err := settleWithoutTheBowl(order, "")
-	if err != nil {
-		t.Fatal(err)
-	}
+	must(t, err)
 	expect(t, settlement.Refunds[0].Amount, Split{Personal: 500, Employer: 500})
 }
 

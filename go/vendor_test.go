@@ -9,13 +9,6 @@ import (
 	"testing"
 )
 
-func must(t *testing.T, err error) {
-	t.Helper()
-	if err != nil {
-		t.Fatal(err)
-	}
-}
-
 // goIn runs the go command in a folder, with no network, and returns what it printed.
 func goIn(t *testing.T, folder string, args ...string) string {
 	t.Helper()
