@@ -1,9 +1,10 @@
 // Short ways to write orders in tests. A dish's name is its id.
 
+import ./concession { Concession }
 import ./delivery { Arrived, Delivered, Substitute }
 import ./money { Cents }
 import ./order { Allowance, Category, Count, Diner, Dish, DishCategory, FlatFee, Id, Order, Share }
-import ./settlement { Charge }
+import ./settlement { Charge, Settlement, settle }
 import ./splits { Split }
 import ./statement { checkout }
 
@@ -37,6 +38,18 @@ pub fn charges_for(order: Order) -> List<Charge> {
     .map(receipt => Charge { diner: receipt.diner, charged: receipt.charged, seal: receipt.seal })
 }
 
+// Charges what checkout says, and then settles. The diners have had these amounts back already.
+pub fn settled(
+  order: Order,
+  delivered: [Delivered],
+  concessions: [Concession] = [],
+  refunded: [Split] = [],
+) -> Settlement {
+  var charges = charges_for(order)
+  for seat, amount in refunded { charges[seat].refunded = amount }
+  settle(order, delivered, charges, concessions)
+}
+
 pub fn came(dish: Id, quantity: Arrived = 1, substitutes: List<Substitute> = []) -> Delivered {
   Delivered { dish, quantity, substitutes }
 }
@@ -64,4 +77,9 @@ pub fn bowl_and_pizza() -> Order {
       FlatFee { name: "Tip", category: :tip, amount: 600 },
     ],
   }
+}
+
+// Ann's $15 for food pays three quarters of her bowl and of her side.
+pub fn bowl_and_side() -> Order {
+  work_lunch([dish("bowl", 1200, ["ann"]), dish("side", 800, ["ann"])], 1500, [:food])
 }

@@ -1,9 +1,11 @@
 import ./order { Adjustment, Allowance, FlatFee }
-import ./samples { came, charges_for, dish, split, substitute, work_lunch }
+import ./samples { bowl_and_side, came, charges_for, dish, split, substitute, work_lunch }
 
+// Bo joins Ann, with soup that his allowance pays for.
 fn team_lunch() -> Order {
-  dishes = [dish("bowl", 1200, ["ann"]), dish("side", 800, ["ann"]), dish("soup", 600, ["bo"])]
-  work_lunch(dishes, 1500, [:food])
+  var order = bowl_and_side()
+  order.dishes.push(dish("soup", 600, ["bo"]))
+  order
 }
 
 fn team_charges(ann_refunded: Split = no_money) -> List<Charge> {

@@ -1,6 +1,6 @@
 import ./order { Adjustment, Allowance, Category, FlatFee }
 import ./delivery { Delivered, outcomes_of }
-import ./samples { came, dish, lunch, split, substitute, work_lunch }
+import ./samples { bowl_and_side, came, dish, lunch, split, substitute, work_lunch }
 
 fn charges_by_line(receipt: Receipt) -> List<Split> { receipt.lines.map(line => line.charged) }
 
@@ -11,8 +11,8 @@ test "without an allowance, diners pay for themselves" {
 }
 
 test "an allowance is spread over its items by cost" {
-  order = work_lunch([dish("bowl", 1200, ["ann"]), dish("side", 800, ["ann"])], 1500, [:food])
-  expect charges_by_line(checkout(order).receipts[0]) == [split(300, 900), split(200, 600)]
+  expect charges_by_line(checkout(bowl_and_side()).receipts[0])
+    == [split(300, 900), split(200, 600)]
 }
 
 test "allowance that one diner leaves doesn't pay for another's share" {
@@ -56,10 +56,6 @@ fn after(order: Order, delivered: [Delivered]) -> Statement {
 
 fn owed_by_line(statement: Statement) -> List<List<Int>> {
   statement.receipts.map(receipt => receipt.lines.map(line => Int(line.owed.personal)))
-}
-
-fn bowl_and_side() -> Order {
-  work_lunch([dish("bowl", 1200, ["ann"]), dish("side", 800, ["ann"])], 1500, [:food])
 }
 
 test "a missing dish is credited to those who paid for it, and frees no allowance for cash" {

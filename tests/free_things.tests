@@ -3,8 +3,8 @@
 import /src/concession { Concession, Grant }
 import /src/delivery { Delivered }
 import /src/order { Adjustment, Allowance, FlatFee, Order }
-import /src/samples { came, charges_for, dish, lunch, split, substitute }
-import /src/settlement { Settlement, settle }
+import /src/samples { came, dish, lunch, settled, split, substitute }
+import /src/settlement { Settlement }
 import /src/splits { no_money }
 
 import ./lunches { Fate, Gestures, Lunch }
@@ -18,10 +18,6 @@ fn with_napkins() -> Order {
 
   order.flat_fees = [FlatFee { name: "delivery", category: :delivery, amount: 400 }]
   order
-}
-
-fn settled(order: Order, delivered: [Delivered]) -> Settlement {
-  settle(order, delivered, charges_for(order))
 }
 
 fn no_soup() -> List<Delivered> { [came("curry"), came("soup", 0), came("napkins")] }
@@ -39,19 +35,17 @@ test "the delivery goes back to whoever paid it, even after the dish was refunde
     order.diners[1].allowance = Allowance { limit: 2000, covers: [:food, :delivery] }
   }
 
-  var charges = charges_for(order)
-  expect settle(order, no_soup(), charges).refunds[1].amount
+  expect settled(order, no_soup()).refunds[1].amount
     == if is_covered { split(0, 1200) } else { split(1200, 0) }
 
-  charges[1].refunded = if is_covered { split(0, 1000) } else { split(1000, 0) }
-  expect settle(order, no_soup(), charges).refunds[1].amount
+  for_the_soup = if is_covered { split(0, 1000) } else { split(1000, 0) }
+  expect settled(order, no_soup(), refunded: [no_money, for_the_soup]).refunds[1].amount
     == if is_covered { split(0, 200) } else { split(200, 0) }
 }
 
 test "a concession on delivery passes over the diner who got only napkins" {
   late = Concession { id: "late", amount: 300, fees: [:delivery] }
-  Settlement { refunds, statement, grants } =
-    settle(with_napkins(), no_soup(), charges_for(with_napkins()), [late])
+  Settlement { refunds, statement, grants } = settled(with_napkins(), no_soup(), [late])
   expect refunds.map(refund => refund.amount) == [split(200, 0), split(1200, 0), no_money]
   expect grants == [Grant { id: "late", given: 200, unused: 100 }]
   expect statement.bill.total == 1000

@@ -8,8 +8,8 @@ import /src/order {
   Share,
 }
 import /src/percentage { Percent }
-import /src/samples { charges_for }
-import /src/settlement { Settlement, settle }
+import /src/samples { settled }
+import /src/settlement { Settlement }
 
 import ./model { full_prices, net_prices, only_on }
 
@@ -169,8 +169,6 @@ pub fn Lunch.concessions(self, gestures: [Gesture], unit: Int = 1) -> List<Conce
   })
 }
 
-// Charges what checkout says, and then settles.
 pub fn Lunch.settled(self, unit: Int = 1, gestures: [Gesture] = []) -> Settlement {
-  order = @order(unit)
-  settle(order, @delivered(unit), charges_for(order), @concessions(gestures, unit))
+  settled(@order(unit), @delivered(unit), @concessions(gestures, unit))
 }

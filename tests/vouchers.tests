@@ -3,7 +3,7 @@
 import /src/money { Cents }
 import /src/order { Adjustment, Allowance, Diner, Dish, FlatFee, Id, Order }
 import /src/refusal { Refusal }
-import /src/samples { came, charges_for, dish, split, work_lunch }
+import /src/samples { came, charges_for, dish, settled, split, work_lunch }
 import /src/settlement { Charge, Settlement, settle }
 import /src/statement { checkout }
 
@@ -40,7 +40,7 @@ test "the tax and the tip don't vanish with the dish that has the voucher's last
   expect cards_charged(order) == List.filled(11, 420) + [421]
 
   delivered = ids(12).map(id => came(id, if id == "diner 11" { 0 } else { 1 }))
-  settlement = settle(order, delivered, charges_for(order))
+  settlement = settled(order, delivered)
   expect settlement.refunds.map(refund => refund.amount)
     == List.filled(11, split(0, 0)) + [split(421, 0)]
   expect settlement.statement.bill.total == 4620
@@ -81,10 +81,9 @@ test "a free steak keeps a tax and a tip that are more than the soda costs" {
 test "an employer pays the tax on a free steak, and gets it back if the steak is missing" {
   var order = with_steak_coupon(3000, tax: 320, tip: 640)
   order.diners[0].allowance = Allowance { limit: 1000, covers: [:food] }
-  charges = charges_for(order)
-  expect charges.map(charge => charge.charged) == [split(600, 300), split(260, 0)]
+  expect charges_for(order).map(charge => charge.charged) == [split(600, 300), split(260, 0)]
 
-  Settlement { refunds, statement, .. } = settle(order, [came("steak", 0), came("soda")], charges)
+  Settlement { refunds, statement, .. } = settled(order, [came("steak", 0), came("soda")])
   expect refunds.map(refund => refund.amount) == [split(600, 300), split(0, 0)]
   expect statement.bill.total == 260 and statement.bill.waived == 600
 }
