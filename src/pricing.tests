@@ -1,4 +1,4 @@
-import ./samples { dish, lunch }
+import ./samples { cards_charged, dish, lunch }
 
 fn curry_and_cake() -> Order {
   lunch([dish("curry", 1200, ["ann"]), dish("cake", 600, ["bo"])])
@@ -84,6 +84,23 @@ test "discounts that overlap only in part have to be given in an order that fits
   expect dish_costs(order) fails Refusal { reason: :discount_too_large, subject: "free teatime" }
   order.discounts.reverse()
   expect dish_costs(order) == [Cost(1200, 300, 0), Cost(600, 600, 0), Cost(200, 200, 0)]
+}
+
+test "a larger coupon can cost its owner more, unless it's listed before the wider discount" {
+  (coupon, is_listed_first, charged) = each(
+    (500, false, [0, 500, 0]),
+    (501, false, [166, 333, 0]),
+    (500, true, [167, 333, 0]),
+    (501, true, [166, 333, 0]),
+  )
+
+  var order = lunch([dish("curry", 1000, ["ann"]), dish("soup", 1000, ["bo"])])
+  order.discounts = [
+    Adjustment { name: "voucher", amount: 1000, dishes: ["curry", "soup"] },
+    Adjustment { name: "coupon", amount: coupon, dishes: ["curry"] },
+  ]
+  if is_listed_first { order.discounts.reverse() }
+  expect cards_charged(order) == charged
 }
 
 type Price = Int where 0 <= it <= 3000

@@ -20,6 +20,9 @@ pub fn dish(
   Dish { id, name: id, category, unit_price, quantity, shares }
 }
 
+// The ids of a larger party.
+pub fn ids(count: Int) -> List<Id> { List.filled_by(count, i => "diner {i}") }
+
 // An order by Ann, Bo and Cy.
 pub fn lunch(dishes: [Dish]) -> Order {
   Order { diners: [Diner { id: "ann" }, Diner { id: "bo" }, Diner { id: "cy" }], dishes }
@@ -30,6 +33,10 @@ pub fn work_lunch(dishes: [Dish], limit: Cents, covers: [Category]) -> Order {
   var order = lunch(dishes)
   for edit diner in order.diners { diner.allowance = Allowance { limit, covers } }
   order
+}
+
+pub fn cards_charged(order: Order) -> List<Int> {
+  checkout(order).receipts.map(receipt => Int(receipt.charged.personal))
 }
 
 // What a caller stores at checkout.

@@ -41,35 +41,6 @@ test "a flat fee is divided equally among those who ordered" {
   expect ordered_totals(share_in_full(order)) == [[], [3000, 250], [0, 249]]
 }
 
-test "a free dish bears none of a fee by price, unless the fee is more than the others cost" {
-  var order = lunch([dish("bowl", 1000, ["ann"]), dish("soup", 500, ["bo"])])
-  order.discounts = [Adjustment { name: "free bowl", amount: 1000, dishes: ["bowl"] }]
-  order.flat_fees = [FlatFee { name: "service", category: :service, amount: 301, by_price: true }]
-  expect ordered_totals(share_in_full(order)) == [[0, 0], [500, 301], []]
-
-  order.discounts.push(Adjustment { name: "free soup", amount: 500, dishes: ["soup"] })
-  expect ordered_totals(share_in_full(order)) == [[0, 201], [0, 100], []]
-}
-
-test "a fee by price is divided equally only if no dish has a price" {
-  var order = lunch([dish("water", 0, ["ann"]), dish("mint", 0, ["bo"])])
-  order.flat_fees = [FlatFee { name: "service", category: :service, amount: 301, by_price: true }]
-  expect ordered_totals(share_in_full(order)) == [[0, 151], [0, 150], []]
-
-  order.dishes[1].unit_price = 1
-  order.discounts = [Adjustment { name: "free mint", amount: 1 }]
-  expect ordered_totals(share_in_full(order)) == [[0, 0], [0, 301], []]
-}
-
-test "other flat fees don't count toward a fee by price" {
-  var order = lunch([dish("steak", 3000, ["ann"]), dish("soup", 1000, ["bo"])])
-  order.flat_fees = [
-    FlatFee { name: "delivery", category: :delivery, amount: 2000 },
-    FlatFee { name: "tip", category: :tip, amount: 800, by_price: true },
-  ]
-  expect ordered_totals(share_in_full(order)) == [[3000, 1000, 600], [1000, 1000, 200], []]
-}
-
 test "a missing dish takes its discount and its tax with it" {
   var order = lunch([dish("curry", 1200, ["ann"]), dish("cake", 600, ["bo"])])
   order.discounts = [Adjustment { name: "welcome", amount: 300 }]

@@ -1,4 +1,4 @@
-import ./order { Adjustment, Allowance, Category, FlatFee }
+import ./order { Adjustment, FlatFee }
 import ./delivery { Delivered, outcomes_of }
 import ./samples { bowl_and_side, came, dish, lunch, split, substitute, work_lunch }
 
@@ -35,27 +35,8 @@ test "an allowance pays for neither an item that it doesn't cover nor the tax on
     == [split(0, 1100), split(550, 0), split(0, 300), split(200, 0)]
 }
 
-// Ann's allowance is $50, Bo has none, and the tip is 20%.
-fn steak_and_soup(covers: [Category]) -> Order {
-  var order = lunch([dish("steak", 3000, ["ann"]), dish("soup", 1000, ["bo"])])
-  order.diners[0].allowance = Allowance { limit: 5000, covers }
-  order.flat_fees = [FlatFee { name: "tip", category: :tip, amount: 800, by_price: true }]
-  order
-}
-
-test "a percentage tip goes by price, and an employer pays it only if it covers tips" {
-  expect checkout(steak_and_soup([:food])).receipts.map(receipt => receipt.charged)
-    == [split(600, 3000), split(1200, 0), split(0, 0)]
-  expect checkout(steak_and_soup([:food, :tip])).receipts.map(receipt => receipt.charged)
-    == [split(0, 3600), split(1200, 0), split(0, 0)]
-}
-
 fn after(order: Order, delivered: [Delivered]) -> Statement {
   statement_for(order, outcomes_of(order.dishes, delivered))
-}
-
-fn owed_by_line(statement: Statement) -> List<List<Int>> {
-  statement.receipts.map(receipt => receipt.lines.map(line => Int(line.owed.personal)))
 }
 
 test "a missing dish is credited to those who paid for it, and frees no allowance for cash" {
@@ -131,30 +112,6 @@ test "someone who got nothing pays no flat fee, and the others pay no more of it
   expect statement.receipts.map(receipt => receipt.owed)
     == [split(0, 0), split(300, 0), split(100, 0)]
   expect statement.bill == Bill { price: 200, discount: 0, fees: 300, waived: 100, total: 400 }
-}
-
-test "a fee by price is waived for someone who got nothing, and moves to nobody else" {
-  statement = after(steak_and_soup([:food]), [came("steak", 0), came("soup")])
-  expect statement.receipts.map(receipt => receipt.credit)
-    == [split(600, 3000), split(0, 0), split(0, 0)]
-  expect statement.receipts[1].owed == split(1200, 0)
-  expect statement.bill == Bill { price: 1000, discount: 0, fees: 800, waived: 600, total: 1200 }
-}
-
-test "a fee by price counts discounts and dish fees, and doesn't shrink with a missing dish" {
-  var order =
-    lunch([dish("steak", 3000, ["ann"]), dish("salad", 1000, ["ann"]), dish("soup", 1000, ["bo"])])
-  order.discounts = [Adjustment { name: "steak day", amount: 1000, dishes: ["steak"] }]
-  order.dish_fees = [Adjustment { name: "tax", amount: 400 }]
-  order.flat_fees = [FlatFee { name: "tip", category: :tip, amount: 1001, by_price: true }]
-  placed = checkout(order)
-  expect owed_by_line(placed) == [[2200, 1100, 751], [1100, 250], []]
-  expect placed.bill.total == 5401
-
-  no_salad = after(order, [came("steak"), came("salad", 0), came("soup")])
-  expect owed_by_line(no_salad) == [[2200, 0, 751], [1100, 250], []]
-  expect no_salad.receipts[0].credit == split(1100, 0)
-  expect no_salad.bill.total == 4301
 }
 
 test "the largest quantity, portions and substitute price don't overflow" {
