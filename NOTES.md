@@ -20,7 +20,8 @@
 8. If nothing came of the priced dishes that I ordered, my employer and I owe nothing, whatever free
    things arrived. If I ordered only free things, I pay my flat fees if any of them came.
 9. A concession gives back exactly its amount, or all that's still owed on its lines if that's less.
-   It goes only to those who paid for those lines, and changes no other line.
+   It goes only to those who paid for those lines. It changes no other line, except by what it
+   leaves for later concessions.
 10. If a percent's lines are still owed in full when its turn comes, its amount is that percent of
     them, rounded down, and is divided like any other. Otherwise each payer gets that percent of
     what they still owe on each line, rounded down, and more only if they'd be left owing more there
@@ -73,7 +74,7 @@ These are the ones that neither SPEC.md nor README.md gives.
 - A share's total is divided first, so equal shares can show prices that are a cent or two apart.
 - When a dish is short, its cost is rounded down, and the employer gets the odd cent of the credit.
 
-### Refusals and excess
+### Refusals
 - One diner's charge that's a cent off refuses the whole settlement. So does one wrong seal, even on
   a charge of zero. A malformed seal is just a wrong one.
 - A concession's id has to differ only from the other concessions' ids. It may be a dish's or a
@@ -81,5 +82,3 @@ These are the ones that neither SPEC.md nor README.md gives.
 - A concession's dishes and diners are checked even if its amount is zero, or it's on no line.
 - An `invalid_value`, such as a negative amount or a percent that's out of range, is reported before
   any other refusal.
-- If a payer has already had more back than their credit, that's reported as `excess`. It isn't
-  charged again, or taken from anyone else's refund.
