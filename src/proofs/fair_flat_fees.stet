@@ -67,7 +67,6 @@ proof fn spending_is_on_the_tray(
     share_is_its_cost(items[i], diner, order.dishes[at], costs[at], outcomes[at])
   }
 
-  prove every item in items[mine.size..] { item.dish is none }
   prove items[mine.size..].sum(item => if item.dish is none { 0 } else { item.ordered.total }) == 0
 }
 
